@@ -1,0 +1,45 @@
+import ./sketch { log_of }
+
+fn legs_of(sketch: Str) -> Text {
+  cut(log_of(sketch)).map(leg => "{leg.kind.name} {leg.span.from}-{leg.span.to}").join(", ")
+}
+
+fn moves_of(sketch: Str) -> Text {
+  moves = cut(log_of(sketch)).filter(leg => leg.kind.is_move)
+  moves.map(leg => "{leg.kind.name} {leg.span.from}-{leg.span.to}").join(", ")
+}
+
+test "a move is classified by where it began and ended, whatever it passed over" {
+  expect moves_of("qQQSs") == "load 1-4"
+  expect moves_of("sSSQq") == "unload 1-4"
+  expect moves_of("sSQSs") == "reshuffle 1-4"
+  expect moves_of("qQSQq") == "quay_shift 1-4"
+}
+
+test "the hook swings empty from each release to the next grip" {
+  expect legs_of("qQSssqQSs")
+    == "incomplete_swing 0-1, load 1-3, empty_swing 3-6, load 6-8, incomplete_swing 8-9"
+}
+
+test "a grip of one second is a move, and so is one that follows at once" {
+  expect moves_of("sSsSs") == "reshuffle 1-2, reshuffle 3-4"
+}
+
+test "a move is incomplete if its grip, its release or anything between them is missing" {
+  expect moves_of("q.QSs") == "incomplete_move 2-4"
+  expect moves_of("qQS.s") == "incomplete_move 1-3"
+  expect moves_of("qQ.Ss") == "incomplete_move 1-4"
+  expect moves_of("QSsqQS") == "incomplete_move 0-2, incomplete_move 4-6"
+}
+
+test "a gap in an empty swing spoils that swing, and not the moves beside it" {
+  expect legs_of("qQSs.qQSs")
+    == "incomplete_swing 0-1, load 1-3, incomplete_swing 3-6, load 6-8, incomplete_swing 8-9"
+}
+
+test "after a long gap, the box on the hook may be another one" {
+  expect moves_of("qQ{".".repeat(12)}Ss") == "incomplete_move 1-15"
+  expect moves_of("qQ{".".repeat(13)}Ss") == "incomplete_move 1-2, incomplete_move 15-16"
+}
+
+test "a log with no signals has no legs" { expect legs_of("") == "" and legs_of("....") == "" }

@@ -1,0 +1,20 @@
+// Lets a test write a log as a line of letters, one for each second.
+//
+//     q  the empty hook, moving over the quay     Q  the same with a box
+//     s  the empty hook, moving over the ship     S  the same with a box
+//     .  no signal
+import ./signals { Reading }
+
+pub fn log_of(sketch: Str) -> List<Reading?> {
+  List.filled_by(sketch.size, second => reading_of(sketch[second], second))
+}
+
+fn reading_of(letter: u8, second: Int) -> Reading? {
+  is_locked = letter is 'A'..='Z'
+  match letter {
+    'q' | 'Q' => Reading { trolley: -1400, hoist: 1000 + second, is_locked }
+    's' | 'S' => Reading { trolley: 2000, hoist: 1000 + second, is_locked }
+    '.' => none
+    else => panic("a sketch has no such letter")
+  }
+}
