@@ -2,6 +2,9 @@
 //
 //     q  the empty hook, moving over the quay     Q  the same with a box
 //     s  the empty hook, moving over the ship     S  the same with a box
+//     w  the empty hook, still over a truck lane  W  the same with a box
+//     h  the empty hook, still over the ship      H  the same with a box
+//     p  the empty hook, parked behind the lanes
 //     .  no signal
 import ./signals { Reading }
 
@@ -14,6 +17,9 @@ fn reading_of(letter: u8, second: Int) -> Reading? {
   match letter {
     'q' | 'Q' => Reading { trolley: -1400, hoist: 1000 + second, is_locked }
     's' | 'S' => Reading { trolley: 2000, hoist: 1000 + second, is_locked }
+    'w' | 'W' => Reading { trolley: -1400, hoist: 900, is_locked }
+    'h' | 'H' => Reading { trolley: 2000, hoist: 900, is_locked }
+    'p' => Reading { trolley: -3200, hoist: 900, is_locked }
     '.' => none
     else => panic("a sketch has no such letter")
   }

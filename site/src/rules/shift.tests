@@ -1,0 +1,54 @@
+import ./sketch { log_of }
+
+table letter_of(activity: Activity) -> Str {
+  :loading               => "L"
+  :unloading             => "U"
+  :reshuffling           => "R"
+  :shifting_on_quay      => "Q"
+  :swinging_empty        => "e"
+  :waiting_for_truck     => "t"
+  :standing_still        => "z"
+  :carrying_unclassified => "?"
+  :no_signal             => "."
+}
+
+fn letters_of(log: [Reading?]) -> Text {
+  Shift(log.list()).activities.map(activity => Text(letter_of(activity))).join("")
+}
+
+fn activities_of(sketch: Str) -> Text { letters_of(log_of(sketch)) }
+
+test "travel takes its activity from its leg" {
+  expect activities_of("qQSsSSsSQqQQq.QSs") == "eLLeRReUUeQQe.??e"
+}
+
+test "ten seconds over the lanes is a wait for a truck, with or without a box, and nine is not" {
+  expect activities_of("sSWWWWWWWWWWQq") == "eUttttttttttUe"
+  expect activities_of("swwwwwwwwwwQSs") == "ettttttttttLLe"
+  expect activities_of("sSWWWWWWWWWQq") == "eUUUUUUUUUUUe"
+}
+
+test "a hook that stands anywhere else isn't waiting for a truck" {
+  expect activities_of("qQHHHHHHHHHHSs") == "eLzzzzzzzzzzLe"
+  expect activities_of("qppppppppppq") == "ezzzzzzzzzze"
+}
+
+test "the lanes' edges are part of the lanes" {
+  for (trolley, letter) in [(-2201, "z"), (-2200, "t"), (-600, "t"), (-599, "z")] {
+    log = List.filled(10, some(Reading { trolley, hoist: 900, is_locked: false }))
+    expect letters_of(log) == letter.repeat(10)
+  }
+}
+
+test "a trolley that runs at one height is traveling" {
+  log = List.filled_by(12, n => some(Reading { trolley: -900 - n, hoist: 900, is_locked: false }))
+  expect letters_of(log) == "e".repeat(12)
+}
+
+test "seconds that weren't heard are never guessed to be a wait" {
+  expect activities_of("wwwwwwwwww..wwwww") == "tttttttttt..eeeee"
+}
+
+test "a wait that was seen counts, even in an incomplete move" {
+  expect activities_of(".SWWWWWWWWWWQq") == ".?tttttttttt?e"
+}
