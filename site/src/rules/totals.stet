@@ -1,0 +1,95 @@
+// Adds up the time and the moves between two cursors.
+import ./activities { Activity }
+import ./legs { Kind, Leg }
+import ./shift { Shift }
+import ./span { Span }
+
+pub data Share { activity: Activity, seconds: Int }
+
+// The result has a share for each activity, even one that took no time.
+pub fn time_spent(seconds: [Activity]) -> List<Share> {
+  claim result.map(share => share.activity) == Activity.all
+  claim every share in result { share.seconds == seconds.count(it => it == share.activity) }
+
+  // No second is left out, and none is counted twice.
+  claim result.sum(share => share.seconds) == seconds.size
+
+  var shares = Activity.all.map(activity => Share { activity, seconds: 0 })
+  for activity in seconds { shares[Int(activity)].seconds += 1 }
+  shares
+}
+
+pub fn seconds_waiting(shift: Shift, span: Span) -> Int {
+  require span.to <= shift.log.size
+
+  shift.activities[span.from..span.to].count(activity => activity == :waiting_for_truck)
+}
+
+// A leg that a cursor cuts through isn't between the cursors, though some of its seconds are.
+pub fn legs_between(shift: Shift, cursors: Span) -> List<Leg> {
+  claim result
+    == shift.legs.filter(leg => cursors.from <= leg.span.from and leg.span.to <= cursors.to)
+
+  shift.legs.filter(leg => cursors.contains(leg.span))
+}
+
+pub fn legs_cut_by(shift: Shift, cursors: Span) -> List<Leg> {
+  shift.legs.filter(leg => cursors.overlaps(leg.span) and not cursors.contains(leg.span))
+}
+
+// An average is taken over these: the legs of one kind, between the cursors, that aren't missing a
+// single signal, or their grip, or their release.
+spec fn whole_legs(shift: Shift, cursors: Span, kind: Kind) -> [Leg] {
+  shift.legs.filter(leg => {
+    leg.kind == kind
+      and cursors.contains(leg.span)
+      and legs.is_seen_whole(shift.log, leg.span, kind.is_move)
+  })
+}
+
+fn legs_averaged(shift: Shift, cursors: Span, kind: Kind) -> List<Leg> {
+  claim result == whole_legs(shift, cursors, kind)
+
+  shift.legs.filter(leg => leg.kind == kind and cursors.contains(leg.span) and kind.is_complete)
+}
+
+// These are whole seconds for one leg. `waiting` is the part of `duration` spent on a truck.
+pub data Average { duration: Int, waiting: Int }
+
+pub fn average(shift: Shift, cursors: Span, kind: Kind) -> Average? {
+  spec whole = whole_legs(shift, cursors, kind)
+  claim (result is none) == whole.is_empty()
+  claim if result is some(mean) {
+    is_rounded_mean(mean.duration, whole.sum(leg => leg.span.seconds()), whole.size)
+      and is_rounded_mean(
+        mean.waiting,
+        whole.sum(leg => seconds_waiting(shift, leg.span)),
+        whole.size,
+      )
+  }
+
+  averaged = legs_averaged(shift, cursors, kind)
+  if averaged.is_empty() { return none }
+  Average {
+    duration: rounded_mean(averaged.sum(leg => leg.span.seconds()), averaged.size),
+    waiting: rounded_mean(averaged.sum(leg => seconds_waiting(shift, leg.span)), averaged.size),
+  }
+}
+
+spec fn is_rounded_mean(mean: Int, total: Int, count: Int) -> Bool {
+  (2 * mean - 1) * count <= 2 * total < (2 * mean + 1) * count
+}
+
+fn rounded_mean(total: Int, count: Int) -> Int {
+  require count > 0
+  claim is_rounded_mean(result, total, count)
+
+  (2 * total + count).floor_div(2 * count)
+}
+
+// How many complete moves the crane made in an hour, at the pace that it kept between the cursors.
+pub fn moves_an_hour(shift: Shift, cursors: Span) -> F64? {
+  if cursors.seconds() == 0 { return none }
+  moves = legs_between(shift, cursors).count(leg => leg.kind.is_move and leg.kind.is_complete)
+  F64(moves) * 3600.0 / F64(cursors.seconds())
+}

@@ -1,0 +1,43 @@
+import ./sketch { log_of }
+
+// There's a load at 1-4, one with a wait at 6-20, an incomplete one at 22-28 and an unload at
+// 29-31.
+fn sample() -> Shift { Shift(log_of("qQQSsqWWWWWWWWWWWQSSsqQQ..SSsSQq")) }
+
+fn spans_of(found: [Leg]) -> Text { found.map(leg => "{leg.span.from}-{leg.span.to}").join(" ") }
+
+test "the seconds between the cursors are shared out among the activities" {
+  shares = time_spent(sample().activities[3..25]).filter(share => share.seconds > 0)
+  expect shares.map(share => "{share.activity.name} {share.seconds}") == [
+    "loading 4",
+    "swinging_empty 4",
+    "waiting_for_truck 11",
+    "carrying_unclassified 2",
+    "no_signal 1",
+  ]
+}
+
+test "a leg that touches a cursor is between them, and one that passes it is cut" {
+  expect spans_of(legs_between(sample(), Span { from: 4, to: 20 })) == "4-6 6-20"
+  expect spans_of(legs_cut_by(sample(), Span { from: 4, to: 20 })) == ""
+  expect spans_of(legs_between(sample(), Span { from: 3, to: 19 })) == "4-6"
+  expect spans_of(legs_cut_by(sample(), Span { from: 3, to: 19 })) == "1-4 6-20"
+}
+
+test "an average leaves out the incomplete move, and is rounded to the nearest second" {
+  whole = sample().whole()
+  expect average(sample(), whole, :load) == Average { duration: 9, waiting: 6 }
+  expect average(sample(), whole, :unload) == Average { duration: 2, waiting: 0 }
+  expect average(sample(), whole, :incomplete_move) is none
+  expect average(sample(), whole, :reshuffle) is none
+}
+
+test "the pace counts only complete moves" {
+  expect moves_an_hour(sample(), Span { from: 0, to: 30 }) == 240.0
+}
+
+test "cursors at the same second have nothing between them" {
+  nothing = Span { from: 10, to: 10 }
+  expect legs_between(sample(), nothing).is_empty() and legs_cut_by(sample(), nothing).is_empty()
+  expect average(sample(), nothing, :load) is none and moves_an_hour(sample(), nothing) is none
+}
