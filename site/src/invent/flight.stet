@@ -64,12 +64,12 @@ fn highest_between(bay: Bay, left: Int, right: Int) -> Int {
 }
 
 fn Flight.hoist_speed(self) -> Int {
-  if @is_laden { 95 } else { 160 }
+  if @is_laden { 55 } else { 100 }
 }
 
 fn Flight.rise_seconds(self) -> Int { seconds_for(@peak - @from.y, @hoist_speed()) }
 
-fn Flight.run_seconds(self) -> Int { seconds_for((@to.x - @from.x).abs(), 210) }
+fn Flight.run_seconds(self) -> Int { seconds_for((@to.x - @from.x).abs(), 140) }
 
 fn Flight.drop_seconds(self) -> Int { seconds_for(@peak - @to.y, @hoist_speed()) }
 
@@ -81,7 +81,7 @@ fn seconds_for(distance: Int, speed: Int) -> Int {
 fn Flight.path(self) -> List<Point> {
   (rise, run, drop) = (@rise_seconds(), @run_seconds(), @drop_seconds())
   run_start = rise - @early_run
-  drop_start = run_start + run - @early_drop
+  drop_start = max(rise, run_start + run - @early_drop)
   seconds = max(rise, max(run_start + run, drop_start + drop))
   List.filled_by(seconds, n => Point {
     x: @from.x + eased(@to.x - @from.x, n + 1 - run_start, run),

@@ -24,3 +24,9 @@ test "the trolley and the hoist run together where there's room" {
   path = fly(empty, Point { x: -900, y: 390 }, Point { x: 3000, y: 2000 }, true)
   expect path.any(point => -800 < point.x and point.y < 1900)
 }
+
+test "a hook that comes back to the same place is lifted clear in between" {
+  empty = Bay { stacks: List.filled(row_count, List<Int>()) }
+  truck = Point { x: -900, y: 390 }
+  expect fly(empty, truck, truck, false).any(point => point.y > lowest_travel)
+}

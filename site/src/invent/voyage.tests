@@ -1,0 +1,57 @@
+import ../rules/legs { Kind }
+import ../rules/shift { Shift }
+import ../rules/span { Span }
+
+fn true_kind(lift: Lift) -> Kind {
+  match (lift.job.from, lift.job.to) {
+    (:lane(_), :slot(_, _)) => :load
+    (:slot(_, _), :lane(_)) => :unload
+    (:slot(_, _), :slot(_, _)) => :reshuffle
+    (:lane(_), :lane(_)) => :quay_shift
+  }
+}
+
+fn was_heard_whole(voyage: Voyage, lift: Lift) -> Bool {
+  voyage.log[lift.span.from - 1..lift.span.to + 1].all(entry => entry is not none)
+}
+
+test "the complete moves found in the signals are just the lifts that were heard whole" {
+  voyage = invent(each(1, 2, 3, 4, 5, 6, 999_999))
+  found = Shift(voyage.log).legs.filter(leg => leg.kind.is_move and leg.kind.is_complete)
+  heard = voyage.lifts.filter(lift => was_heard_whole(voyage, lift))
+  expect found.map(leg => (leg.span, leg.kind)) == heard.map(lift => (lift.span, true_kind(lift)))
+  expect 120 < heard.size < voyage.lifts.size
+}
+
+test "no move, even an incomplete one, joins two boxes" {
+  voyage = invent(each(1..=6))
+  for leg in Shift(voyage.log).legs {
+    if leg.kind.is_move {
+      expect voyage.lifts.count(lift => lift.span.overlaps(leg.span)) == 1
+    }
+  }
+}
+
+test "the hook is never said to wait while it's landed on a truck" {
+  shift = Shift(invent(each(1..=3)).log)
+  for second, activity in shift.activities {
+    if activity == :waiting_for_truck { expect shift.log[second]?.hoist == 810 }
+  }
+}
+
+test "a box leaves the bay when it's gripped, and is in the bay once it's released" {
+  voyage = invent(2)
+  lift = voyage.lifts.first_where(it => true_kind(it) == :reshuffle) else panic("none was made")
+  Span { from, to } = lift.span
+  before = boxes_aboard(voyage, from - 1)
+  expect [from, to - 1, to].map(second => before - boxes_aboard(voyage, second)) == [1, 1, 0]
+  expect voyage.paint_on_hook(from) == lift.job.paint and voyage.paint_on_hook(to) is none
+}
+
+fn boxes_aboard(voyage: Voyage, second: Int) -> Int {
+  voyage.bay_at(second).stacks.sum(stack => stack.size)
+}
+
+test "a number always gives the same ship" {
+  expect invent(7) == invent(7) and invent(7).log != invent(8).log
+}
