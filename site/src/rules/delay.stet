@@ -1,0 +1,71 @@
+// Compares a shift with its plan, to say why the ship left late.
+import ./activities { Activity }
+import ./span { Span }
+
+// The plan allows each cause so many seconds for every box that's booked, and so many for the
+// shift.
+pub table Cause | each_box: Int | each_shift: Int {
+  trucks        | 6             | 0
+  reshuffles    | 0             | 0
+  stoppages     | 0             | 1200
+  travel        | 93            | 0
+  unknown       | 0             | 0
+}
+
+pub table cause_of(activity: Activity) -> Cause {
+  :waiting_for_truck                        => :trucks
+  :reshuffling or :shifting_on_quay         => :reshuffles
+  :standing_still                           => :stoppages
+  :loading or :unloading or :swinging_empty => :travel
+  :carrying_unclassified or :no_signal      => :unknown
+}
+
+// The second of the shift at which the last box should have been aboard.
+pub fn due(boxes_booked: Size) -> Int { Cause.all.sum(cause => allowance(cause, boxes_booked)) }
+
+fn allowance(cause: Cause, boxes_booked: Size) -> Int {
+  cause.each_box * boxes_booked + cause.each_shift
+}
+
+pub data Overrun { cause: Cause, planned: Int, actual: Int }
+
+// This is negative if the cause took less time than the plan allowed.
+pub fn Overrun.seconds(self) -> Int { @actual - @planned }
+
+// The result has each cause, with the one that cost the most first.
+pub fn overruns(seconds: [Activity], boxes_booked: Size) -> List<Overrun> {
+  claim is_permutation(result.map(overrun => overrun.cause), Cause.all)
+  claim every overrun in result {
+    overrun.actual == seconds.count(activity => cause_of(activity) == overrun.cause)
+  }
+
+  claim every i in 1..result.size { result[i - 1].seconds() >= result[i].seconds() }
+
+  // Together they explain the whole delay, to the second.
+  claim result.sum(overrun => overrun.seconds()) == seconds.size - due(boxes_booked)
+
+  var found =
+    Cause.all.map(cause => Overrun { cause, planned: allowance(cause, boxes_booked), actual: 0 })
+  for activity in seconds { found[Int(cause_of(activity))].actual += 1 }
+  found.sorted_by(overrun => -overrun.seconds())
+}
+
+// The span of this length that lost the most to a cause. A short loss fits in many such spans, so
+// this takes the middle one of the first that tie, which shows what led up to it and what followed.
+pub fn worst_stretch(seconds: [Activity], cause: Cause, length: Size) -> Span {
+  if seconds.size <= length { return Span { from: 0, to: seconds.size } }
+  var lost = seconds[..length].count(activity => cause_of(activity) == cause)
+  var most = lost, first_best = 0, last_best = 0
+  for from in 1..=seconds.size - length {
+    if cause_of(seconds[from - 1]) == cause { lost -= 1 }
+    if cause_of(seconds[from + length - 1]) == cause { lost += 1 }
+    if lost > most {
+      (most, first_best, last_best) = (lost, from, from)
+    } else if lost == most and last_best == from - 1 {
+      last_best = from
+    }
+  }
+
+  start = (first_best + last_best) / 2
+  Span { from: start, to: start + length }
+}
