@@ -1,0 +1,41 @@
+.verdict {
+  display: flex;
+  flex-wrap: wrap;
+  align-items: center;
+  gap: 10px 24px;
+}
+
+hgroup { flex: 1 1 auto; margin: 0 }
+h2 { margin: 0; font-size: clamp(1.35rem, 2.1vw, 2rem); line-height: 1.15; letter-spacing: -0.02em }
+h2 em { color: var(--primary-text); font-style: normal; white-space: nowrap }
+p { margin: 4px 0 0; color: var(--muted-foreground) }
+
+ol {
+  display: grid;
+  flex: 1 1 44rem;
+  grid-template-columns: repeat(auto-fit, minmax(7.5rem, 1fr));
+  gap: 6px;
+  margin: 0;
+  padding: 0;
+  list-style: none;
+}
+
+li { margin: 0 }
+
+.cause {
+  display: grid;
+  justify-content: stretch;
+  justify-items: start;
+  gap: 0;
+  width: 100%;
+  padding: 6px 10px 8px;
+  border: 1px solid var(--border);
+  border-radius: var(--radius);
+  background: var(--card);
+  color: var(--muted-foreground);
+  font-size: 0.9rem;
+  white-space: nowrap;
+}
+
+.cause strong { color: var(--foreground); font-size: 1.15rem }
+.bar { min-width: 4px; height: 4px; margin-top: 3px; border-radius: 2px; background: var(--tone) }

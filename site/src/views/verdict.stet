@@ -1,0 +1,40 @@
+// Says how late the ship left, and what the delay was made of.
+import ../rules/delay { Overrun }
+import ../ship
+import ../words
+
+pub view Verdict() {
+  live finished = ship.worked.log.size
+
+  <section class="verdict" aria-label="The delay">
+    <hgroup>
+      <h2>"{ship.call.name} left " <em>{words.lateness(@finished - ship.due)}</em></h2>
+      <p>
+        "{ship.call.boxes_booked} boxes from {words.clock_minute(0)}, "
+        "due at {words.clock(ship.due)}, done at {words.clock(@finished)}"
+      </p>
+    </hgroup>
+    <ol aria-label="Time over the plan, by cause">
+      for overrun in ship.overruns key overrun.cause {
+        <li><CauseCard overrun={overrun} largest={ship.overruns[0].seconds()}/></li>
+      }
+    </ol>
+  </section>
+}
+
+view CauseCard(overrun: Overrun, largest: Int) {
+  live cause = overrun.cause
+  live percent = 100 * max(overrun.seconds(), 0) / max(largest, 1)
+  live against_plan =
+    "{words.duration(overrun.actual)}, against {words.duration(overrun.planned)} planned."
+
+  <div
+    class="cause"
+    data-tone={@cause.name}
+    data-tip="{words.cause_meaning(@cause)} That took {@against_plan}"
+  >
+    <span>{words.cause_label(@cause)}</span>
+    <strong>{words.signed_duration(overrun.seconds())}</strong>
+    <span class="bar" style.width="{@percent}%"></span>
+  </div>
+}

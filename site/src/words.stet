@@ -1,0 +1,48 @@
+// How the page writes times, and what it calls things.
+import ./rules/delay { Cause }
+
+const shift_starts_at = 22 * 3600
+
+// The time of day at this second of the shift, as in "23:05:09".
+pub fn clock(second: Int) -> Text { "{clock_minute(second)}:{(second % 60).zero_pad(2)}" }
+
+pub fn clock_minute(second: Int) -> Text {
+  minutes = (shift_starts_at + second) / 60
+  "{(minutes / 60 % 24).zero_pad(2)}:{(minutes % 60).zero_pad(2)}"
+}
+
+// Nothing is rounded, so that the times on the page add up.
+pub fn duration(seconds: Int) -> Text {
+  (hours, minutes, rest) = (seconds / 3600, seconds / 60 % 60, (seconds % 60).zero_pad(2))
+  if hours > 0 { return "{hours}h {minutes.zero_pad(2)}m {rest}s" }
+  if minutes > 0 { "{minutes}m {rest}s" } else { "{seconds}s" }
+}
+
+pub fn signed_duration(seconds: Int) -> Text {
+  if seconds < 0 { "−{duration(-seconds)}" } else { "+{duration(seconds)}" }
+}
+
+pub fn lateness(seconds: Int) -> Text {
+  if seconds > 0 { "{duration(seconds)} late" } else { "on time" }
+}
+
+pub table cause_label(cause: Cause) -> Str {
+  :trucks     => "Truck waits"
+  :reshuffles => "Reshuffles"
+  :stoppages  => "Stoppages"
+  :travel     => "Crane travel"
+  :unknown    => "Lost signals"
+}
+
+pub table cause_meaning(cause: Cause) -> Str {
+  :trucks     => "The hook stood still over the truck lanes."
+  :reshuffles => "A box was moved within the ship, or from truck to truck."
+  :stoppages  => "The hook stood still away from the lanes, as for a break, a jam or high wind."
+  :travel     => "Loading, unloading and every empty swing, including those between reshuffles."
+  :unknown    => "There was no signal, or a box was carried in an incomplete move."
+}
+
+expect clock(0) == "22:00:00" and clock(7199) == "23:59:59" and clock(7265) == "00:01:05"
+expect [0, 59, 60, 3599, 3605].map(duration) == ["0s", "59s", "1m 00s", "59m 59s", "1h 00m 05s"]
+expect signed_duration(-61) == "−1m 01s" and signed_duration(0) == "+0s"
+expect lateness(1) == "1s late" and lateness(0) == "on time" and lateness(-9) == "on time"
