@@ -2,16 +2,16 @@
 
 @palette { color: #f5b13d; gray: cool }
 
-/* It's a night shift, so the page is always dark. */
+/* It's a night shift, so the page is dark on every screen. The light colors are for paper. */
 :root {
-  --background: #0b1220;
-  --card: #121c2f;
-  --popover: #1a2740;
-  --muted: #18243b;
-  --secondary: #1f2d48;
-  --accent: #283a5c;
-  --border: #24334f;
-  --well: #0c1526;
+  --background: light-dark(#fff, #0b1220);
+  --card: light-dark(#fff, #121c2f);
+  --popover: light-dark(#fff, #1a2740);
+  --muted: light-dark(#f6f7f9, #18243b);
+  --secondary: light-dark(#f0f2f5, #1d2a44);
+  --accent: light-dark(#e5e8ee, #22314d);
+  --border: light-dark(#dde1e8, #24334f);
+  --well: light-dark(#f6f7f9, #0c1526);
   --font-size: 14px;
   --radius: 8px;
   font-variant-numeric: tabular-nums;
@@ -38,6 +38,21 @@
   border-radius: 2px;
   background: var(--tone);
 }
+
+.panel {
+  min-width: 0;
+  margin: 0;
+  padding: 8px 14px 12px;
+  border: 1px solid var(--border);
+  border-radius: 12px;
+  background: var(--card);
+
+  > header { display: flex; flex-wrap: wrap; align-items: center; gap: 4px 12px; min-height: 30px }
+  > header h2 { margin: 0; font-size: 1rem }
+  > header p { flex: 1; margin: 0; color: var(--muted-foreground) }
+}
+
+.buttons { display: flex; flex-wrap: wrap; align-items: center; gap: 2px }
 
 .page {
   display: grid;

@@ -2,14 +2,24 @@ import icons { Icon }
 import widgets/tooltips
 import ./invent/voyage { ShipNumber }
 import ./ship
+import ./viewing { study }
+import ./views/strip { Strip }
 import ./views/verdict { Verdict }
 
 view Page() {
   <main class="page">
     <Masthead/>
-    <Verdict/>
+    <Desk key={ship.number}/>
     <tooltips.Tooltips/>
   </main>
+}
+
+// This starts over for each ship.
+view Desk() {
+  live desk = study(ship.worked)
+
+  <Verdict/>
+  <Strip desk={@desk}/>
 }
 
 view Masthead() {

@@ -1,5 +1,6 @@
 // How the page writes times, and what it calls things.
 import ./rules/delay { Cause }
+import ./rules/legs { Kind }
 
 const shift_starts_at = 22 * 3600
 
@@ -24,6 +25,16 @@ pub fn signed_duration(seconds: Int) -> Text {
 
 pub fn lateness(seconds: Int) -> Text {
   if seconds > 0 { "{duration(seconds)} late" } else { "on time" }
+}
+
+pub table kind_label(kind: Kind) -> Str {
+  :load             => "Load"
+  :unload           => "Unload"
+  :reshuffle        => "Reshuffle"
+  :quay_shift       => "Truck to truck"
+  :incomplete_move  => "Incomplete move"
+  :empty_swing      => "Empty swing"
+  :incomplete_swing => "Incomplete swing"
 }
 
 pub table cause_label(cause: Cause) -> Str {

@@ -1,0 +1,26 @@
+// Helpers with which page tests read the page back.
+import test_tabs { BrowserTab, css }
+
+pub fn text_of(tab: BrowserTab, selector: Str) -> Text { tab.texts(css(selector)).join(" | ") }
+
+pub fn attribute_of(tab: BrowserTab, selector: Str, name: Str) -> Text {
+  tab.attribute(css(selector), name) else panic("{selector} has no {name}")
+}
+
+pub fn number_in(text: Str) -> F64 { text.to_float() else panic("{text} isn't a number") }
+
+// The corners of a path that has only M and L commands.
+pub fn corners_of(path: Str) -> List<(F64, F64)> {
+  var corners = List<(F64, F64)>()
+  for corner in path.replace("M", "L").split('L') {
+    if corner.cut(' ') is (x, some(y)) { corners.push((number_in(x), number_in(y))) }
+  }
+
+  corners
+}
+
+// Moves the pointer to a fraction of the way across an element.
+pub fn point_across(tab: BrowserTab, selector: Str, fraction: F64) {
+  box = tab.bounding_box(css(selector))
+  tab.point_at(css(selector), fraction * box.width, box.height / 2.0)
+}
