@@ -8,8 +8,8 @@
   --card: light-dark(#fff, #121c2f);
   --popover: light-dark(#fff, #1a2740);
   --muted: light-dark(#f6f7f9, #18243b);
-  --secondary: light-dark(#f0f2f5, #1d2a44);
-  --accent: light-dark(#e5e8ee, #22314d);
+  --secondary: light-dark(#f0f2f5, #1b2841);
+  --accent: light-dark(#e5e8ee, #1f2d48);
   --border: light-dark(#dde1e8, #24334f);
   --well: light-dark(#f6f7f9, #0c1526);
   --font-size: 14px;
@@ -51,6 +51,9 @@
   > header h2 { margin: 0; font-size: 1rem }
   > header p { flex: 1; margin: 0; color: var(--muted-foreground) }
 }
+
+.panels { display: grid; grid-template-columns: minmax(0, 1fr); gap: 12px }
+@media (width >= 1100px) { .panels { grid-template-columns: repeat(2, minmax(0, 1fr)) } }
 
 .buttons { display: flex; flex-wrap: wrap; align-items: center; gap: 2px }
 

@@ -1,7 +1,10 @@
 import icons { Icon }
 import widgets/tooltips
 import ./invent/voyage { ShipNumber }
+import ./rules/delay { Cause }
 import ./ship
+import ./cursors { cursors_at, span_between }
+import ./views/totals { Totals }
 import ./viewing { study }
 import ./views/strip { Strip }
 import ./views/verdict { Verdict }
@@ -16,10 +19,21 @@ view Page() {
 
 // This starts over for each ship.
 view Desk() {
-  live desk = study(ship.worked)
+  live opening = ship.worst_half_hour(ship.overruns[0].cause)
+  live desk = study(ship.worked, @opening)
+  var cursors = cursors_at(@opening)
 
-  <Verdict/>
-  <Strip desk={@desk}/>
+  fn study_cause(cause: Cause) {
+    worst = ship.worst_half_hour(cause)
+    @cursors = cursors_at(worst)
+    @desk.show(worst)
+  }
+
+  <Verdict on.choose={study_cause(value)}/>
+  <Strip desk={@desk} cursors={edit @cursors}/>
+  <div class="panels">
+    <Totals cursors={span_between(@cursors)}/>
+  </div>
 }
 
 view Masthead() {

@@ -1,5 +1,5 @@
 // Helpers with which page tests read the page back.
-import test_tabs { BrowserTab, css }
+import test_tabs { BrowserTab, css, open_tab, wait }
 
 pub fn text_of(tab: BrowserTab, selector: Str) -> Text { tab.texts(css(selector)).join(" | ") }
 
@@ -23,4 +23,22 @@ pub fn corners_of(path: Str) -> List<(F64, F64)> {
 pub fn point_across(tab: BrowserTab, selector: Str, fraction: F64) {
   box = tab.bounding_box(css(selector))
   tab.point_at(css(selector), fraction * box.width, box.height / 2.0)
+}
+
+// Reads a duration such as "1h 02m 03s".
+pub fn seconds_in(text: Str) -> Int {
+  var seconds = 0
+  for part in text.split(' ') {
+    seconds = seconds * 60 + (part[..part.size - 1].to_int() else panic("{text} isn't a duration"))
+  }
+
+  seconds
+}
+
+pub fn open_with_whole_shift_between_cursors(address: Str) -> BrowserTab {
+  tab = open_tab(address)
+  tab.click("Whole shift")
+  wait(1s)
+  tab.click("Bring cursors here")
+  tab
 }

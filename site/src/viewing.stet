@@ -3,8 +3,8 @@ import ./rules/shift { Shift }
 import ./rules/span { Span }
 import ./rules/viewport { Viewport }
 
-pub helper study(shift: Shift) {
-  pub var viewport = Viewport(Span { from: 0, to: 1800 }, shift.log.size)
+pub helper study(shift: Shift, opening: Span) {
+  pub var viewport = framing(Viewport(opening, shift.log.size), opening)
 
   // Zooms in by `scale`, and brings what was at one position on the strip to another.
   pub fn drag(from_position: F64, to_position: F64, scale: F64) {
@@ -13,5 +13,10 @@ pub helper study(shift: Shift) {
 
   pub fn zoom(scale: F64) { drag(0.5, 0.5, scale) }
 
-  pub fn show_whole_shift() { @viewport = @viewport.around(shift.whole(), 0) }
+  pub fn show(span: Span) { @viewport = framing(@viewport, span) }
+}
+
+// This leaves room on each side, so that a cursor at either end can be grabbed.
+fn framing(viewport: Viewport, span: Span) -> Viewport {
+  viewport.around(span, span.seconds() / 12)
 }

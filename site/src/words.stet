@@ -1,4 +1,5 @@
 // How the page writes times, and what it calls things.
+import ./rules/activities { Activity }
 import ./rules/delay { Cause }
 import ./rules/legs { Kind }
 
@@ -25,6 +26,28 @@ pub fn signed_duration(seconds: Int) -> Text {
 
 pub fn lateness(seconds: Int) -> Text {
   if seconds > 0 { "{duration(seconds)} late" } else { "on time" }
+}
+
+// As in "1 move and 1 swing".
+pub fn legs_counted(kinds: [Kind]) -> Text {
+  moves = kinds.count(kind => kind.is_move)
+  swings = kinds.size - moves
+  var parts = List<Text>()
+  if moves > 0 { parts.push(moves.with_noun("move", "moves")) }
+  if swings > 0 { parts.push(swings.with_noun("swing", "swings")) }
+  parts.join(" and ")
+}
+
+pub table activity_label(activity: Activity) -> Str {
+  :loading               => "Loading"
+  :unloading             => "Unloading"
+  :reshuffling           => "Reshuffling"
+  :shifting_on_quay      => "Truck to truck"
+  :swinging_empty        => "Swinging empty"
+  :waiting_for_truck     => "Waiting for a truck"
+  :standing_still        => "Standing still"
+  :carrying_unclassified => "Incomplete move"
+  :no_signal             => "No signal"
 }
 
 pub table kind_label(kind: Kind) -> Str {
@@ -57,3 +80,5 @@ expect clock(0) == "22:00:00" and clock(7199) == "23:59:59" and clock(7265) == "
 expect [0, 59, 60, 3599, 3605].map(duration) == ["0s", "59s", "1m 00s", "59m 59s", "1h 00m 05s"]
 expect signed_duration(-61) == "−1m 01s" and signed_duration(0) == "+0s"
 expect lateness(1) == "1s late" and lateness(0) == "on time" and lateness(-9) == "on time"
+expect legs_counted([:load, :empty_swing]) == "1 move and 1 swing"
+expect legs_counted([:load, :incomplete_move]) == "2 moves"

@@ -87,9 +87,16 @@ fn rounded_mean(total: Int, count: Int) -> Int {
   (2 * total + count).floor_div(2 * count)
 }
 
+pub fn complete_moves(shift: Shift, cursors: Span) -> Int {
+  claim result == shift.legs.count(
+    leg => cursors.contains(leg.span) and legs.is_seen_whole(shift.log, leg.span, true)
+  )
+
+  shift.legs.count(leg => cursors.contains(leg.span) and leg.kind.is_move and leg.kind.is_complete)
+}
+
 // How many complete moves the crane made in an hour, at the pace that it kept between the cursors.
 pub fn moves_an_hour(shift: Shift, cursors: Span) -> F64? {
   if cursors.seconds() == 0 { return none }
-  moves = legs_between(shift, cursors).count(leg => leg.kind.is_move and leg.kind.is_complete)
-  F64(moves) * 3600.0 / F64(cursors.seconds())
+  F64(complete_moves(shift, cursors)) * 3600.0 / F64(cursors.seconds())
 }

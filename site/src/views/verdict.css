@@ -39,3 +39,4 @@ li { margin: 0 }
 
 .cause strong { color: var(--foreground); font-size: 1.15rem }
 .bar { min-width: 4px; height: 4px; margin-top: 3px; border-radius: 2px; background: var(--tone) }
+.cause:hover { border-color: var(--tone) }

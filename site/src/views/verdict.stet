@@ -1,9 +1,9 @@
 // Says how late the ship left, and what the delay was made of.
-import ../rules/delay { Overrun }
+import ../rules/delay { Cause, Overrun }
 import ../ship
 import ../words
 
-pub view Verdict() {
+pub view Verdict(on.choose: Cause) {
   live finished = ship.worked.log.size
 
   <section class="verdict" aria-label="The delay">
@@ -16,25 +16,32 @@ pub view Verdict() {
     </hgroup>
     <ol aria-label="Time over the plan, by cause">
       for overrun in ship.overruns key overrun.cause {
-        <li><CauseCard overrun={overrun} largest={ship.overruns[0].seconds()}/></li>
+        <li>
+          <CauseCard
+            overrun={overrun}
+            largest={ship.overruns[0].seconds()}
+            on.click={on.choose(overrun.cause)}
+          />
+        </li>
       }
     </ol>
   </section>
 }
 
-view CauseCard(overrun: Overrun, largest: Int) {
+view CauseCard(overrun: Overrun, largest: Int, ...button) {
   live cause = overrun.cause
   live percent = 100 * max(overrun.seconds(), 0) / max(largest, 1)
   live against_plan =
     "{words.duration(overrun.actual)}, against {words.duration(overrun.planned)} planned."
 
-  <div
-    class="cause"
+  <button
+    class="cause plain"
     data-tone={@cause.name}
-    data-tip="{words.cause_meaning(@cause)} That took {@against_plan}"
+    data-tip="{words.cause_meaning(@cause)} That took {@against_plan} Click for its worst half hour."
+    ...
   >
     <span>{words.cause_label(@cause)}</span>
     <strong>{words.signed_duration(overrun.seconds())}</strong>
     <span class="bar" style.width="{@percent}%"></span>
-  </div>
+  </button>
 }

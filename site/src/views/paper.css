@@ -1,0 +1,36 @@
+.paper { position: relative; cursor: grab; touch-action: pan-y; user-select: none }
+.paper:active { cursor: grabbing }
+
+.veil {
+  position: absolute;
+  inset-block: 20px 0;
+  background: color-mix(in srgb, var(--card) 45%, transparent);
+  pointer-events: none;
+}
+
+/* The line is two pixels wide, in the middle of a wider strip to grab. */
+.cursor {
+  position: absolute;
+  inset-block: 0;
+  width: 14px;
+  margin-left: -7px;
+  background: linear-gradient(var(--foreground) 0 0) center / 2px 100% no-repeat;
+  cursor: ew-resize;
+  touch-action: none;
+}
+
+.cursor.away { visibility: hidden }
+
+.cursor span {
+  position: absolute;
+  right: 6px;
+  padding: 0 6px;
+  border-radius: 4px;
+  background: var(--foreground);
+  color: var(--background);
+  font-size: 0.75rem;
+  font-weight: 600;
+  line-height: 18px;
+}
+
+.cursor.near-left span { right: auto; left: 6px }

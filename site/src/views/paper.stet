@@ -1,0 +1,112 @@
+// The strip's lanes under the pointer, where it pans, zooms and moves the cursors.
+import extra/gestures
+import ../cursors { Cursors, cursors_on }
+import ../rules/viewport { Viewport }
+import ../viewing { study }
+import ../words
+import ./lanes { Lanes }
+
+// While one cursor is dragged, the other stays at `anchor`, so that they can pass each other.
+data Sweep { pointer_id: Int, anchor: Int, before: Cursors }
+
+pub view Paper(desk: study, edit cursors: Cursors) {
+  var pointers = gestures.Pointers.new()
+  var sweep: Sweep? = none
+
+  fn second_under(event: PointerEvent) -> Int { desk.viewport.second_at(event.x / event.width) }
+
+  fn start_sweep(event: PointerEvent, anchor: Int) {
+    if event.button != 0 or @sweep is not none { return }
+    @sweep = Sweep { pointer_id: event.id, anchor, before: @cursors }
+  }
+
+  fn press(event: PointerEvent) {
+    if event.shift { start_sweep(event, second_under(event)) }
+    if event.button == 0 and @sweep is none { @pointers.press(event) }
+  }
+
+  fn move(event: PointerEvent) {
+    if @sweep is some(sweep) and sweep.pointer_id == event.id {
+      @cursors = cursors_on(sweep.anchor, second_under(event))
+    } else if @pointers.move(event) is some(motion) {
+      follow(motion, event.width)
+    }
+  }
+
+  fn lift(event: PointerEvent) {
+    if @sweep?.pointer_id == event.id { @sweep = none }
+    @pointers.lift(event)
+  }
+
+  fn cancel(event: PointerEvent) {
+    if @sweep is some(sweep) and sweep.pointer_id == event.id {
+      @cursors = sweep.before
+      @sweep = none
+    }
+
+    @pointers.cancel(event)
+  }
+
+  fn follow(motion: gestures.Motion, width: F64) {
+    desk.drag((motion.x - motion.dx) / width, motion.x / width, motion.scale)
+  }
+
+  // A wheel that's only turned up or down is left to scroll the page.
+  fn turn_wheel(event: PointerEvent) {
+    motion = gestures.wheel(event)
+    if motion.scale == 1.0 and motion.dx.abs() <= motion.dy.abs() { return }
+    event.prevent_default()
+    follow(motion, event.width)
+  }
+
+  <div
+    class="paper"
+    role="img"
+    aria-label="The crane's signals, cut into moves"
+    on.pointerdown={press(event)}
+    on.pointermove={move(event)}
+    on.pointerup={lift(event)}
+    on.pointercancel={cancel(event)}
+    on.wheel={turn_wheel(event)}
+  >
+    <Lanes viewport={desk.viewport}/>
+    <Veils viewport={desk.viewport} cursors={@cursors}/>
+    <Cursor
+      class="first"
+      viewport={desk.viewport}
+      second={@cursors.low}
+      on.pointerdown={start_sweep(event, @cursors.high)}
+    />
+    <Cursor
+      class="last"
+      viewport={desk.viewport}
+      second={@cursors.high}
+      on.pointerdown={start_sweep(event, @cursors.low)}
+    />
+  </div>
+}
+
+// Dims what's outside the cursors.
+view Veils(viewport: Viewport, cursors: Cursors) {
+  live left = viewport.position_of(cursors.low).clamp(0.0, 1.0)
+  live right = viewport.position_of(cursors.high).clamp(0.0, 1.0)
+
+  <div class="veil" style.left="0" style.width="{100.0 * @left}%"></div>
+  <div class="veil" style.left="{100.0 * @right}%" style.right="0"></div>
+}
+
+// A cursor that's out of view is only hidden, since removing it would lose a finger that holds it.
+view Cursor(viewport: Viewport, second: Int, ...div) {
+  live position = viewport.position_of(second)
+  live is_in_view = viewport.span().from <= second <= viewport.span().to
+
+  <div
+    class="cursor"
+    class.away={not @is_in_view}
+    class.near-left={@position < 0.5}
+    style.left="{100.0 * @position.clamp(0.0, 1.0)}%"
+    ...
+  >
+    <span>{words.clock(second)}</span>
+  </div>
+}

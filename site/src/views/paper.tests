@@ -1,0 +1,56 @@
+import test_tabs { BrowserTab, css, open_tab, wait }
+import ../reading { point_across, seconds_in, text_of }
+
+with test_tabs
+
+// The page opens with 2,100 seconds in view, and the cursors 150 seconds in from each edge.
+const opening_cursors = "02:00:28 to 02:30:28"
+
+fn cursors_shown(tab: BrowserTab) -> Text { text_of(tab, ".totals header p") }
+
+fn seconds_between(tab: BrowserTab) -> Int { seconds_in(tab.texts(css(".figures dd"))[0]) }
+
+test "a cursor is dragged without moving the strip, and can pass the other" {
+  tab = open_tab("/")
+  tab.hover(css(".cursor.first"))
+  tab.pointer_down()
+  point_across(tab, ".paper", 0.5)
+  expect (seconds_between(tab) - 900).abs() <= 2 and cursors_shown(tab).ends_with("02:30:28")
+  point_across(tab, ".paper", 1.01)
+  tab.pointer_up()
+  point_across(tab, ".paper", 0.3)
+  expect cursors_shown(tab) == "02:30:28 to 02:32:58"
+  expect text_of(tab, ".cursor") == "02:30:28 | 02:32:58"
+  expect text_of(tab, ".strip h2") == "01:57:58 to 02:32:58"
+}
+
+test "dragging with Shift sets both cursors" {
+  tab = open_tab("/")
+  tab.key_down("shift")
+  point_across(tab, ".paper", 0.6)
+  tab.pointer_down()
+  point_across(tab, ".paper", 0.4)
+  tab.pointer_up()
+  expect (seconds_between(tab) - 420).abs() <= 2
+}
+
+test "a cursor goes back if the touch that's dragging it is interrupted" {
+  tab = open_tab("/")
+  tab.finger_down(css(".cursor.last"), 7, 100)
+  tab.finger_move(css(".paper"), 500, 100)
+  expect cursors_shown(tab) != opening_cursors
+  tab.cancel_touch()
+  expect cursors_shown(tab) == opening_cursors
+}
+
+test "cursors that are out of view can be returned to, or fetched" {
+  tab = open_tab("/")
+  tab.click("Zoom in")
+  expect not tab.is_visible(css(".cursor"))
+  tab.click("Go to cursors")
+  wait(1s)
+  expect text_of(tab, ".cursor") == "02:00:28 | 02:30:28"
+  tab.click("Zoom in")
+  tab.click("Bring cursors here")
+  expect text_of(tab, ".cursor") == "02:06:43 | 02:24:13"
+}

@@ -1,0 +1,90 @@
+// What happened between the two cursors.
+import fields
+import extra/data_table
+import ../rules/legs { Kind, Leg }
+import ../rules/span { Span }
+import ../rules/totals
+import ../ship
+import ../words
+
+pub view Totals(cursors: Span) {
+  live between = totals.legs_between(ship.worked, cursors)
+
+  <section class="panel totals" aria-label="Between the cursors">
+    <header>
+      <h2>"Between the cursors"</h2>
+      <p>"{words.clock(cursors.from)} to {words.clock(cursors.to)}"</p>
+    </header>
+    if totals.moves_an_hour(ship.worked, cursors) is some(pace) {
+      <dl class="figures">
+        <div><dt>"Time"</dt><dd>{words.duration(cursors.seconds())}</dd></div>
+        <div><dt>"Complete moves"</dt><dd>"{totals.complete_moves(ship.worked, cursors)}"</dd></div>
+        <div><dt>"Moves an hour"</dt><dd>{pace.to_fixed(1)}</dd></div>
+      </dl>
+      <div class="halves">
+        <TimeSpent cursors={cursors}/>
+        <Averages cursors={cursors} between={@between}/>
+      </div>
+      <Footnote cursors={cursors}/>
+    } else {
+      <p class="empty">
+        "The cursors are on the same second. Drag them apart to total the moves between them."
+      </p>
+    }
+  </section>
+}
+
+view TimeSpent(cursors: Span) {
+  live shares = totals.time_spent(ship.worked.activities[cursors.from..cursors.to])
+
+  <ul class="shares" aria-label="Time by activity">
+    for share in @shares key share.activity {
+      <li data-tone={share.activity.name} class.nothing={share.seconds == 0}>
+        <span
+          class="bar"
+          style.width="{100.0 * F64(share.seconds) / F64(max(cursors.seconds(), 1))}%"
+        ></span>
+        <span><i class="swatch"></i>{words.activity_label(share.activity)}</span>
+        <span>{words.duration(share.seconds)}</span>
+      </li>
+    }
+  </ul>
+}
+
+data Tally { kind: Text, count: Int, average: Text, waiting: Text }
+
+Tally is fields.Fields
+
+fn tally(kind: Kind, cursors: Span, between: [Leg]) -> Tally {
+  mean = totals.average(ship.worked, cursors, kind)
+  Tally {
+    kind: words.kind_label(kind),
+    count: between.count(leg => leg.kind == kind),
+    average: mean.map(it => words.duration(it.duration)) else "–",
+    waiting: mean.map(it => words.duration(it.waiting)) else "–",
+  }
+}
+
+view Averages(cursors: Span, between: List<Leg>) {
+  live columns = [
+    data_table.column("kind", "Kind", sortable: false),
+    data_table.column("count", "No.", sortable: false, numeric: true),
+    data_table.column("average", "Average", sortable: false, numeric: true),
+    data_table.column("waiting", "Avg. wait", sortable: false, numeric: true),
+  ]
+  live tallies = Kind.all.map(kind => tally(kind, cursors, between))
+  live table = data_table.table(@tallies, row => row.kind, @columns)
+
+  <data_table.Table table={@table} label="Averages" cards={false} class="averages"/>
+}
+
+view Footnote(cursors: Span) {
+  live cut = totals.legs_cut_by(ship.worked, cursors).map(leg => leg.kind)
+
+  <p class="footnote">
+    "Averages leave out what's incomplete."
+    if not @cut.is_empty() {
+      " The cursors cut {words.legs_counted(@cut)}, counted only as time."
+    }
+  </p>
+}
