@@ -42,7 +42,7 @@
 .panel {
   min-width: 0;
   margin: 0;
-  padding: 8px 14px 12px;
+  padding: 8px 18px 12px;
   border: 1px solid var(--border);
   border-radius: 12px;
   background: var(--card);

@@ -13,6 +13,8 @@ pub helper study(shift: Shift, opening: Span) {
 
   pub fn zoom(scale: F64) { drag(0.5, 0.5, scale) }
 
+  pub fn center_on(second: Int) { @viewport = @viewport.centered_on(second) }
+
   pub fn show(span: Span) { @viewport = framing(@viewport, span) }
 }
 

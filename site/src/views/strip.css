@@ -1,1 +1,1 @@
-.chart { display: grid; grid-template-columns: 52px minmax(0, 1fr) }
+.chart { display: grid; grid-template-columns: 60px minmax(0, 1fr) }

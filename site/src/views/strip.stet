@@ -5,6 +5,7 @@ import ../ship
 import ../words
 import ../cursors { Cursors, cursors_at, span_between }
 import ./lanes { LaneNames }
+import ./overview { Overview }
 import ./paper { Paper }
 
 pub view Strip(desk: study, edit cursors: Cursors) {
@@ -20,6 +21,7 @@ pub view Strip(desk: study, edit cursors: Cursors) {
       <LaneNames/>
       <Paper desk={desk} cursors={edit @cursors}/>
     </div>
+    <Overview desk={desk} cursors={edit @cursors}/>
   </section>
 }
 

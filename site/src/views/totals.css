@@ -30,7 +30,7 @@
   background: color-mix(in srgb, var(--tone) 30%, transparent);
 }
 
-.averages { --background: var(--card); font-size: 0.9rem }
+.averages { --row-background: var(--card); --background: var(--card); font-size: 0.9rem }
 .averages :global(table) { height: 100%; font-size: inherit }
 .averages :global(th), .averages :global(td) { height: auto; padding: 2px 8px; white-space: nowrap }
 
