@@ -6,6 +6,7 @@ import ./ship
 import ./cursors { cursors_at, span_between }
 import ./views/totals { Totals }
 import ./viewing { study }
+import ./views/closeup { Closeup }
 import ./views/strip { Strip }
 import ./views/verdict { Verdict }
 
@@ -19,19 +20,20 @@ view Page() {
 
 // This starts over for each ship.
 view Desk() {
-  live opening = ship.worst_half_hour(ship.overruns[0].cause)
-  live desk = study(ship.worked, @opening)
-  var cursors = cursors_at(@opening)
+  live main_cause = ship.overruns[0].cause
+  live desk = study(ship.worked, @main_cause)
+  var cursors = cursors_at(delay.worst_half_hour(ship.worked, @main_cause))
 
   fn study_cause(cause: Cause) {
-    worst = ship.worst_half_hour(cause)
+    worst = delay.worst_half_hour(ship.worked, cause)
     @cursors = cursors_at(worst)
-    @desk.show(worst)
+    @desk.show_worst(cause, worst)
   }
 
   <Verdict on.choose={study_cause(value)}/>
   <Strip desk={@desk} cursors={edit @cursors}/>
   <div class="panels">
+    <Closeup desk={@desk}/>
     <Totals cursors={span_between(@cursors)}/>
   </div>
 }

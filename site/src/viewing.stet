@@ -1,14 +1,26 @@
-// What the planner is looking at in one shift.
+// What the planner is looking at in one shift: a part of the strip, and one leg of it in close-up.
+import ./rules/delay { Cause }
 import ./rules/shift { Shift }
 import ./rules/span { Span }
 import ./rules/viewport { Viewport }
 
-pub helper study(shift: Shift, opening: Span) {
-  pub var viewport = framing(Viewport(opening, shift.log.size), opening)
+// Zooming in to this many seconds or fewer chooses the leg that's being zoomed in on.
+const close_enough = 300.0
+
+// A study opens on the worst that came of `main_cause`.
+pub helper study(shift: Shift, main_cause: Cause) {
+  live opening = delay.worst_half_hour(shift, main_cause)
+
+  pub var viewport = framing(Viewport(@opening, shift.log.size), @opening)
+  pub var chosen: Size = delay.worst_leg(shift, main_cause, @opening)
+  pub live leg = shift.legs[@chosen]
 
   // Zooms in by `scale`, and brings what was at one position on the strip to another.
   pub fn drag(from_position: F64, to_position: F64, scale: F64) {
     @viewport = @viewport.moved(from_position, to_position, scale)
+    if scale > 1.0 and @viewport.seconds() <= close_enough {
+      @chosen = shift.leg_nearest(@viewport.second_at(to_position))
+    }
   }
 
   pub fn zoom(scale: F64) { drag(0.5, 0.5, scale) }
@@ -16,6 +28,21 @@ pub helper study(shift: Shift, opening: Span) {
   pub fn center_on(second: Int) { @viewport = @viewport.centered_on(second) }
 
   pub fn show(span: Span) { @viewport = framing(@viewport, span) }
+
+  pub fn show_worst(cause: Cause, stretch: Span) {
+    @chosen = delay.worst_leg(shift, cause, stretch)
+    show(stretch)
+  }
+
+  // The margin is enough to show, and to click, the legs on each side.
+  pub fn zoom_into(index: Size) {
+    @chosen = index
+    @viewport = @viewport.around(@leg.span, 60 + @leg.span.seconds() / 8)
+  }
+
+  pub fn step(by: Int) {
+    if 0 <= @chosen + by < shift.legs.size { zoom_into(@chosen + by) }
+  }
 }
 
 // This leaves room on each side, so that a cursor at either end can be grabbed.

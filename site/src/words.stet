@@ -1,7 +1,7 @@
 // How the page writes times, and what it calls things.
 import ./rules/activities { Activity }
 import ./rules/delay { Cause }
-import ./rules/legs { Kind }
+import ./rules/legs { Kind, Leg }
 
 const shift_starts_at = 22 * 3600
 
@@ -22,6 +22,12 @@ pub fn duration(seconds: Int) -> Text {
 
 pub fn signed_duration(seconds: Int) -> Text {
   if seconds < 0 { "−{duration(-seconds)}" } else { "+{duration(seconds)}" }
+}
+
+// An incomplete leg may have begun before it was heard, or gone on afterward.
+pub fn leg_duration(leg: Leg) -> Text {
+  time = duration(leg.span.seconds())
+  if leg.kind.is_complete { time } else { "at least {time}" }
 }
 
 pub fn lateness(seconds: Int) -> Text {

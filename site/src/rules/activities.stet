@@ -21,6 +21,8 @@ pub type Activity =
   | carrying_unclassified
   | no_signal
 
+pub fn Activity.is_standstill(self) -> Bool { self is :waiting_for_truck | :standing_still }
+
 // What the crane is doing while the hook travels in a leg of this kind.
 table travel_in(kind: Kind) -> Activity {
   :load                             => :loading

@@ -1,5 +1,6 @@
 // Compares a shift with its plan, to say why the ship left late.
 import ./activities { Activity }
+import ./shift { Shift }
 import ./span { Span }
 
 // The plan allows each cause so many seconds for every box that's booked, and so many for the
@@ -50,9 +51,27 @@ pub fn overruns(seconds: [Activity], boxes_booked: Size) -> List<Overrun> {
   found.sorted_by(overrun => -overrun.seconds())
 }
 
+pub fn worst_half_hour(shift: Shift, cause: Cause) -> Span {
+  worst_stretch(shift.activities, cause, 1800)
+}
+
+// The position of the leg that lost the most to a cause within a stretch, or failing that, of the
+// one nearest to its middle.
+pub fn worst_leg(shift: Shift, cause: Cause, stretch: Span) -> Size {
+  var worst = shift.leg_nearest(stretch.middle()), most = 0
+  for index, leg in shift.legs {
+    if not leg.span.overlaps(stretch) { continue }
+    inside = shift.activities[max(leg.span.from, stretch.from)..min(leg.span.to, stretch.to)]
+    lost = inside.count(activity => cause_of(activity) == cause)
+    if lost > most { (worst, most) = (index, lost) }
+  }
+
+  worst
+}
+
 // The span of this length that lost the most to a cause. A short loss fits in many such spans, so
 // this takes the middle one of the first that tie, which shows what led up to it and what followed.
-pub fn worst_stretch(seconds: [Activity], cause: Cause, length: Size) -> Span {
+fn worst_stretch(seconds: [Activity], cause: Cause, length: Size) -> Span {
   if seconds.size <= length { return Span { from: 0, to: seconds.size } }
   var lost = seconds[..length].count(activity => cause_of(activity) == cause)
   var most = lost, first_best = 0, last_best = 0

@@ -1,3 +1,5 @@
+import ./sketch { log_of }
+
 fn repeated(parts: [(Activity, Int)]) -> List<Activity> {
   parts.flat_map(((activity, seconds)) => List.filled(seconds, activity))
 }
@@ -29,4 +31,11 @@ test "no stretch lost more than the worst" (seconds: List<Activity>, cause: Caus
   for from in 0..=seconds.size - length {
     expect seconds[from..from + length].count(it => cause_of(it) == cause) <= most
   }
+}
+
+test "the worst leg is judged by its seconds inside the stretch" {
+  shift = Shift(log_of("wwwwwwwwwwwwwwQSsSWWWWWWWWWWq"))
+  expect worst_leg(shift, :trucks, shift.whole()) == 0
+  expect worst_leg(shift, :trucks, Span { from: 5, to: 29 }) == 3
+  expect worst_leg(shift, :stoppages, Span { from: 12, to: 18 }) == 1
 }

@@ -26,3 +26,9 @@ pub fn Shift.new(take log: List<Reading?>) -> Shift {
 }
 
 pub fn Shift.whole(self) -> Span { Span { from: 0, to: @log.size } }
+
+// The position of the leg that has this second, or of the nearest one if it falls in a gap.
+pub fn Shift.leg_nearest(self, second: Int) -> Size {
+  positions = List.filled_by(@legs.size, index => index)
+  positions.min_by(index => @legs[index].span.distance_to(second)) else panic("nothing was heard")
+}

@@ -52,3 +52,9 @@ test "seconds that weren't heard are never guessed to be a wait" {
 test "a wait that was seen counts, even in an incomplete move" {
   expect activities_of(".SWWWWWWWWWWQq") == ".?tttttttttt?e"
 }
+
+test "a second in a gap belongs with the nearer leg" {
+  shift = Shift(log_of("qqQQ....ss"))
+  expect [-5, 1, 2, 3, 5, 6, 8, 99].map(second => shift.leg_nearest(second))
+    == [0, 0, 1, 1, 1, 2, 2, 2]
+}

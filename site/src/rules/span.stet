@@ -7,6 +7,10 @@ pub fn Span.middle(self) -> Size { @from + @seconds() / 2 }
 
 pub fn Span.has(self, second: Int) -> Bool { @from <= second < @to }
 
+pub fn Span.distance_to(self, second: Int) -> Int {
+  max(0, max(@from - second, second - (@to - 1)))
+}
+
 pub fn Span.contains(self, other: Span) -> Bool { @from <= other.from and other.to <= @to }
 
 pub fn Span.overlaps(self, other: Span) -> Bool { max(@from, other.from) < min(@to, other.to) }

@@ -20,7 +20,7 @@
 .names small { color: var(--muted-foreground); font-size: 0.7rem; font-weight: 400 }
 
 svg { display: block; width: 100%; max-width: none }
-div.ruler, div.legs, div.signal { position: relative; overflow: hidden }
+div.ruler, div.legs, div.signal { position: relative; overflow: hidden; isolation: isolate }
 div.signal, svg.lock { background: var(--well) }
 .signal svg { position: absolute; height: 100% }
 
@@ -64,6 +64,8 @@ path[data-tone] { fill: var(--tone) }
 .leg[data-tone^="incomplete"] {
   background-image: repeating-linear-gradient(135deg, #0003 0 3px, transparent 3px 7px);
 }
+
+.leg.chosen { z-index: 1; outline: 2px solid var(--foreground); outline-offset: -2px }
 
 /* A label is left out if it would be cut off. */
 .leg:has(span) { container-type: inline-size }

@@ -23,9 +23,9 @@ pub view LaneNames() {
   </div>
 }
 
-pub view Lanes(viewport: Viewport) {
+pub view Lanes(viewport: Viewport, chosen: Size) {
   <Ruler viewport={viewport}/>
-  <Legs viewport={viewport}/>
+  <Legs viewport={viewport} chosen={chosen}/>
   <Plot class="activities" viewport={viewport}>
     for activity in Activity.all { <Blocks activity={activity}/> }
   </Plot>
@@ -83,14 +83,15 @@ view Ruler(viewport: Viewport) {
   </div>
 }
 
-view Legs(viewport: Viewport) {
+view Legs(viewport: Viewport, chosen: Size) {
   <div class="legs">
-    for leg in ship.worked.legs key leg.span.from {
+    for index, leg in ship.worked.legs key index {
       left = max(viewport.position_of(leg.span.from), 0.0)
       right = min(viewport.position_of(leg.span.to), 1.0)
       if left >= right { continue }
       <div
         class="leg"
+        class.chosen={index == chosen}
         data-tone={leg.kind.name}
         style.left="{100.0 * left}%"
         style.width="{100.0 * (right - left)}%"

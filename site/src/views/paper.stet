@@ -2,6 +2,7 @@
 import extra/gestures
 import ../cursors { Cursors, cursors_on }
 import ../rules/viewport { Viewport }
+import ../ship
 import ../viewing { study }
 import ../words
 import ./lanes { Lanes }
@@ -11,6 +12,7 @@ data Sweep { pointer_id: Int, anchor: Int, before: Cursors }
 
 pub view Paper(desk: study, edit cursors: Cursors) {
   var pointers = gestures.Pointers.new()
+  var taps = gestures.Taps.new()
   var sweep: Sweep? = none
 
   fn second_under(event: PointerEvent) -> Int { desk.viewport.second_at(event.x / event.width) }
@@ -35,7 +37,11 @@ pub view Paper(desk: study, edit cursors: Cursors) {
 
   fn lift(event: PointerEvent) {
     if @sweep?.pointer_id == event.id { @sweep = none }
-    @pointers.lift(event)
+
+    // The strip has moved by the second half of a double click, which would land on another leg.
+    if @pointers.lift(event) and not @taps.is_double(event) {
+      desk.zoom_into(ship.worked.leg_nearest(second_under(event)))
+    }
   }
 
   fn cancel(event: PointerEvent) {
@@ -69,7 +75,7 @@ pub view Paper(desk: study, edit cursors: Cursors) {
     on.pointercancel={cancel(event)}
     on.wheel={turn_wheel(event)}
   >
-    <Lanes viewport={desk.viewport}/>
+    <Lanes viewport={desk.viewport} chosen={desk.chosen}/>
     <Veils viewport={desk.viewport} cursors={@cursors}/>
     <Cursor
       class="first"

@@ -14,7 +14,7 @@ pub view Strip(desk: study, edit cursors: Cursors) {
   <section class="panel strip" id="strip" aria-label="The strip">
     <header>
       <h2>"{words.clock(@shown.from)} to {words.clock(@shown.to)}"</h2>
-      <p>"Drag to pan. Pinch or Ctrl+scroll to zoom."</p>
+      <p>"Click a move to zoom into it. Drag to pan."</p>
       <Tools desk={desk} cursors={edit @cursors}/>
     </header>
     <div class="chart">

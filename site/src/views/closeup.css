@@ -1,0 +1,2 @@
+.closeup { display: flex; flex-direction: column; gap: 4px }
+.kind { color: var(--foreground) }

@@ -1,0 +1,42 @@
+// The leg that's been chosen, in words and as a picture.
+import icons { Icon }
+import ../captions
+import ../ship
+import ../viewing { study }
+import ../words
+import ./scene { Scene }
+
+pub view Closeup(desk: study) {
+  live leg = desk.leg
+
+  <section class="panel closeup" aria-label="The chosen move">
+    <header>
+      <h2>{captions.name(ship.worked.legs, desk.chosen)}</h2>
+      <p>
+        <span class="kind" data-tone={@leg.kind.name}>
+          <i class="swatch"></i>{words.kind_label(@leg.kind)}
+        </span>
+        " · {captions.route(ship.worked.log, @leg)} · {words.leg_duration(@leg)}"
+      </p>
+      <div class="buttons">
+        <button
+          class="ghost small icon"
+          aria-label="Earlier"
+          disabled={desk.chosen == 0}
+          on.click={desk.step(-1)}
+        >
+          <Icon name={icons.chevron_left}/>
+        </button>
+        <button
+          class="ghost small icon"
+          aria-label="Later"
+          disabled={desk.chosen == ship.worked.legs.size - 1}
+          on.click={desk.step(1)}
+        >
+          <Icon name={icons.chevron_right}/>
+        </button>
+      </div>
+    </header>
+    <Scene leg={@leg} second={@leg.span.middle()}/>
+  </section>
+}

@@ -1,0 +1,79 @@
+import test_tabs { BrowserTab, css, open_tab, wait }
+import ../invent/voyage
+import ../reading { attribute_of, corners_of, point_across, text_of }
+
+with test_tabs
+
+fn heading(tab: BrowserTab) -> Text { text_of(tab, ".closeup h2, .closeup header p") }
+
+// Move 127 runs from 02:19:23 to 02:20:15, and the strip opens on the 2,100 seconds from 01:57:58.
+const move_127 = "Move 127 | Load · Lane 3 → Row 4 · 52s"
+const across_to_move_127 = 1311.0 / 2100.0
+
+test "the page opens on the longest wait of the worst half hour" {
+  tab = open_tab("/")
+  expect heading(tab) == "Swing 126 | Empty swing · Row 5 → Lane 3 · 3m 38s"
+  expect text_of(tab, ".pause") == "Waited 2m 58s for a truck"
+  expect attribute_of(tab, ".pause", "transform") == "translate(-1900 -810)"
+}
+
+test "clicking a move zooms into it, even with a double click, and leaves the cursors" {
+  tab = open_tab("/")
+  point_across(tab, ".paper", across_to_move_127)
+  if each(false, true) {
+    tab.double_click(css(".paper"))
+  } else {
+    tab.pointer_down()
+    tab.pointer_up()
+  }
+
+  wait(1s)
+  expect heading(tab) == move_127 and text_of(tab, ".leg.chosen") == "Load"
+  expect text_of(tab, ".strip h2") == "02:18:17 to 02:21:21"
+  expect text_of(tab, ".totals header p") == "02:00:28 to 02:30:28"
+}
+
+test "a drag chooses nothing" {
+  tab = open_tab("/")
+  point_across(tab, ".paper", 0.2)
+  tab.pointer_down()
+  point_across(tab, ".paper", 0.3)
+  tab.pointer_up()
+  expect heading(tab).starts_with("Swing 126")
+}
+
+test "zooming in far enough draws whatever is in the middle" {
+  tab = open_tab("/")
+  for _ in 0..2 { tab.click("Zoom in") }
+  expect heading(tab).starts_with("Swing 126")
+  tab.click("Zoom in")
+  expect heading(tab).starts_with("Move 126 | Load")
+}
+
+test "the arc is the hook's own path, from the truck to the slot that the box really went to" {
+  tab = open_tab("/")
+  tab.click("Later")
+  call = voyage.invent(1)
+  lift = call.lifts.first_where(it => it.span.from == 15563) else panic("no lift began then")
+  (from, to) = (lift.job.from.top(), lift.job.to.top())
+  drawn = corners_of(attribute_of(tab, ".trail .heard", "d"))
+  heard = call.log[15563..15616].filter_map(it => it)
+  expect drawn == heard.map(it => (F64(it.trolley), F64(-it.hoist)))
+  expect [attribute_of(tab, ".start", "cx"), attribute_of(tab, ".start", "cy")]
+    == ["{from.x}", "{-from.y}"]
+  expect [attribute_of(tab, ".finish", "cx"), attribute_of(tab, ".finish", "cy")]
+    == ["{to.x}", "{-to.y}"]
+  expect tab.count(css(".pause")) == 0
+}
+
+test "the first leg has no start to mark, and nothing before it" {
+  tab = open_tab("/")
+  tab.click("Whole shift")
+  wait(1s)
+  point_across(tab, ".paper", 0.0005)
+  tab.pointer_down()
+  tab.pointer_up()
+  expect heading(tab).starts_with("Swing 1 | Incomplete swing · Missing its start · at least")
+  expect tab.count(css(".start")) == 0 and tab.count(css(".finish")) == 1
+  expect tab.is_disabled("Earlier")
+}

@@ -1,0 +1,30 @@
+.scene { display: block; width: 100%; border-radius: var(--radius) }
+
+.trail path { fill: none; stroke-linecap: round; stroke-linejoin: round }
+.trail[data-tone$="swing"], .trail[data-tone^="incomplete"] { --tone: #c6d2ea }
+.halo { stroke: #060a16; stroke-width: 90; opacity: 0.55 }
+.heard { stroke: var(--tone); stroke-width: 24 }
+.dots { stroke: var(--tone); stroke-width: 56 }
+.guessed { stroke: white; stroke-width: 20; stroke-dasharray: 10 80 }
+
+.start, .finish { stroke: white; stroke-width: 28 }
+.start { fill: #060a16 }
+.finish { fill: white }
+
+.pause circle { fill: color-mix(in srgb, var(--tone) 22%, transparent); stroke: var(--tone); stroke-width: 24 }
+
+text {
+  fill: var(--tone, white);
+  stroke: #0a1330;
+  stroke-width: 70;
+  stroke-linejoin: round;
+  paint-order: stroke;
+  font-size: 200px;
+  font-weight: 650;
+  text-anchor: middle;
+}
+
+.leftward { text-anchor: end }
+.rightward { text-anchor: start }
+
+@media (width < 500px) { text { font-size: 280px } }
