@@ -1,6 +1,7 @@
 import icons { Icon }
 import widgets/tooltips
 import ./invent/voyage { ShipNumber }
+import ./replaying { replay }
 import ./rules/delay { Cause }
 import ./ship
 import ./cursors { cursors_at, span_between }
@@ -22,6 +23,7 @@ view Page() {
 view Desk() {
   live main_cause = ship.overruns[0].cause
   live desk = study(ship.worked, @main_cause)
+  live playback = replay(ship.worked, @desk.leg.span)
   var cursors = cursors_at(delay.worst_half_hour(ship.worked, @main_cause))
 
   fn study_cause(cause: Cause) {
@@ -31,9 +33,9 @@ view Desk() {
   }
 
   <Verdict on.choose={study_cause(value)}/>
-  <Strip desk={@desk} cursors={edit @cursors}/>
+  <Strip desk={@desk} cursors={edit @cursors} playhead={@playback.second}/>
   <div class="panels">
-    <Closeup desk={@desk}/>
+    <Closeup desk={@desk} playback={@playback}/>
     <Totals cursors={span_between(@cursors)}/>
   </div>
 }

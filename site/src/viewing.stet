@@ -1,4 +1,5 @@
 // What the planner is looking at in one shift: a part of the strip, and one leg of it in close-up.
+import ./motion
 import ./rules/delay { Cause }
 import ./rules/shift { Shift }
 import ./rules/span { Span }
@@ -6,6 +7,7 @@ import ./rules/viewport { Viewport }
 
 // Zooming in to this many seconds or fewer chooses the leg that's being zoomed in on.
 const close_enough = 300.0
+const glide_milliseconds = 280.0
 
 // A study opens on the worst that came of `main_cause`.
 pub helper study(shift: Shift, main_cause: Cause) {
@@ -17,6 +19,7 @@ pub helper study(shift: Shift, main_cause: Cause) {
 
   // Zooms in by `scale`, and brings what was at one position on the strip to another.
   pub fn drag(from_position: F64, to_position: F64, scale: F64) {
+    glide.stop()
     @viewport = @viewport.moved(from_position, to_position, scale)
     if scale > 1.0 and @viewport.seconds() <= close_enough {
       @chosen = shift.leg_nearest(@viewport.second_at(to_position))
@@ -25,9 +28,12 @@ pub helper study(shift: Shift, main_cause: Cause) {
 
   pub fn zoom(scale: F64) { drag(0.5, 0.5, scale) }
 
-  pub fn center_on(second: Int) { @viewport = @viewport.centered_on(second) }
+  pub fn center_on(second: Int) {
+    glide.stop()
+    @viewport = @viewport.centered_on(second)
+  }
 
-  pub fn show(span: Span) { @viewport = framing(@viewport, span) }
+  pub fn show(span: Span) { glide(framing(@viewport, span)) }
 
   pub fn show_worst(cause: Cause, stretch: Span) {
     @chosen = delay.worst_leg(shift, cause, stretch)
@@ -37,11 +43,28 @@ pub helper study(shift: Shift, main_cause: Cause) {
   // The margin is enough to show, and to click, the legs on each side.
   pub fn zoom_into(index: Size) {
     @chosen = index
-    @viewport = @viewport.around(@leg.span, 60 + @leg.span.seconds() / 8)
+    glide(@viewport.around(@leg.span, 60 + @leg.span.seconds() / 8))
   }
 
   pub fn step(by: Int) {
     if 0 <= @chosen + by < shift.legs.size { zoom_into(@chosen + by) }
+  }
+
+  action glide(target: Viewport) {
+    restart if running
+
+    if motion.is_welcome() {
+      origin = copy @viewport
+      began = await Window.next_frame()
+      var remaining = 1.0
+      while remaining > 0.0 {
+        @viewport =
+          origin.toward(target, (100.0 - 100.0 * remaining * remaining).to_int_clamped(0, 100))
+        remaining = 1.0 - (await Window.next_frame() - began) / glide_milliseconds
+      }
+    }
+
+    @viewport = target
   }
 }
 

@@ -1,12 +1,14 @@
 // The leg that's been chosen, in words and as a picture.
 import icons { Icon }
 import ../captions
+import ../replaying { replay }
 import ../ship
 import ../viewing { study }
 import ../words
+import ./player { Player }
 import ./scene { Scene }
 
-pub view Closeup(desk: study) {
+pub view Closeup(desk: study, playback: replay) {
   live leg = desk.leg
 
   <section class="panel closeup" aria-label="The chosen move">
@@ -37,6 +39,7 @@ pub view Closeup(desk: study) {
         </button>
       </div>
     </header>
-    <Scene leg={@leg} second={@leg.span.middle()}/>
+    <Scene leg={@leg} second={playback.second} fraction={playback.moment - F64(playback.second)}/>
+    <Player playback={playback} span={@leg.span}/>
   </section>
 }

@@ -8,6 +8,8 @@
   pointer-events: none;
 }
 
+.playhead { position: absolute; inset-block: 45px 0; border-left: 1px dashed #ffd23f; pointer-events: none }
+
 /* The line is two pixels wide, in the middle of a wider strip to grab. */
 .cursor {
   position: absolute;

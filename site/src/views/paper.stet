@@ -10,7 +10,7 @@ import ./lanes { Lanes }
 // While one cursor is dragged, the other stays at `anchor`, so that they can pass each other.
 data Sweep { pointer_id: Int, anchor: Int, before: Cursors }
 
-pub view Paper(desk: study, edit cursors: Cursors) {
+pub view Paper(desk: study, edit cursors: Cursors, playhead: Int) {
   var pointers = gestures.Pointers.new()
   var taps = gestures.Taps.new()
   var sweep: Sweep? = none
@@ -77,6 +77,9 @@ pub view Paper(desk: study, edit cursors: Cursors) {
   >
     <Lanes viewport={desk.viewport} chosen={desk.chosen}/>
     <Veils viewport={desk.viewport} cursors={@cursors}/>
+    if desk.viewport.span().has(playhead) {
+      <div class="playhead" style.left="{100.0 * desk.viewport.position_of(playhead)}%"></div>
+    }
     <Cursor
       class="first"
       viewport={desk.viewport}

@@ -6,7 +6,8 @@ import ../ship
 import ../words
 import ./scenery
 
-pub view Scene(leg: Leg, second: Int) {
+// `fraction` is how much of `second` has gone by.
+pub view Scene(leg: Leg, second: Int, fraction: F64) {
   live stowed = ship.call.bay_at(second)
 
   <svg class="scene" viewBox={scenery.frame} role="img" aria-label="The hook's arc over the ship">
@@ -19,9 +20,10 @@ pub view Scene(leg: Leg, second: Int) {
     }
     <Trail leg={leg}/>
     if reading_at(ship.worked.log, second) is some(hook) {
+      next = reading_at(ship.worked.log, second + 1) else hook
       <scenery.Hook
-        x={F64(hook.trolley)}
-        y={F64(-hook.hoist)}
+        x={part_way(hook.trolley, next.trolley, fraction)}
+        y={-part_way(hook.hoist, next.hoist, fraction)}
         paint={ship.call.paint_on_hook(second)}
       />
     } else {
@@ -30,6 +32,8 @@ pub view Scene(leg: Leg, second: Int) {
     <Marks leg={leg}/>
   </svg>
 }
+
+fn part_way(from: Int, to: Int, fraction: F64) -> F64 { F64(from) + F64(to - from) * fraction }
 
 view Trail(leg: Leg) {
   live path = arc.through(ship.worked.log, leg.span)

@@ -8,7 +8,7 @@ import ./lanes { LaneNames }
 import ./overview { Overview }
 import ./paper { Paper }
 
-pub view Strip(desk: study, edit cursors: Cursors) {
+pub view Strip(desk: study, edit cursors: Cursors, playhead: Int) {
   live shown = desk.viewport.span()
 
   <section class="panel strip" id="strip" aria-label="The strip">
@@ -19,7 +19,7 @@ pub view Strip(desk: study, edit cursors: Cursors) {
     </header>
     <div class="chart">
       <LaneNames/>
-      <Paper desk={desk} cursors={edit @cursors}/>
+      <Paper desk={desk} cursors={edit @cursors} playhead={playhead}/>
     </div>
     <Overview desk={desk} cursors={edit @cursors}/>
   </section>
