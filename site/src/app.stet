@@ -8,6 +8,7 @@ import ./cursors { cursors_at, span_between }
 import ./views/totals { Totals }
 import ./viewing { study }
 import ./views/closeup { Closeup }
+import ./views/ledger { Ledger }
 import ./views/strip { Strip }
 import ./views/verdict { Verdict }
 
@@ -38,6 +39,11 @@ view Desk() {
     <Closeup desk={@desk} playback={@playback}/>
     <Totals cursors={span_between(@cursors)}/>
   </div>
+  <Ledger
+    desk={@desk}
+    cursors={span_between(@cursors)}
+    on.widen={@cursors = cursors_at(ship.worked.whole())}
+  />
 }
 
 view Masthead() {

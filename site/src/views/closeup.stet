@@ -11,7 +11,7 @@ import ./scene { Scene }
 pub view Closeup(desk: study, playback: replay) {
   live leg = desk.leg
 
-  <section class="panel closeup" aria-label="The chosen move">
+  <section class="panel closeup" id="closeup" aria-label="The chosen move">
     <header>
       <h2>{captions.name(ship.worked.legs, desk.chosen)}</h2>
       <p>

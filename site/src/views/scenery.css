@@ -24,14 +24,15 @@ text { fill: #aab4cb; font-size: 165px; text-anchor: middle }
 .antifouling { fill: #73302f }
 .hold { fill: #0d1322 }
 
-.paint-0 { fill: #b5563f }
-.paint-1 { fill: #3e6fa6 }
-.paint-2 { fill: #3f8573 }
-.paint-3 { fill: #bd8c46 }
-.paint-4 { fill: #8b93a3 }
-.paint-5 { fill: #84466a }
+.paint-0 { --paint: #b5563f }
+.paint-1 { --paint: #3e6fa6 }
+.paint-2 { --paint: #3f8573 }
+.paint-3 { --paint: #bd8c46 }
+.paint-4 { --paint: #8b93a3 }
+.paint-5 { --paint: #84466a }
 .container path { stroke: #0004; stroke-width: 14 }
-.stowed { opacity: 0.62 }
+.container { fill: var(--paint) }
+.stowed { fill: color-mix(in srgb, var(--paint) 68%, #0d1322) }
 .carried rect { stroke: white; stroke-width: 16 }
 
 .tires { fill: #06080f }

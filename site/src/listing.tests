@@ -1,0 +1,9 @@
+import ./rules/sketch { log_of }
+
+test "a row splits its leg into travel, waiting, standing and lost seconds" {
+  shift = Shift(log_of("sHHHHHHHHHHHSQ..WWWWWWWWWWQqqQSs"))
+  expect as_csv([entry(shift, 1), entry(shift, 3)]).lines()[1..] == [
+    "Move 1,Incomplete move,Missing 2s on the way,22:00:01,26,3,10,11,2",
+    "Move 2,Load,Lane 2 to Row 7,22:00:29,2,2,0,0,0",
+  ]
+}

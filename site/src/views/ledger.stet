@@ -1,0 +1,93 @@
+// Lists the moves and swings between the cursors.
+import browser
+import icons { Icon }
+import extra/data_table { DataTable }
+import ../listing { Entry }
+import ../rules/span { Span }
+import ../ship
+import ../viewing { study }
+import ../words
+
+live entries = List.filled_by(ship.worked.legs.size, index => listing.entry(ship.worked, index))
+
+fn time_column(field: Str, label: Str) -> data_table.Column {
+  data_table.column(field, label, numeric: true, searchable: false)
+}
+
+pub view Ledger(desk: study, cursors: Span, on.widen) {
+  live columns = [
+    data_table.column("name", "Name"),
+    data_table.column("kind", "Kind", filter: true),
+    data_table.column("route", "Route"),
+    time_column("began", "Began"),
+    time_column("seconds", "Time"),
+    time_column("travel", "Travel"),
+    time_column("waiting", "Truck wait"),
+    time_column("standing", "Standing"),
+    time_column("unheard", "No signal"),
+  ]
+  live rows = @entries.filter(entry => cursors.contains(ship.worked.legs[entry.index].span))
+  live table = data_table.table(@rows, entry => entry.name, @columns, default_sort: "began")
+
+  fn download() {
+    text = listing.as_csv(@table.matching_rows())
+    Files.download(File([text], "ship-{ship.number}-moves.csv"))
+  }
+
+  <section class="panel ledger" aria-label="The list of moves">
+    <header>
+      <h2>"Moves and swings between the cursors"</h2>
+      <p>"{@rows.size} of the shift's {@entries.size}"</p>
+    </header>
+    <DataTable
+      table={@table}
+      label="Moves and swings"
+      empty="No whole move lies between the cursors. Drag them further apart."
+    >
+      view cell(entry, field) { <Cell desk={desk} entry={entry} field={field}/> }
+      view buttons() {
+        <button class="ghost" disabled={cursors == ship.worked.whole()} on.click={on.widen()}>
+          "Total the whole shift"
+        </button>
+        <button disabled={@table.total == 0} on.click={download()}>
+          <Icon name={icons.download}/>"Download CSV"
+        </button>
+      }
+    </DataTable>
+  </section>
+}
+
+view Cell(desk: study, entry: Entry, field: Str) {
+  live leg = ship.worked.legs[entry.index]
+
+  fn open() {
+    desk.zoom_into(entry.index)
+    Window.scroll_into_view("closeup")
+  }
+
+  match field {
+    "name" => <button
+      class="link row-link"
+      aria-current={if desk.chosen == entry.index { "true" }}
+      on.click={open()}
+    >
+      {entry.name}
+    </button>
+    "kind" => <span data-tone={@leg.kind.name}><i class="swatch"></i>{entry.kind}</span>
+    "route" => "{entry.route}"
+    "began" => "{words.clock(entry.began)}"
+    "seconds" => "{words.leg_duration(@leg)}"
+    "travel" => <Time seconds={entry.travel}/>
+    "waiting" => <Time seconds={entry.waiting} class="waiting"/>
+    "standing" => <Time seconds={entry.standing}/>
+    else => <Time seconds={entry.unheard}/>
+  }
+}
+
+view Time(seconds: Int, ...span) {
+  if seconds == 0 {
+    <span class="muted">"–"</span>
+  } else {
+    <span ...>{words.duration(seconds)}</span>
+  }
+}

@@ -1,0 +1,84 @@
+import test_tabs { BrowserTab, css, open_tab, role, wait }
+import ../invent/voyage
+import ../reading { attribute_of, seconds_in, text_of }
+
+with test_tabs
+
+test "the list has what lies wholly between the cursors, in order" {
+  tab = open_tab("/")
+  rows = tab.texts(css(".ledger tbody tr"))
+  expect rows.size == 8 + 7
+  expect rows[7] == "Swing 126 Empty swing Row 5 → Lane 3 02:15:45 3m 38s 40s 2m 58s – –"
+  expect rows[8] == "Move 127 Load Lane 3 → Row 4 02:19:23 52s 52s – – –"
+  expect text_of(tab, ".ledger [aria-current=true]") == "Swing 126"
+}
+
+test "waits are sorted by their length, and not by how they're written" {
+  tab = open_tab("/")
+  tab.click("Total the whole shift")
+  tab.click(role(:button, "Truck wait"))
+  tab.click(role(:button, "Truck wait"))
+  waits = tab.texts(css(".ledger .waiting")).map(seconds_in)
+  expect waits.size == 25 and waits == waits.sorted().reversed() and waits[0] >= 178
+}
+
+fn open_incomplete_moves() -> BrowserTab {
+  tab = open_tab("/")
+  tab.click("Total the whole shift")
+  tab.type(role(:field, "Search"), "incomplete move")
+  wait(1s)
+  tab
+}
+
+test "each lift that lost a signal is listed as incomplete, with what it's missing" {
+  tab = open_incomplete_moves()
+  call = voyage.invent(1)
+  spoiled = call.lifts.count(lift => call.log[lift.span.from - 1..lift.span.to + 1].has(none))
+  rows = tab.texts(css(".ledger tbody tr"))
+  expect rows.size == spoiled
+  expect rows[..3] == [
+    "Move 36 Incomplete move Missing 7s on the way 22:48:29 at least 44s 37s – – 7s",
+    "Move 60 Incomplete move Missing its release 23:27:51 at least 1m 10s 46s 24s – –",
+    "Move 61 Incomplete move Missing its grip 23:29:44 at least 55s 55s – – –",
+  ]
+}
+
+test "the picture of an incomplete move shows only what was heard" {
+  tab = open_incomplete_moves()
+  tab.click("Move 36")
+  expect attribute_of(tab, ".guessed", "d") != "" and tab.count(css(".start, .finish")) == 2
+  tab.click("Move 61")
+  expect tab.count(css(".start")) == 0 and tab.count(css(".finish")) == 1
+  tab.click("Move 60")
+  expect tab.count(css(".start")) == 1 and tab.count(css(".finish")) == 0
+  expect tab.count(css(".hook")) == 1
+  tab.type("Moment", "70")
+  expect tab.count(css(".hook")) == 0 and text_of(tab, ".no-signal") == "No signal"
+}
+
+test "a row opens its move, and brings the picture into view" {
+  tab = open_tab("/")
+  tab.click("Move 129")
+  wait(500ms)
+  expect text_of(tab, ".closeup h2") == "Move 129"
+  scene = tab.bounding_box(css(".scene"))
+  expect 0.0 <= scene.y and scene.y + scene.height <= 800.0
+}
+
+test "the download has every row that matches, and not just one page of them" {
+  tab = open_tab("/")
+  tab.click("Total the whole shift")
+  tab.click("Download CSV")
+  file = tab.downloads()[0]
+  rows = file.text().lines()[1..].map(line => line.split(',').list().map(cell => Text(cell)))
+  expect file.name == "ship-1-moves.csv"
+  expect text_of(tab, ".ledger header p") == "{rows.size} of the shift's {rows.size}"
+  expect rows.sum(row => row[6].to_int() else panic("a wait isn't a number")) == 4627
+}
+
+test "with nothing between the cursors, the list says so and offers no download" {
+  tab = open_tab("/")
+  tab.type("First cursor", tab.value("Last cursor"))
+  expect tab.has_text(css(".ledger"), "No whole move lies between the cursors.")
+  expect tab.is_disabled("Download CSV")
+}
