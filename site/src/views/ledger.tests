@@ -30,12 +30,15 @@ fn open_incomplete_moves() -> BrowserTab {
   tab
 }
 
-test "each lift that lost a signal is listed as incomplete, with what it's missing" {
+test "each lift that lost some of its signals is listed as incomplete, with what it's missing" {
   tab = open_incomplete_moves()
   call = voyage.invent(1)
   spoiled = call.lifts.count(lift => call.log[lift.span.from - 1..lift.span.to + 1].has(none))
+
+  // One lift fell wholly inside a gap, so nothing in the signals shows that it happened.
+  unheard = call.lifts.count(lift => call.log[lift.span.from..lift.span.to].all(it => it is none))
   rows = tab.texts(css(".ledger tbody tr"))
-  expect rows.size == spoiled
+  expect unheard == 1 and rows.size == spoiled - unheard
   expect rows[..3] == [
     "Move 36 Incomplete move Missing 7s on the way 22:48:29 at least 44s 37s – – 7s",
     "Move 60 Incomplete move Missing its release 23:27:51 at least 1m 10s 46s 24s – –",
