@@ -1,31 +1,29 @@
-import icons { Icon }
+import widgets/shortcuts
 import widgets/tooltips
-import ./invent/voyage { ShipNumber }
+import ./commands { Action }
+import ./cursors { cursors_at, cursors_on, span_between }
 import ./replaying { replay }
 import ./rules/delay { Cause }
 import ./ship
-import ./cursors { cursors_at, span_between }
-import ./views/totals { Totals }
 import ./viewing { study }
 import ./views/closeup { Closeup }
+import ./views/help { Help }
 import ./views/ledger { Ledger }
+import ./views/masthead { Masthead }
 import ./views/strip { Strip }
+import ./views/totals { Totals }
 import ./views/verdict { Verdict }
 
-view Page() {
-  <main class="page">
-    <Masthead/>
-    <Desk key={ship.number}/>
-    <tooltips.Tooltips/>
-  </main>
-}
+// The key makes everything start over for each ship.
+view Page() { <Desk key={ship.number}/> }
 
-// This starts over for each ship.
 view Desk() {
   live main_cause = ship.overruns[0].cause
   live desk = study(ship.worked, @main_cause)
   live playback = replay(ship.worked, @desk.leg.span)
   var cursors = cursors_at(delay.worst_half_hour(ship.worked, @main_cause))
+  var listener = shortcuts.Listener()
+  var shows_help = false
 
   fn study_cause(cause: Cause) {
     worst = delay.worst_half_hour(ship.worked, cause)
@@ -33,30 +31,40 @@ view Desk() {
     @desk.show_worst(cause, worst)
   }
 
-  <Verdict on.choose={study_cause(value)}/>
-  <Strip desk={@desk} cursors={edit @cursors} playhead={@playback.second}/>
-  <div class="panels">
-    <Closeup desk={@desk} playback={@playback}/>
-    <Totals cursors={span_between(@cursors)}/>
-  </div>
-  <Ledger
-    desk={@desk}
-    cursors={span_between(@cursors)}
-    on.widen={@cursors = cursors_at(ship.worked.whole())}
-  />
-}
+  fn run(command: Action) {
+    chosen = @desk.leg.span
+    match command {
+      :earlier_leg => @desk.step(-1)
+      :later_leg => @desk.step(1)
+      :play => @playback.toggle()
+      :zoom_in => @desk.zoom(2.0)
+      :zoom_out => @desk.zoom(0.5)
+      :whole_shift => @desk.show(ship.worked.whole())
+      :pan_left => @desk.drag(0.0, 0.2, 1.0)
+      :pan_right => @desk.drag(0.2, 0.0, 1.0)
+      :first_cursor => @cursors = cursors_on(chosen.from, max(@cursors.high, chosen.to))
+      :last_cursor => @cursors = cursors_on(min(@cursors.low, chosen.from), chosen.to)
+      :help => @shows_help = true
+    }
+  }
 
-view Masthead() {
-  <header class="masthead">
-    <h1><Icon name={icons.container}/>"Crane Cycle Strip"</h1>
-    <p>"Tanger Med, crane 4. A made-up night shift, ship {ship.number}."</p>
-    <nav aria-label="Ships">
-      if ShipNumber.of(ship.number - 1) is some(previous) {
-        <a class="button ghost small" href="?ship={previous}">"Previous ship"</a>
-      }
-      if ShipNumber.of(ship.number + 1) is some(next) {
-        <a class="button small" href="?ship={next}"><Icon name={icons.ship}/>"Next ship"</a>
-      }
-    </nav>
-  </header>
+  <main
+    class="page"
+    on.keydown={if @listener.press(event, commands.all) is some(command) { run(command) }}
+  >
+    <Masthead on.help={@shows_help = true}/>
+    <Verdict on.choose={study_cause(value)}/>
+    <Strip desk={@desk} cursors={edit @cursors} playhead={@playback.second}/>
+    <div class="panels">
+      <Closeup desk={@desk} playback={@playback}/>
+      <Totals cursors={span_between(@cursors)}/>
+    </div>
+    <Ledger
+      desk={@desk}
+      cursors={span_between(@cursors)}
+      on.widen={@cursors = cursors_at(ship.worked.whole())}
+    />
+    if @shows_help { <Help on.close={@shows_help = false}/> }
+    <tooltips.Tooltips/>
+  </main>
 }

@@ -1,4 +1,5 @@
-import test_tabs { css, open_tab }
+import test_tabs { css, open_tab, role, wait }
+import ./reading { text_of }
 
 with test_tabs
 
@@ -33,4 +34,43 @@ test "other ships are late for other reasons, and Back returns to the last" {
 test "an address that names no ship shows the first" {
   tab = open_tab("/?ship={each("0", "-3", "abc", "", "1000000")}")
   expect tab.has_text(css(".verdict h2"), "Atlas Cedar")
+}
+
+test "keys step through the legs, and put the cursors round exactly one move" {
+  tab = open_tab("/")
+  for key in ["j", "j", "k", "[", "]"] { tab.press(key) }
+  expect text_of(tab, ".closeup h2") == "Move 127"
+  expect text_of(tab, ".totals header p") == "02:19:23 to 02:20:15"
+  expect text_of(tab, ".figures dd") == "52s | 1 | 69.2"
+  tab.press("p")
+  expect tab.is_visible("Play")
+}
+
+test "keys zoom and pan, also after going to another ship and back" {
+  tab = open_tab("/")
+  tab.click("Next ship")
+  tab.click("Previous ship")
+  for key in ["l", "l", "h"] { tab.press(key) }
+  expect text_of(tab, ".strip h2") == "02:04:58 to 02:39:58"
+  for key in ["=", "=", "-"] { tab.press(key) }
+  expect text_of(tab, ".strip h2") == "02:13:43 to 02:31:13"
+  tab.press("0")
+  wait(1s)
+  expect text_of(tab, ".strip h2") == "22:00:00 to 04:28:47"
+}
+
+test "typing in the search box runs no shortcut" {
+  tab = open_tab("/")
+  tab.type(role(:field, "Search"), "jp0")
+  expect text_of(tab, ".closeup h2") == "Swing 126"
+}
+
+test "the help opens by its button or its key, and gives the plan's figures" {
+  tab = open_tab("/")
+  tab.click("How it works")
+  expect tab.has_text(role(:dialog), "93 seconds of travel and 6 of waiting")
+  tab.click("Close")
+  expect not tab.is_visible(role(:dialog))
+  tab.press("?")
+  expect tab.is_visible(role(:dialog))
 }
