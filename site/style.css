@@ -49,13 +49,14 @@
 
   > header { display: flex; flex-wrap: wrap; align-items: center; gap: 4px 12px; min-height: 30px }
   > header h2 { margin: 0; font-size: 1rem }
-  > header p { flex: 1; margin: 0; color: var(--muted-foreground) }
+  > header p { flex: 1 1 12rem; margin: 0; color: var(--muted-foreground) }
 }
 
 .panels { display: grid; grid-template-columns: minmax(0, 1fr); gap: 12px }
-@media (width >= 1100px) { .panels { grid-template-columns: repeat(2, minmax(0, 1fr)) } }
+@media (width >= 1080px) { .panels { grid-template-columns: minmax(0, 1fr) minmax(580px, 1fr) } }
 
 .buttons { display: flex; flex-wrap: wrap; align-items: center; gap: 2px }
+@media (width < 500px) { .buttons button { padding-inline: 3px; font-size: 0.8rem } }
 
 .page {
   display: grid;

@@ -74,3 +74,16 @@ test "the help opens by its button or its key, and gives the plan's figures" {
   tab.press("?")
   expect tab.is_visible(role(:dialog))
 }
+
+test "the page fits a phone" {
+  tab = open_tab("/?ship=2")
+  tab.resize(360, 740)
+  expect not tab.overflows_horizontally(css("html"))
+}
+
+test "nothing that someone does at random makes the page panic" {
+  set_time_limit(3m)
+  tab = open_tab("/")
+  tab.set_frame_rate(4)
+  tab.run_random_steps(40)
+}

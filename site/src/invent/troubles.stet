@@ -3,10 +3,10 @@ import random { Rng }
 import ../rules/signals { Reading }
 
 // Every shift has a little of each trouble, and a lot of one.
-pub table Trouble | misstowed: F64 | jobs_short_of_trucks: Int | wind_minutes: Int {
+pub table Trouble | misstowed: F64 | jobs_short_of_trucks: Int | gust_minutes: Int {
   truck_shortage  | 0.10           | 30                        | 0
   bad_stowage     | 0.58           | 7                         | 0
-  high_wind       | 0.10           | 10                        | 45
+  high_wind       | 0.10           | 10                        | 14
 }
 
 // What holds up one job, in seconds. `parked` comes before it, and `jammed` as its box is gripped.
@@ -28,8 +28,11 @@ pub fn holdups(edit rng: Rng, trouble: Trouble, job_count: Size) -> List<Holdup>
   }
 
   all[job_count / 2].parked += meal_break + rng.between(0, 200)
-  windy_job = rng.between(job_count * 6 / 10, job_count * 9 / 10)
-  all[windy_job].parked += trouble.wind_minutes * rng.between(50, 70)
+
+  // The wind comes in three gusts, and the driver fits in a couple of jobs between them.
+  first_gust = rng.between(job_count * 6 / 10, job_count * 9 / 10)
+  gust_seconds = trouble.gust_minutes * rng.between(55, 65)
+  for gust in 0..3 { all[first_gust + 2 * gust].parked += gust_seconds }
   all
 }
 

@@ -21,6 +21,7 @@
 
 svg { display: block; width: 100%; max-width: none }
 div.ruler, div.legs, div.signal { position: relative; overflow: hidden; isolation: isolate }
+div.ruler { mask-image: linear-gradient(to left, transparent, black 28px) }
 div.signal, svg.lock { background: var(--well) }
 .signal svg { position: absolute; height: 100% }
 

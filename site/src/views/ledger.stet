@@ -42,6 +42,8 @@ pub view Ledger(desk: study, cursors: Span, on.widen) {
     <DataTable
       table={@table}
       label="Moves and swings"
+      cards={false}
+      class="pin-first"
       empty="No whole move lies between the cursors. Drag them further apart."
     >
       view cell(entry, field) { <Cell desk={desk} entry={entry} field={field}/> }

@@ -31,6 +31,8 @@ path { fill: var(--tone) }
   font-weight: 600;
 }
 
+@media (width < 700px) { .hours > span:nth-of-type(even) { display: none } }
+
 /* The thumbs' inner edges point at the cursors, so the slider overhangs by a thumb on each side. */
 .cursor-slider {
   --primary: var(--foreground);

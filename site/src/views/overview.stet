@@ -59,12 +59,12 @@ pub view Overview(desk: study, edit cursors: Cursors) {
 
 view Hours() {
   <div class="hours">
-    for second in 0..@length - 1200 by 3600 {
+    for second in 0..min(ship.due, @length) - 700 by 3600 {
       <span style.left="{percent(F64(second))}%">{words.clock_minute(second)}</span>
     }
     if ship.due < @length {
       <em class="overtime" style.left="{percent(F64(ship.due))}%">
-        "Due {words.clock_minute(ship.due)}"
+        "Due " <span class="wide-only">{words.clock_minute(ship.due)}</span>
       </em>
     }
   </div>

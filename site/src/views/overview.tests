@@ -5,7 +5,7 @@ with test_tabs
 
 test "the overview marks the hours, and when the ship was due" {
   tab = open_tab("/")
-  expect text_of(tab, ".hours span") == "22:00 | 23:00 | 00:00 | 01:00 | 02:00 | 03:00 | 04:00"
+  expect text_of(tab, ".hours > span") == "22:00 | 23:00 | 00:00 | 01:00 | 02:00 | 03:00"
   expect text_of(tab, ".overtime") == "Due 03:13"
   (whole, late) = (tab.bounding_box(css(".hours")), tab.bounding_box(css(".overtime")))
   expect (late.width / whole.width - 4505.0 / 23327.0).abs() < 0.002

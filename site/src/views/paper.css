@@ -13,7 +13,7 @@
 /* The line is two pixels wide, in the middle of a wider strip to grab. */
 .cursor {
   position: absolute;
-  inset-block: 0;
+  inset-block: 18px 0;
   width: 14px;
   margin-left: -7px;
   background: linear-gradient(var(--foreground) 0 0) center / 2px 100% no-repeat;
@@ -35,4 +35,12 @@
   line-height: 18px;
 }
 
+/* The labels are at different heights, so that they can't cover each other. */
+.cursor.first span { top: 45px }
+.cursor.last span { bottom: 15px }
 .cursor.near-left span { right: auto; left: 6px }
+
+@media (pointer: coarse) {
+  .cursor { width: 30px; margin-left: -15px }
+  .cursor span { margin-inline: 8px }
+}

@@ -24,7 +24,8 @@ text {
   text-anchor: middle;
 }
 
-.leftward { text-anchor: end }
-.rightward { text-anchor: start }
+/* These keep a label that's near an edge inside the picture. */
+.from-left { text-anchor: start; translate: -300px 760px }
+.from-right { text-anchor: end; translate: 300px }
 
-@media (width < 500px) { text { font-size: 280px } }
+@media (width < 500px) { text { font-size: 260px } }

@@ -70,12 +70,16 @@ view Pause(standstill: Standstill) {
     transform="translate({@place.trolley} {-@place.hoist})"
   >
     <circle r="210"/>
-    if standstill.activity == :waiting_for_truck {
-      <text y="-330">"Waited {@time} for a truck"</text>
-    } else if @place.trolley < 0 {
-      <text class="rightward" x="300" y="60">"Stood still for {@time}"</text>
-    } else {
-      <text class="leftward" x="-300" y="60">"Stood still for {@time}"</text>
-    }
+    <text
+      class.from-left={@place.trolley < -2200}
+      class.from-right={@place.trolley > 2600}
+      y="-310"
+    >
+      if standstill.activity == :waiting_for_truck {
+        "Waited {@time} for a truck"
+      } else {
+        "Stood still for {@time}"
+      }
+    </text>
   </g>
 }

@@ -1,6 +1,6 @@
 .totals { container-type: inline-size; display: flex; flex-direction: column; gap: 6px }
 
-.figures { display: flex; flex-wrap: wrap; gap: 0 28px; margin: 0 }
+.figures { display: flex; flex-wrap: wrap; gap: 0 clamp(12px, 4cqw, 28px); margin: 0 }
 .figures div { display: flex; flex-direction: column-reverse }
 .figures dt { color: var(--muted-foreground); font-size: 0.8rem; font-weight: 400 }
 .figures dd { margin: 0; font-size: 1.35rem; font-weight: 650; line-height: 1.15 }
@@ -30,7 +30,7 @@
   background: color-mix(in srgb, var(--tone) 30%, transparent);
 }
 
-.averages { --row-background: var(--card); --background: var(--card); font-size: 0.9rem }
+.averages { --row-background: var(--card); font-size: 0.9rem }
 .averages :global(table) { height: 100%; font-size: inherit }
 .averages :global(th), .averages :global(td) { height: auto; padding: 2px 8px; white-space: nowrap }
 

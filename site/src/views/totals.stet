@@ -19,7 +19,7 @@ pub view Totals(cursors: Span) {
       <dl class="figures">
         <div><dt>"Time"</dt><dd>{words.duration(cursors.seconds())}</dd></div>
         <div><dt>"Complete moves"</dt><dd>"{totals.complete_moves(ship.worked, cursors)}"</dd></div>
-        <div><dt>"Moves an hour"</dt><dd>{pace.to_fixed(1)}</dd></div>
+        <div><dt>"Complete moves an hour"</dt><dd>{pace.to_fixed(1)}</dd></div>
       </dl>
       <div class="halves">
         <TimeSpent cursors={cursors}/>

@@ -55,8 +55,9 @@ test "choosing a cause puts the cursors round its worst half hour" {
   expect seconds_in(text_of(tab, ".shares [data-tone=standing_still] > :last-child")) < 600
   tab.click(css(".cause[data-tone=stoppages]"))
   wait(1s)
-  expect text_of(tab, ".shares li:not(.nothing)") == "Standing still 30m 00s"
-  expect text_of(tab, ".figures dd") == "30m 00s | 0 | 0.0"
+  expect text_of(tab, ".shares li:not(.nothing)")
+    == "Loading 1m 35s | Swinging empty 1m 47s | Standing still 26m 38s"
+  expect text_of(tab, ".figures dd") == "30m 00s | 2 | 4.0"
   expect tab.texts(css(".cursor")).size == 2
 }
 

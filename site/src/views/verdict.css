@@ -10,10 +10,12 @@ h2 { margin: 0; font-size: clamp(1.35rem, 2.1vw, 2rem); line-height: 1.15; lette
 h2 em { color: var(--primary-text); font-style: normal; white-space: nowrap }
 p { margin: 4px 0 0; color: var(--muted-foreground) }
 
+.causes { flex: 1 1 44rem }
+h3 { margin: 0 0 3px; color: var(--muted-foreground); font-size: 0.8rem; font-weight: 400; letter-spacing: 0; line-height: 1.1 }
+
 ol {
   display: grid;
-  flex: 1 1 44rem;
-  grid-template-columns: repeat(auto-fit, minmax(7.5rem, 1fr));
+  grid-template-columns: repeat(auto-fit, minmax(7rem, 1fr));
   gap: 6px;
   margin: 0;
   padding: 0;
@@ -28,12 +30,13 @@ li { margin: 0 }
   justify-items: start;
   gap: 0;
   width: 100%;
-  padding: 6px 10px 8px;
+  padding: 5px 10px 7px;
   border: 1px solid var(--border);
   border-radius: var(--radius);
   background: var(--card);
   color: var(--muted-foreground);
   font-size: 0.9rem;
+  line-height: 1.2;
   white-space: nowrap;
 }
 

@@ -14,17 +14,20 @@ pub view Verdict(on.choose: Cause) {
         "due at {words.clock(ship.due)}, done at {words.clock(@finished)}"
       </p>
     </hgroup>
-    <ol aria-label="Time over the plan, by cause">
-      for overrun in ship.overruns key overrun.cause {
-        <li>
-          <CauseCard
-            overrun={overrun}
-            largest={ship.overruns[0].seconds()}
-            on.click={on.choose(overrun.cause)}
-          />
-        </li>
-      }
-    </ol>
+    <div class="causes">
+      <h3 id="causes">"Time over the plan, by cause"</h3>
+      <ol aria-labelledby="causes">
+        for overrun in ship.overruns key overrun.cause {
+          <li>
+            <CauseCard
+              overrun={overrun}
+              largest={ship.overruns[0].seconds()}
+              on.click={on.choose(overrun.cause)}
+            />
+          </li>
+        }
+      </ol>
+    </div>
   </section>
 }
 
