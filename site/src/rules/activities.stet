@@ -75,6 +75,12 @@ spec fn is_over_lanes(log: [Reading?], second: Int) -> Bool {
   reading_at(log, second) is some(reading) and lanes_from <= reading.trolley <= lanes_to
 }
 
+spec fn is_in_same_place(log: [Reading?], second: Int, other: Int) -> Bool {
+  reading_at(log, second) is some(one)
+    and reading_at(log, other) is some(another)
+    and (one.trolley, one.hoist) == (another.trolley, another.hoist)
+}
+
 // The result has an entry for each second of the log.
 pub fn of_each_second(log: [Reading?], legs: [Leg]) -> List<Activity> {
   proved require every leg in legs { leg.span.to <= log.size }
@@ -105,6 +111,13 @@ pub fn of_each_second(log: [Reading?], legs: [Leg]) -> List<Activity> {
     every second in leg.span.from..leg.span.to {
       log[second] is none or is_in_standstill(log, second) or result[second] == travel_in(leg.kind)
     }
+  }
+
+  // The trucks are never blamed for a second in which the hook was on its way somewhere.
+  claim every second in 0..log.size {
+    result[second] != :waiting_for_truck
+      or is_in_same_place(log, second, second - 1)
+      or is_in_same_place(log, second, second + 1)
   }
 
   var activities = List.filled(log.size, Activity.no_signal)

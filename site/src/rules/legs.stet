@@ -95,6 +95,12 @@ pub fn cut(log: [Reading?]) -> List<Leg> {
 
   claim every leg in result { is_named_for_its_ends(log, leg) }
 
+  // A brief gap never turns one move, or one swing, into two.
+  claim every i in 1..result.size {
+    result[i - 1].kind.is_move != result[i].kind.is_move
+      or result[i].span.from - result[i - 1].span.to > longest_bridged_gap
+  }
+
   find_holds(log).map(hold => Leg { span: hold.span, kind: classify(log, hold) })
 }
 
@@ -103,6 +109,10 @@ spec fn are_holds_of(log: [Reading?], holds: [Hold], heard: Int) -> Bool {
   (every hold in holds { hold.span.to <= heard and is_steady(log, hold) })
     and (every later in 0..holds.size {
       every earlier in 0..later { holds[earlier].span.to <= holds[later].span.from }
+    })
+    and (every i in 1..holds.size {
+      holds[i - 1].is_locked != holds[i].is_locked
+        or holds[i].span.from - holds[i - 1].span.to > longest_bridged_gap
     })
     and (every second in 0..heard {
       reading_at(log, second) is none or any hold in holds { hold.span.has(second) }

@@ -14,6 +14,10 @@ pub type Shift {
   claim every second in 0..@log.size {
     (@activities[second] == :no_signal) == (@log[second] is none)
   }
+  // A leg is never called a swing if it began with a box on the hook, or a move if it didn't.
+  claim every leg in @legs {
+    not signals.lock_is(@log, leg.span.from, not leg.kind.is_move)
+  }
   // A leg that's called complete has all of its signals.
   claim every leg in @legs {
     leg.span.from < leg.span.to <= @log.size

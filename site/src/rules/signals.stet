@@ -13,6 +13,8 @@ pub fn Reading.side(self) -> Side {
 
 // Nothing is heard before the log begins or after it ends.
 pub fn reading_at(log: [Reading?], second: Int) -> Reading? {
+  claim result == (log.get(second) else none)
+
   if 0 <= second < log.size { log[second] } else { none }
 }
 
