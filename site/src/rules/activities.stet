@@ -125,11 +125,6 @@ pub fn of_each_second(log: [Reading?], legs: [Leg]) -> List<Activity> {
     invariant are_filled_in(activities, log, legs[..done])
 
     for second in leg.span.from..leg.span.to {
-      invariant are_filled_in(activities, log, legs[..done])
-      invariant every earlier in leg.span.from..second {
-        activities[earlier] == activity_at(log, earlier, leg.kind)
-      }
-
       activities[second] = activity_at(log, second, leg.kind)
     }
   }

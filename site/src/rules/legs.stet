@@ -136,6 +136,7 @@ fn find_holds(log: [Reading?]) -> List<Hold> {
 
   var holds = List<Hold>()
   for second, entry in log {
+    // The holds are right for the seconds so far, though the last one may yet grow.
     invariant are_holds_of(log, holds, second)
 
     reading = entry else continue
