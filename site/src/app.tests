@@ -87,3 +87,10 @@ test "nothing that someone does at random makes the page panic" {
   tab.set_frame_rate(4)
   tab.run_random_steps(40)
 }
+
+test "a cause's tip gives its whole time and its allowance, which is 178 × 6 seconds for trucks" {
+  tab = open_tab("/")
+  tab.hover(css(".cause[data-tone=trucks]"))
+  wait(1s)
+  expect tab.has_text(role(:tooltip), "That took 1h 17m 07s, against 17m 48s planned.")
+}

@@ -42,3 +42,12 @@ pub fn open_with_whole_shift_between_cursors(address: Str) -> BrowserTab {
   tab.click("Bring cursors here")
   tab
 }
+
+// How far across one element another begins and ends, each as a fraction of the outer one's width.
+pub fn extent_in(tab: BrowserTab, outer: Str, inner: Str) -> (F64, F64) {
+  (whole, part) = (tab.bounding_box(css(outer)), tab.bounding_box(inner))
+  ((part.x - whole.x) / whole.width, (part.x + part.width - whole.x) / whole.width)
+}
+
+// These are within about a pixel of each other.
+pub fn is_near(fraction: F64, expected: F64) -> Bool { (fraction - expected).abs() < 0.001 }

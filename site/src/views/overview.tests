@@ -1,5 +1,5 @@
 import test_tabs { css, open_tab }
-import ../reading { point_across, text_of }
+import ../reading { attribute_of, point_across, text_of }
 
 with test_tabs
 
@@ -31,4 +31,12 @@ test "the slider moves the cursors by key, and says so when they meet" {
   tab.type("First cursor", tab.value("Last cursor"))
   expect text_of(tab, ".totals header p") == "02:30:28 to 02:30:28"
   expect tab.has_text(css(".totals"), "Drag them apart")
+}
+
+// The meal break takes up all of the five minutes from 00:40, which is second 9,600.
+test "a column that's all one activity is all that activity's color" {
+  tab = open_tab("/")
+  column = "M9600 0H9870V-100H9600Z"
+  expect attribute_of(tab, ".overview [data-tone=standing_still]", "d").contains(column)
+  expect not attribute_of(tab, ".overview [data-tone=unloading]", "d").contains("M9600 ")
 }

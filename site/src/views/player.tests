@@ -65,3 +65,12 @@ test "nothing moves by itself for someone who has asked for less motion" {
   wait(1s)
   expect text_of(tab, ".now time") == "02:19:49" and tab.is_visible("Play")
 }
+
+test "a truck brings the box, and is empty once the hook has it" {
+  tab = open_tab("/")
+  tab.type("Moment", "217")
+  expect attribute_of(tab, ".truck", "transform") == "translate(-1900 0)"
+  expect tab.count(css(".truck .container")) == 1 and tab.count(css(".carried")) == 0
+  tab.type("Moment", "218")
+  expect tab.count(css(".truck .container")) == 0 and tab.count(css(".carried")) == 1
+}

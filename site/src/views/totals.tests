@@ -1,7 +1,7 @@
 import test_tabs { css, open_tab, wait }
 import ../invent/crane { Lift }
 import ../invent/voyage { Voyage }
-import ../reading { open_with_whole_shift_between_cursors, seconds_in, text_of }
+import ../reading { extent_in, is_near, open_with_whole_shift_between_cursors, seconds_in, text_of }
 
 with test_tabs
 
@@ -65,4 +65,10 @@ test "the next ship starts with cursors of its own, though its shift is shorter"
   tab = open_with_whole_shift_between_cursors("/")
   tab.click("Next ship")
   expect tab.texts(css(".figures dd"))[0] == "30m 00s"
+}
+
+test "an activity's bar is its share of the time between the cursors" {
+  tab = open_tab("/")
+  row = ".shares [data-tone=waiting_for_truck]"
+  expect is_near(extent_in(tab, row, css("{row} .bar")).1, 1110.0 / 1800.0)
 }

@@ -1,0 +1,28 @@
+import test_tabs { css, open_tab, wait }
+import ../reading { attribute_of, extent_in, is_near }
+
+with test_tabs
+
+// Move 127 runs from second 15,563 to 15,615, at 02:19:23. Zooming into it adds 66 on each side.
+test "a move, the ruler, a cursor and the playhead are each drawn at their own seconds" {
+  tab = open_tab("/")
+  tab.set_frame_rate(10)
+  for key in ["j", "]"] { tab.press(key) }
+  wait(500ms)
+  tab.type("Moment", "20")
+  (left, right) = extent_in(tab, ".paper", css(".leg.chosen"))
+  expect is_near(left, 66.0 / 184.0) and is_near(right, 118.0 / 184.0)
+  expect is_near(extent_in(tab, ".paper", css(".ruler span", text: "02:20:00")).0, 103.0 / 184.0)
+  expect is_near(extent_in(tab, ".paper", css(".playhead")).0, 86.0 / 184.0)
+  cursor = extent_in(tab, ".paper", css(".cursor.last"))
+  expect is_near((cursor.0 + cursor.1) / 2.0, 118.0 / 184.0)
+}
+
+// Before that move, the hook waits for 178 seconds, and then takes 9 to come down and settle.
+test "each activity's blocks cover its own seconds" {
+  tab = open_tab("/")
+  expect attribute_of(tab, ".activities [data-tone=loading]", "d").contains("M15563 0H15615V1")
+  waits = attribute_of(tab, ".activities [data-tone=waiting_for_truck]", "d")
+  expect waits.contains("M15376 0H15554V1") and not waits.contains("M15563 ")
+  expect attribute_of(tab, ".hoist [data-tone=waiting_for_truck]", "d") == waits
+}
