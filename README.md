@@ -62,7 +62,8 @@ The brief left these open, so they were decided here.
 ## What's only tested
 
 - Which sort of travel goes with which kind of move, which cause goes with which activity, the plan's
-  allowances, the moves an hour, and finding the worst half hour.
+  allowances, counting one move's waiting seconds for its average, the moves an hour, and finding the
+  worst half hour.
 - The made-up shift. The moves that are found in its signals are compared with the lifts that the
   made-up crane really made.
 - All that the page shows and does, including which seconds it hands to the rules. Page tests read
