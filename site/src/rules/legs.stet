@@ -37,6 +37,15 @@ pub spec fn is_seen_whole(log: [Reading?], span: Span, is_locked: Bool) -> Bool 
     and every second in span.from..span.to { lock_is(log, second, is_locked) }
 }
 
+spec fn is_heard(log: [Reading?], second: Int) -> Bool { reading_at(log, second) is not none }
+
+// More than 12 seconds in a row were lost.
+spec fn has_long_gap(log: [Reading?], span: Span) -> Bool {
+  any start in span.from..span.to - 12 {
+    every second in start..=start + 12 { not is_heard(log, second) }
+  }
+}
+
 spec fn is_over_ship(log: [Reading?], second: Int) -> Bool {
   reading_at(log, second) is some(reading) and reading.trolley > 0
 }
@@ -98,8 +107,16 @@ pub fn cut(log: [Reading?]) -> List<Leg> {
   // A brief gap never turns one move, or one swing, into two.
   claim every i in 1..result.size {
     result[i - 1].kind.is_move != result[i].kind.is_move
-      or result[i].span.from - result[i - 1].span.to > longest_bridged_gap
+      or result[i].span.from - result[i - 1].span.to > 12
   }
+
+  // No leg is made up of lost seconds: each was heard in its first second, and in its last.
+  claim every leg in result {
+    is_heard(log, leg.span.from) and is_heard(log, leg.span.to - 1)
+  }
+
+  // After a long gap the box may be another one, so no leg runs across it.
+  claim every leg in result { not has_long_gap(log, leg.span) }
 
   find_holds(log).map(hold => Leg { span: hold.span, kind: classify(log, hold) })
 }
@@ -128,6 +145,7 @@ spec fn is_steady(log: [Reading?], hold: Hold) -> Bool {
   from < to
     and lock_is(log, from, hold.is_locked)
     and lock_is(log, to - 1, hold.is_locked)
+    and not has_long_gap(log, hold.span)
     and every second in from..to { not lock_is(log, second, not hold.is_locked) }
 }
 

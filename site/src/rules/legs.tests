@@ -43,3 +43,14 @@ test "after a long gap, the box on the hook may be another one" {
 }
 
 test "a log with no signals has no legs" { expect legs_of("") == "" and legs_of("....") == "" }
+
+test "a long gap parts two swings too, and is in no leg" {
+  expect legs_of("Qq{".".repeat(12)}sS")
+    == "incomplete_move 0-1, incomplete_swing 1-15, incomplete_move 15-16"
+  expect legs_of("Qq{".".repeat(13)}sS")
+    == "incomplete_move 0-1, incomplete_swing 1-2, incomplete_swing 15-16, incomplete_move 16-17"
+}
+
+test "two brief gaps in one move aren't added together" {
+  expect moves_of("qQ{".".repeat(12)}S{".".repeat(12)}Ss") == "incomplete_move 1-28"
+}
