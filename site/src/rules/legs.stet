@@ -61,62 +61,77 @@ spec fn is_named_for_its_ends(log: [Reading?], leg: Leg) -> Bool {
   }
 }
 
-pub fn cut(log: [Reading?]) -> List<Leg> {
-  // The legs are in order, and no second is in two of them.
-  claim every leg in result { leg.span.from < leg.span.to <= log.size }
-  claim every later in 0..result.size {
-    every earlier in 0..later { result[earlier].span.to <= result[later].span.from }
+// No second is in two legs.
+pub spec fn are_in_order(log: [Reading?], legs: [Leg]) -> Bool {
+  (every leg in legs { leg.span.from < leg.span.to <= log.size }) and every later in 0..legs.size {
+    every earlier in 0..later { legs[earlier].span.to <= legs[later].span.from }
   }
+}
 
-  // Each second that was heard is in a leg, which is a move just if a box was on the hook.
-  claim every second in 0..log.size {
-    log[second] is none or any leg in result { leg.span.has(second) }
-  }
+// Each second that was heard is in a leg, which is a move just if a box was on the hook.
+pub spec fn cover_what_was_heard(log: [Reading?], legs: [Leg]) -> Bool {
+  (every second in 0..log.size {
+    log[second] is none or any leg in legs { leg.span.has(second) }
+  })
+    and every leg in legs {
+      every second in leg.span.from..leg.span.to { not lock_is(log, second, not leg.kind.is_move) }
+    }
+}
 
-  claim every leg in result {
-    every second in leg.span.from..leg.span.to { not lock_is(log, second, not leg.kind.is_move) }
-  }
-
-  // A grip and its release make a move, and a release and the next grip make a swing.
-  claim every span: Span, is_locked: Bool {
+// A grip and its release make a move, and a release and the next grip make a swing.
+pub spec fn include_all_seen_whole(log: [Reading?], legs: [Leg]) -> Bool {
+  every span: Span, is_locked: Bool {
     if is_seen_whole(log, span, is_locked) {
-      any leg in result { leg.span == span and leg.kind.is_move == is_locked }
+      any leg in legs { leg.span == span and leg.kind.is_move == is_locked }
     }
   }
+}
 
-  // Even if the rest of a move was lost, a grip that was seen begins one, and a release ends one.
-  claim every second in 1..log.size {
+// Even if the rest of a move was lost, a grip that was seen begins one, and a release ends one.
+pub spec fn include_each_grip_and_release(log: [Reading?], legs: [Leg]) -> Bool {
+  (every second in 1..log.size {
     if lock_is(log, second - 1, false) and lock_is(log, second, true) {
-      any leg in result { leg.kind.is_move and leg.span.from == second }
+      any leg in legs { leg.kind.is_move and leg.span.from == second }
     }
-  }
-
-  claim every second in 1..log.size {
-    if lock_is(log, second - 1, true) and lock_is(log, second, false) {
-      any leg in result { leg.kind.is_move and leg.span.to == second }
+  })
+    and every second in 1..log.size {
+      if lock_is(log, second - 1, true) and lock_is(log, second, false) {
+        any leg in legs { leg.kind.is_move and leg.span.to == second }
+      }
     }
-  }
+}
 
-  // A leg is complete just if all of it was seen, and then its ends give it its kind.
-  claim every leg in result {
+// A leg is complete just if all of it was seen, and then its ends give it its kind.
+pub spec fn are_classified(log: [Reading?], legs: [Leg]) -> Bool {
+  every leg in legs {
     leg.kind.is_complete == is_seen_whole(log, leg.span, leg.kind.is_move)
+      and is_named_for_its_ends(log, leg)
   }
+}
 
-  claim every leg in result { is_named_for_its_ends(log, leg) }
-
-  // A brief gap never turns one move, or one swing, into two.
-  claim every i in 1..result.size {
-    result[i - 1].kind.is_move != result[i].kind.is_move
-      or result[i].span.from - result[i - 1].span.to > 12
-  }
-
-  // No leg is made up of lost seconds: each was heard in its first second, and in its last.
-  claim every leg in result {
+// No leg is made up of lost seconds: each was heard in its first second, and in its last.
+pub spec fn are_heard_at_both_ends(log: [Reading?], legs: [Leg]) -> Bool {
+  every leg in legs {
     is_heard(log, leg.span.from) and is_heard(log, leg.span.to - 1)
   }
+}
 
-  // After a long gap the box may be another one, so no leg runs across it.
-  claim every leg in result { not has_long_gap(log, leg.span) }
+// A gap of up to 12 seconds never turns one leg into two. After a longer one the box may be another
+// one, so no leg runs across it.
+pub spec fn bridge_just_brief_gaps(log: [Reading?], legs: [Leg]) -> Bool {
+  (every i in 1..legs.size {
+    legs[i - 1].kind.is_move != legs[i].kind.is_move or legs[i].span.from - legs[i - 1].span.to > 12
+  }) and every leg in legs { not has_long_gap(log, leg.span) }
+}
+
+pub fn cut(log: [Reading?]) -> List<Leg> {
+  claim are_in_order(log, result)
+  claim cover_what_was_heard(log, result)
+  claim include_all_seen_whole(log, result)
+  claim include_each_grip_and_release(log, result)
+  claim are_classified(log, result)
+  claim are_heard_at_both_ends(log, result)
+  claim bridge_just_brief_gaps(log, result)
 
   find_holds(log).map(hold => Leg { span: hold.span, kind: classify(log, hold) })
 }
