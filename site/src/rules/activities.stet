@@ -1,5 +1,5 @@
 // Gives each second of a log one activity.
-import ./legs { Kind, Leg }
+import ./legs { Kind, Leg, are_in_order, cover_what_was_heard }
 import ./signals { Reading, reading_at }
 
 // A shorter pause is part of the move, since it takes a few seconds to land a box and turn the
@@ -53,8 +53,7 @@ fn stands_still_from(log: [Reading?], start: Int) -> Bool {
 
 fn is_in_standstill(log: [Reading?], second: Size) -> Bool {
   require second < log.size
-  claim result
-    == (any start in second - shortest_standstill + 1..=second { stands_still_from(log, start) })
+  claim result == is_at_standstill(log, second)
 
   for start in second - shortest_standstill + 1..=second {
     if stands_still_from(log, start) { return true }
@@ -81,44 +80,75 @@ spec fn is_in_same_place(log: [Reading?], second: Int, other: Int) -> Bool {
     and (one.trolley, one.hoist) == (another.trolley, another.hoist)
 }
 
-// The result has an entry for each second of the log.
-pub fn of_each_second(log: [Reading?], legs: [Leg]) -> List<Activity> {
-  proved require every leg in legs { leg.span.to <= log.size }
-  proved require every later in 0..legs.size {
-    every earlier in 0..later { legs[earlier].span.to <= legs[later].span.from }
+// The second is one of at least 10 in a row in which the hook was heard to be in exactly one place.
+spec fn is_at_standstill(log: [Reading?], second: Int) -> Bool {
+  any start in second - 9..=second {
+    every other in start..start + 10 { is_in_same_place(log, other, start) }
   }
+}
 
-  proved require every second in 0..log.size {
-    log[second] is none or any leg in legs { leg.span.has(second) }
+// This is kept apart from `travel_in`, so that a slip in one doesn't change the other.
+spec fn is_travel_of(activity: Activity, kind: Kind) -> Bool {
+  match activity {
+    :loading => kind == :load
+    :unloading => kind == :unload
+    :reshuffling => kind == :reshuffle
+    :shifting_on_quay => kind == :quay_shift
+    :carrying_unclassified => kind.is_move and not kind.is_complete
+    :swinging_empty => not kind.is_move
+    :waiting_for_truck | :standing_still | :no_signal => false
   }
+}
 
-  claim result.size == log.size
-  claim every second in 0..log.size { (result[second] == :no_signal) == (log[second] is none) }
+// Every second has one activity, which is "no signal" just if nothing was heard.
+pub spec fn mark_lost_seconds(log: [Reading?], activities: [Activity]) -> Bool {
+  activities.size == log.size
+    and every second in 0..log.size { (activities[second] == :no_signal) == (log[second] is none) }
+}
 
-  // A second is spent waiting for a truck just if the hook is at a standstill over the lanes.
-  claim every second in 0..log.size {
-    (result[second] == :waiting_for_truck)
-      == (is_in_standstill(log, second) and is_over_lanes(log, second))
-  }
-
-  claim every second in 0..log.size {
-    (result[second] == :standing_still)
-      == (is_in_standstill(log, second) and not is_over_lanes(log, second))
-  }
-
-  // Any other second that was heard is travel, of the sort that its leg is.
-  claim every leg in legs {
-    every second in leg.span.from..leg.span.to {
-      log[second] is none or is_in_standstill(log, second) or result[second] == travel_in(leg.kind)
+// A standstill over the lanes is a wait for a truck, and anywhere else it's standing still.
+pub spec fn mark_standstills(log: [Reading?], activities: [Activity]) -> Bool {
+  every second, activity in activities {
+    match activity {
+      :waiting_for_truck => is_at_standstill(log, second) and is_over_lanes(log, second)
+      :standing_still => is_at_standstill(log, second) and not is_over_lanes(log, second)
+      else => not is_at_standstill(log, second)
     }
   }
+}
 
-  // The trucks are never blamed for a second in which the hook was on its way somewhere.
-  claim every second in 0..log.size {
-    result[second] != :waiting_for_truck
-      or is_in_same_place(log, second, second - 1)
-      or is_in_same_place(log, second, second + 1)
+// Any other second that was heard is travel, of the sort that its leg is.
+pub spec fn mark_travel(log: [Reading?], legs: [Leg], activities: [Activity]) -> Bool {
+  every leg in legs {
+    every second in leg.span.from..leg.span.to {
+      reading_at(log, second) is none
+        or is_at_standstill(log, second)
+        or (second < activities.size and is_travel_of(activities[second], leg.kind))
+    }
   }
+}
+
+// The trucks are never blamed for a second in which the hook was on its way somewhere, or was over
+// the ship.
+pub spec fn are_fair_to_trucks(log: [Reading?], activities: [Activity]) -> Bool {
+  every second, activity in activities {
+    if activity == :waiting_for_truck {
+      (is_in_same_place(log, second, second - 1) or is_in_same_place(log, second, second + 1))
+        and reading_at(log, second) is some(reading)
+        and reading.trolley < 0
+    }
+  }
+}
+
+// The result has an entry for each second of the log.
+pub fn of_each_second(log: [Reading?], legs: [Leg]) -> List<Activity> {
+  proved require are_in_order(log, legs)
+  proved require cover_what_was_heard(log, legs)
+
+  claim mark_lost_seconds(log, result)
+  claim mark_standstills(log, result)
+  claim mark_travel(log, legs, result)
+  claim are_fair_to_trucks(log, result)
 
   var activities = List.filled(log.size, Activity.no_signal)
   for done, leg in legs {

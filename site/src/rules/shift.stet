@@ -1,7 +1,7 @@
 // A log, together with what it was cut into.
 import ./activities { Activity }
 import ./legs { Leg }
-import ./signals { Reading }
+import ./signals { Reading, lock_is }
 import ./span { Span }
 
 pub type Shift {
@@ -17,17 +17,28 @@ pub type Shift {
   claim legs.are_classified(@log, @legs)
   claim legs.are_heard_at_both_ends(@log, @legs)
   claim legs.bridge_just_brief_gaps(@log, @legs)
-  // Every second has one activity, which is "no signal" just if nothing was heard.
-  claim @activities.size == @log.size
-  claim every second in 0..@log.size {
-    (@activities[second] == :no_signal) == (@log[second] is none)
-  }
+  // So do the rules for activities.
+  claim activities.mark_lost_seconds(@log, @activities)
+  claim activities.mark_standstills(@log, @activities)
+  claim activities.mark_travel(@log, @legs, @activities)
+  claim activities.are_fair_to_trucks(@log, @activities)
 
 pub fn Shift.new(take log: List<Reading?>) -> Shift {
   claim result.log == log
 
   found = legs.cut(log)
   Shift { activities: activities.of_each_second(log, found), legs: found, log }
+}
+
+// No time is put down to carrying a box while the hook was empty, or the other way round.
+pub proof fn travel_agrees_with_lock(shift: Shift, second: Size) {
+  require second < shift.log.size
+  claim match shift.activities[second] {
+    :swinging_empty => lock_is(shift.log, second, false)
+    :loading | :unloading | :reshuffling | :shifting_on_quay | :carrying_unclassified =>
+      lock_is(shift.log, second, true)
+    :waiting_for_truck | :standing_still | :no_signal => true
+  }
 }
 
 pub fn Shift.whole(self) -> Span {

@@ -58,3 +58,7 @@ test "a second in a gap belongs with the nearer leg" {
   expect [-5, 1, 2, 3, 5, 6, 8, 99].map(second => shift.leg_nearest(second))
     == [0, 0, 1, 1, 1, 2, 2, 2]
 }
+
+test "a standstill goes on through a grip, and is shared between the swing and the move" {
+  expect activities_of("swwwwwWWWWWQSs") == "ettttttttttLLe"
+}
