@@ -71,12 +71,12 @@ fn activity_at(log: [Reading?], second: Size, kind: Kind) -> Activity {
 }
 
 spec fn is_over_lanes(log: [Reading?], second: Int) -> Bool {
-  reading_at(log, second) is some(reading) and lanes_from <= reading.trolley <= lanes_to
+  log.get(second) is some(some(reading)) and lanes_from <= reading.trolley <= lanes_to
 }
 
 spec fn is_in_same_place(log: [Reading?], second: Int, other: Int) -> Bool {
-  reading_at(log, second) is some(one)
-    and reading_at(log, other) is some(another)
+  log.get(second) is some(some(one))
+    and log.get(other) is some(some(another))
     and (one.trolley, one.hoist) == (another.trolley, another.hoist)
 }
 
@@ -85,6 +85,14 @@ spec fn is_at_standstill(log: [Reading?], second: Int) -> Bool {
   any start in second - 9..=second {
     every other in start..start + 10 { is_in_same_place(log, other, start) }
   }
+}
+
+pub spec fn is_truck_wait(log: [Reading?], second: Int) -> Bool {
+  is_at_standstill(log, second) and is_over_lanes(log, second)
+}
+
+pub spec fn is_stoppage(log: [Reading?], second: Int) -> Bool {
+  is_at_standstill(log, second) and not is_over_lanes(log, second)
 }
 
 // This is kept apart from `travel_in`, so that a slip in one doesn't change the other.
@@ -110,8 +118,8 @@ pub spec fn mark_lost_seconds(log: [Reading?], activities: [Activity]) -> Bool {
 pub spec fn mark_standstills(log: [Reading?], activities: [Activity]) -> Bool {
   every second, activity in activities {
     match activity {
-      :waiting_for_truck => is_at_standstill(log, second) and is_over_lanes(log, second)
-      :standing_still => is_at_standstill(log, second) and not is_over_lanes(log, second)
+      :waiting_for_truck => is_truck_wait(log, second)
+      :standing_still => is_stoppage(log, second)
       else => not is_at_standstill(log, second)
     }
   }

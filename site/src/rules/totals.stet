@@ -1,5 +1,5 @@
 // Adds up the time and the moves between two cursors.
-import ./activities { Activity }
+import ./activities { Activity, is_truck_wait }
 import ./legs { Kind, Leg }
 import ./shift { Shift }
 import ./span { Span }
@@ -19,8 +19,23 @@ pub fn time_spent(seconds: [Activity]) -> List<Share> {
   shares
 }
 
+pub fn time_between(shift: Shift, cursors: Span) -> List<Share> {
+  require cursors.to <= shift.log.size
+  claim result.map(share => share.activity) == Activity.all
+  claim every share in result {
+    share.seconds == range_list(cursors.from, cursors.to)
+      .count(second => shift.activities.get(second) == share.activity)
+  }
+
+  // The shares add up to the time between the cursors.
+  claim result.sum(share => share.seconds) == cursors.seconds()
+
+  time_spent(shift.activities[cursors.from..cursors.to])
+}
+
 pub fn seconds_waiting(shift: Shift, span: Span) -> Int {
   require span.to <= shift.log.size
+  claim result == range_list(span.from, span.to).count(second => is_truck_wait(shift.log, second))
 
   shift.activities[span.from..span.to].count(activity => activity == :waiting_for_truck)
 }
@@ -33,7 +48,30 @@ pub fn legs_between(shift: Shift, cursors: Span) -> List<Leg> {
   shift.legs.filter(leg => cursors.contains(leg.span))
 }
 
+pub fn count_between(shift: Shift, cursors: Span, kind: Kind) -> Int {
+  claim result == legs_between(shift, cursors).count(leg => leg.kind == kind)
+
+  // The count that's shown beside an average is of the very legs that were averaged.
+  claim if kind.is_complete { result == whole_legs(shift, cursors, kind).size }
+
+  legs_between(shift, cursors).count(leg => leg.kind == kind)
+}
+
+// The leg has a second between the cursors, and another outside them.
+spec fn is_cut(leg: Leg, cursors: Span) -> Bool {
+  (any second in leg.span.from..leg.span.to { cursors.has(second) })
+    and any second in leg.span.from..leg.span.to { not cursors.has(second) }
+}
+
 pub fn legs_cut_by(shift: Shift, cursors: Span) -> List<Leg> {
+  claim result == shift.legs.filter(leg => is_cut(leg, cursors))
+
+  // No leg that reaches between the cursors goes unmentioned, or is both counted and said to be
+  // cut.
+  claim every leg in shift.legs {
+    if cursors.overlaps(leg.span) { result.has(leg) != legs_between(shift, cursors).has(leg) }
+  }
+
   shift.legs.filter(leg => cursors.overlaps(leg.span) and not cursors.contains(leg.span))
 }
 
@@ -97,6 +135,14 @@ pub fn complete_moves(shift: Shift, cursors: Span) -> Int {
 
 // How many complete moves the crane made in an hour, at the pace that it kept between the cursors.
 pub fn moves_an_hour(shift: Shift, cursors: Span) -> F64? {
+  claim (result is none) == (cursors.from == cursors.to)
+
+  // Keeping that pace for the time between the cursors makes just the complete moves between them.
+  spec moves = F64(complete_moves(shift, cursors))
+  claim if result is some(pace) {
+    (pace * F64(cursors.seconds()) / 3600.0 - moves).abs() <= moves * 1e-12
+  }
+
   if cursors.seconds() == 0 { return none }
   F64(complete_moves(shift, cursors)) * 3600.0 / F64(cursors.seconds())
 }

@@ -7,7 +7,7 @@ fn sample() -> Shift { Shift(log_of("qQQSsqWWWWWWWWWWWQSSsqQQ..SSsSQq")) }
 fn spans_of(found: [Leg]) -> Text { found.map(leg => "{leg.span.from}-{leg.span.to}").join(" ") }
 
 test "the seconds between the cursors are shared out among the activities" {
-  shares = time_spent(sample().activities[3..25]).filter(share => share.seconds > 0)
+  shares = time_between(sample(), Span { from: 3, to: 25 }).filter(share => share.seconds > 0)
   expect shares.map(share => "{share.activity.name} {share.seconds}") == [
     "loading 4",
     "swinging_empty 4",
@@ -30,6 +30,15 @@ test "an average leaves out the incomplete move, and is rounded to the nearest s
   expect average(sample(), whole, :unload) == Average { duration: 2, waiting: 0 }
   expect average(sample(), whole, :incomplete_move) is none
   expect average(sample(), whole, :reshuffle) is none
+}
+
+test "an incomplete move is counted under its own kind, and a move that's cut isn't counted" {
+  counts = Kind.all.map(kind => count_between(sample(), Span { from: 2, to: 31 }, kind))
+  expect counts == [1, 1, 0, 0, 1, 3, 0]
+}
+
+test "a leg that both cursors fall in is cut once" {
+  expect spans_of(legs_cut_by(sample(), Span { from: 8, to: 12 })) == "6-20"
 }
 
 test "the pace counts only complete moves" {

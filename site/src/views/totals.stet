@@ -1,15 +1,13 @@
 // What happened between the two cursors.
 import fields
 import extra/data_table
-import ../rules/legs { Kind, Leg }
+import ../rules/legs { Kind }
 import ../rules/span { Span }
 import ../rules/totals
 import ../ship
 import ../words
 
 pub view Totals(cursors: Span) {
-  live between = totals.legs_between(ship.worked, cursors)
-
   <section class="panel totals" aria-label="Between the cursors">
     <header>
       <h2>"Between the cursors"</h2>
@@ -23,7 +21,7 @@ pub view Totals(cursors: Span) {
       </dl>
       <div class="halves">
         <TimeSpent cursors={cursors}/>
-        <Averages cursors={cursors} between={@between}/>
+        <Averages cursors={cursors}/>
       </div>
       <Footnote cursors={cursors}/>
     } else {
@@ -35,7 +33,7 @@ pub view Totals(cursors: Span) {
 }
 
 view TimeSpent(cursors: Span) {
-  live shares = totals.time_spent(ship.worked.activities[cursors.from..cursors.to])
+  live shares = totals.time_between(ship.worked, cursors)
 
   <ul class="shares" aria-label="Time by activity">
     for share in @shares key share.activity {
@@ -55,24 +53,24 @@ data Tally { kind: Text, count: Int, average: Text, waiting: Text }
 
 Tally is fields.Fields
 
-fn tally(kind: Kind, cursors: Span, between: [Leg]) -> Tally {
+fn tally(kind: Kind, cursors: Span) -> Tally {
   mean = totals.average(ship.worked, cursors, kind)
   Tally {
     kind: words.kind_label(kind),
-    count: between.count(leg => leg.kind == kind),
+    count: totals.count_between(ship.worked, cursors, kind),
     average: mean.map(it => words.duration(it.duration)) else "–",
     waiting: mean.map(it => words.duration(it.waiting)) else "–",
   }
 }
 
-view Averages(cursors: Span, between: List<Leg>) {
+view Averages(cursors: Span) {
   live columns = [
     data_table.column("kind", "Kind", sortable: false),
     data_table.column("count", "No.", sortable: false, numeric: true),
     data_table.column("average", "Average", sortable: false, numeric: true),
     data_table.column("waiting", "Avg. wait", sortable: false, numeric: true),
   ]
-  live tallies = Kind.all.map(kind => tally(kind, cursors, between))
+  live tallies = Kind.all.map(kind => tally(kind, cursors))
   live table = data_table.table(@tallies, row => row.kind, @columns)
 
   <data_table.Table table={@table} label="Averages" cards={false} class="averages"/>
