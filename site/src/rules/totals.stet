@@ -48,8 +48,21 @@ pub fn legs_between(shift: Shift, cursors: Span) -> List<Leg> {
   shift.legs.filter(leg => cursors.contains(leg.span))
 }
 
+// Where those legs are in the shift.
+pub fn positions_between(shift: Shift, cursors: Span) -> List<Size> {
+  claim every index in result { index < shift.legs.size }
+  claim result.map(index => shift.legs[index]) == legs_between(shift, cursors)
+
+  var positions = List<Size>()
+  for index, leg in shift.legs {
+    if cursors.contains(leg.span) { positions.push(index) }
+  }
+
+  positions
+}
+
 pub fn count_between(shift: Shift, cursors: Span, kind: Kind) -> Int {
-  claim result == legs_between(shift, cursors).count(leg => leg.kind == kind)
+  claim result == shift.legs.count(leg => leg.kind == kind and cursors.contains(leg.span))
 
   // The count that's shown beside an average is of the very legs that were averaged.
   claim if kind.is_complete { result == whole_legs(shift, cursors, kind).size }

@@ -22,6 +22,8 @@ test "a leg that touches a cursor is between them, and one that passes it is cut
   expect spans_of(legs_cut_by(sample(), Span { from: 4, to: 20 })) == ""
   expect spans_of(legs_between(sample(), Span { from: 3, to: 19 })) == "4-6"
   expect spans_of(legs_cut_by(sample(), Span { from: 3, to: 19 })) == "1-4 6-20"
+  expect positions_between(sample(), Span { from: 4, to: 20 }) == [2, 3]
+  expect positions_between(sample(), Span { from: 3, to: 19 }) == [2]
 }
 
 test "an average leaves out the incomplete move, and is rounded to the nearest second" {

@@ -4,11 +4,12 @@ import icons { Icon }
 import extra/data_table { DataTable }
 import ../listing { Entry }
 import ../rules/span { Span }
+import ../rules/totals
 import ../ship
 import ../viewing { study }
 import ../words
 
-live entries = List.filled_by(ship.worked.legs.size, index => listing.entry(ship.worked, index))
+live entries = listing.entries(ship.worked)
 
 fn time_column(field: Str, label: Str) -> data_table.Column {
   data_table.column(field, label, numeric: true, searchable: false)
@@ -26,7 +27,7 @@ pub view Ledger(desk: study, cursors: Span, on.widen) {
     time_column("standing", "Standing"),
     time_column("unheard", "No signal"),
   ]
-  live rows = @entries.filter(entry => cursors.contains(ship.worked.legs[entry.index].span))
+  live rows = totals.positions_between(ship.worked, cursors).map(index => @entries[index])
   live table = data_table.table(@rows, entry => entry.name, @columns, default_sort: "began")
 
   fn download() {
