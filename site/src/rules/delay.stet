@@ -21,8 +21,36 @@ pub table cause_of(activity: Activity) -> Cause {
   :carrying_unclassified or :no_signal      => :unknown
 }
 
+// These two give the README's rules apart from the tables above, so that a slip there is caught.
+spec fn is_put_down_to(activity: Activity, cause: Cause) -> Bool {
+  match cause {
+    :trucks => activity == :waiting_for_truck
+    :reshuffles => activity is :reshuffling | :shifting_on_quay
+    :stoppages => activity == :standing_still
+    :travel => activity is :loading | :unloading | :swinging_empty
+    :unknown => activity is :no_signal | :carrying_unclassified
+  }
+}
+
+spec fn planned_for(cause: Cause, boxes_booked: Size) -> Int {
+  match cause {
+    :travel => 93 * boxes_booked
+    :trucks => 6 * boxes_booked
+    :stoppages => 20 * 60
+    :reshuffles | :unknown => 0
+  }
+}
+
+spec fn lost_to(cause: Cause, seconds: [Activity]) -> Int {
+  seconds.count(activity => is_put_down_to(activity, cause))
+}
+
 // The second of the shift at which the last box should have been aboard.
-pub fn due(boxes_booked: Size) -> Int { Cause.all.sum(cause => allowance(cause, boxes_booked)) }
+pub fn due(boxes_booked: Size) -> Int {
+  claim result == (93 + 6) * boxes_booked + 20 * 60
+
+  Cause.all.sum(cause => allowance(cause, boxes_booked))
+}
 
 fn allowance(cause: Cause, boxes_booked: Size) -> Int {
   cause.each_box * boxes_booked + cause.each_shift
@@ -31,19 +59,24 @@ fn allowance(cause: Cause, boxes_booked: Size) -> Int {
 pub data Overrun { cause: Cause, planned: Int, actual: Int }
 
 // This is negative if the cause took less time than the plan allowed.
-pub fn Overrun.seconds(self) -> Int { @actual - @planned }
+pub fn Overrun.seconds(self) -> Int {
+  claim @planned + result == @actual
+
+  @actual - @planned
+}
 
 // The result has each cause, with the one that cost the most first.
 pub fn overruns(seconds: [Activity], boxes_booked: Size) -> List<Overrun> {
   claim is_permutation(result.map(overrun => overrun.cause), Cause.all)
   claim every overrun in result {
-    overrun.actual == seconds.count(activity => cause_of(activity) == overrun.cause)
+    overrun.actual == lost_to(overrun.cause, seconds)
+      and overrun.planned == planned_for(overrun.cause, boxes_booked)
   }
 
   claim every i in 1..result.size { result[i - 1].seconds() >= result[i].seconds() }
 
   // Together they explain the whole delay, to the second.
-  claim result.sum(overrun => overrun.seconds()) == seconds.size - due(boxes_booked)
+  claim result.sum(overrun => overrun.actual - overrun.planned) == seconds.size - due(boxes_booked)
 
   var found =
     Cause.all.map(cause => Overrun { cause, planned: allowance(cause, boxes_booked), actual: 0 })
@@ -52,6 +85,8 @@ pub fn overruns(seconds: [Activity], boxes_booked: Size) -> List<Overrun> {
 }
 
 pub fn worst_half_hour(shift: Shift, cause: Cause) -> Span {
+  claim is_worst_stretch(result, shift.activities, cause, 30 * 60)
+
   worst_stretch(shift.activities, cause, 1800)
 }
 
@@ -69,13 +104,32 @@ pub fn worst_leg(shift: Shift, cause: Cause, stretch: Span) -> Size {
   worst
 }
 
+// It's as long as was asked for, if the shift is, and no other stretch of that length lost more.
+spec fn is_worst_stretch(stretch: Span, seconds: [Activity], cause: Cause, length: Int) -> Bool {
+  stretch.to <= seconds.size
+    and stretch.seconds() == min(length, seconds.size)
+    and every from in 0..=seconds.size - stretch.seconds() {
+      lost_to(cause, seconds[from..from + stretch.seconds()])
+        <= lost_to(cause, seconds[stretch.from..stretch.to])
+    }
+}
+
 // The span of this length that lost the most to a cause. A short loss fits in many such spans, so
 // this takes the middle one of the first that tie, which shows what led up to it and what followed.
 fn worst_stretch(seconds: [Activity], cause: Cause, length: Size) -> Span {
+  claim is_worst_stretch(result, seconds, cause, length)
+
   if seconds.size <= length { return Span { from: 0, to: seconds.size } }
   var lost = seconds[..length].count(activity => cause_of(activity) == cause)
   var most = lost, first_best = 0, last_best = 0
-  for from in 1..=seconds.size - length {
+  for from in 1..seconds.size - length + 1 {
+    invariant lost == lost_to(cause, seconds[from - 1..from - 1 + length])
+    invariant 0 <= first_best <= last_best < from
+    invariant every start in 0..from { lost_to(cause, seconds[start..start + length]) <= most }
+    invariant every start in first_best..=last_best {
+      lost_to(cause, seconds[start..start + length]) == most
+    }
+
     if cause_of(seconds[from - 1]) == cause { lost -= 1 }
     if cause_of(seconds[from + length - 1]) == cause { lost += 1 }
     if lost > most {
