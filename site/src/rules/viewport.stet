@@ -5,6 +5,7 @@ import ./span { Span }
 const narrowest = 30_000
 
 // However it's dragged or zoomed, the strip shows some of the shift and nothing outside it.
+// `limit` is the shift's length, and each method claims to keep it.
 pub type Viewport { from: Int, width: Int, limit: Int }
   claim 0 <= @from and @width >= narrowest and @from + @width <= @limit
 
@@ -17,11 +18,14 @@ fn fitted(from: Int, width: Int, limit: Int) -> Viewport {
 }
 
 pub fn Viewport.new(shown: Span, shift_seconds: Size) -> Viewport {
+  claim result.limit == max(shift_seconds, 30) * 1000
+
   fitted(shown.from * 1000, shown.seconds() * 1000, max(shift_seconds * 1000, narrowest))
 }
 
 // Shows all of a span, with `margin` seconds on each side where there's room.
 pub fn Viewport.around(self, span: Span, margin: Size) -> Viewport {
+  claim result.limit == @limit
   claim if span.to * 1000 <= @limit {
     result.from <= span.from * 1000 and span.to * 1000 <= result.from + result.width
   }
@@ -30,12 +34,16 @@ pub fn Viewport.around(self, span: Span, margin: Size) -> Viewport {
 }
 
 pub fn Viewport.centered_on(self, second: Int) -> Viewport {
+  claim result.limit == @limit and result.width == @width
+
   fitted(second * 1000 - @width / 2, @width, @limit)
 }
 
 // Here and below, a `position` runs from 0 at the strip's left edge to 1 at its right. This zooms
 // in by `scale`, and brings what was at one position to another.
 pub fn Viewport.moved(self, from_position: F64, to_position: F64, scale: F64) -> Viewport {
+  claim result.limit == @limit
+
   held = F64(@from) + from_position * F64(@width)
   width = (F64(@width) / scale).round().to_int_clamped(narrowest, @limit)
   fitted((held - to_position * F64(width)).round().to_int_clamped(0, @limit), width, @limit)
@@ -43,6 +51,8 @@ pub fn Viewport.moved(self, from_position: F64, to_position: F64, scale: F64) ->
 
 // This is one frame of a glide.
 pub fn Viewport.toward(self, target: Viewport, percent: Int) -> Viewport {
+  claim result.limit == @limit
+
   from = @from + (target.from - @from) * percent / 100
   fitted(from, @width + (target.width - @width) * percent / 100, @limit)
 }
@@ -53,6 +63,13 @@ pub fn Viewport.seconds(self) -> F64 { F64(@width) / 1000.0 }
 
 // The whole seconds that are in view.
 pub fn Viewport.span(self) -> Span {
+  claim every second: Size {
+    result.has(second) == (@from <= second * 1000 and (second + 1) * 1000 <= @from + @width)
+  }
+
+  // The cursors can be brought here, so it has to be inside the shift.
+  claim result.to * 1000 <= @limit
+
   Span { from: @from.ceil_div(1000), to: (@from + @width) / 1000 }
 }
 
@@ -60,6 +77,9 @@ pub fn Viewport.position_of(self, second: Int) -> F64 { (F64(second) - @start())
 
 // A position beyond the strip's edge counts as that edge.
 pub fn Viewport.second_at(self, position: F64) -> Size {
+  // Wherever a cursor is dragged, it stays in view, and so inside the shift.
+  claim @from <= result * 1000 <= @from + @width
+
   shown = @span()
   (@start() + position * @seconds()).to_int_clamped(shown.from, shown.to)
 }
