@@ -90,11 +90,28 @@ pub fn worst_half_hour(shift: Shift, cause: Cause) -> Span {
   worst_stretch(shift.activities, cause, 1800)
 }
 
+spec fn lost_in_both(shift: Shift, cause: Cause, one: Span, other: Span) -> Int {
+  (from, to) = (max(one.from, other.from), min(one.to, other.to))
+  if from < to <= shift.activities.size { lost_to(cause, shift.activities[from..to]) } else { 0 }
+}
+
 // The position of the leg that lost the most to a cause within a stretch, or failing that, of the
 // one nearest to its middle.
 pub fn worst_leg(shift: Shift, cause: Cause, stretch: Span) -> Size {
+  claim result < shift.legs.size
+  claim every leg in shift.legs {
+    lost_in_both(shift, cause, leg.span, stretch)
+      <= lost_in_both(shift, cause, shift.legs[result].span, stretch)
+  }
+
   var worst = shift.leg_nearest(stretch.middle()), most = 0
   for index, leg in shift.legs {
+    invariant worst < shift.legs.size
+    invariant 0 <= most <= lost_in_both(shift, cause, shift.legs[worst].span, stretch)
+    invariant every earlier in shift.legs[..index] {
+      lost_in_both(shift, cause, earlier.span, stretch) <= most
+    }
+
     if not leg.span.overlaps(stretch) { continue }
     inside = shift.activities[max(leg.span.from, stretch.from)..min(leg.span.to, stretch.to)]
     lost = inside.count(activity => cause_of(activity) == cause)

@@ -49,6 +49,16 @@ pub fn Shift.whole(self) -> Span {
 
 // The position of the leg that has this second, or of the nearest one if it falls in a gap.
 pub fn Shift.leg_nearest(self, second: Int) -> Size {
+  claim result < @legs.size
+  claim every leg in @legs {
+    @legs[result].span.distance_to(second) <= leg.span.distance_to(second)
+  }
+
+  // A click on a leg never opens another one.
+  claim every index, leg in @legs {
+    if leg.span.has(second) { result == index }
+  }
+
   positions = List.filled_by(@legs.size, index => index)
   positions.min_by(index => @legs[index].span.distance_to(second)) else panic("nothing was heard")
 }

@@ -17,6 +17,11 @@ pub fn Span.has(self, second: Int) -> Bool {
 }
 
 pub fn Span.distance_to(self, second: Int) -> Int {
+  claim every other in @from..@to { result <= (second - other).abs() }
+  claim if @seconds() > 0 {
+    any other in @from..@to { result == (second - other).abs() }
+  }
+
   max(0, max(@from - second, second - (@to - 1)))
 }
 
