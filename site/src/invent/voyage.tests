@@ -1,19 +1,6 @@
-import ../rules/legs { Kind }
 import ../rules/shift { Shift }
 import ../rules/span { Span }
-
-fn true_kind(lift: Lift) -> Kind {
-  match (lift.job.from, lift.job.to) {
-    (:lane(_), :slot(_, _)) => :load
-    (:slot(_, _), :lane(_)) => :unload
-    (:slot(_, _), :slot(_, _)) => :reshuffle
-    (:lane(_), :lane(_)) => :quay_shift
-  }
-}
-
-fn was_heard_whole(voyage: Voyage, lift: Lift) -> Bool {
-  voyage.log[lift.span.from - 1..lift.span.to + 1].all(entry => entry is not none)
-}
+import ./truth { true_activities, true_kind, was_heard_whole }
 
 test "the complete moves found in the signals are just the lifts that were heard whole" {
   voyage = invent(each(1, 2, 3, 4, 5, 6, 999_999))
@@ -21,6 +8,15 @@ test "the complete moves found in the signals are just the lifts that were heard
   heard = voyage.lifts.filter(lift => was_heard_whole(voyage, lift))
   expect found.map(leg => (leg.span, leg.kind)) == heard.map(lift => (lift.span, true_kind(lift)))
   expect 120 < heard.size < voyage.lifts.size
+}
+
+test "on any ship, each second's activity is what the crane was really doing" (number: ShipNumber) {
+  set_time_limit(2m)
+  voyage = invent(number)
+  found = Shift(voyage.log).activities
+  for second, activity in true_activities(voyage) {
+    expect (second, found[second]) == (second, activity)
+  }
 }
 
 test "no move, even an incomplete one, joins two boxes" {

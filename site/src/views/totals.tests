@@ -1,6 +1,8 @@
 import test_tabs { css, open_tab, wait }
 import ../invent/crane { Lift }
-import ../invent/voyage { Voyage }
+import ../invent/truth { true_activities, true_kind, was_heard_whole }
+import ../invent/voyage { ShipNumber }
+import ../rules/activities { Activity }
 import ../reading { extent_in, is_near, open_with_whole_shift_between_cursors, seconds_in, text_of }
 
 with test_tabs
@@ -17,11 +19,7 @@ test "the page opens on the half hour that lost the most to the main cause" {
   expect tab.has_text(css(".footnote"), "The cursors cut 2 swings")
 }
 
-// These work a row out from what the made-up crane really did, and not from the cut signals.
-fn was_heard_whole(call: Voyage, lift: Lift) -> Bool {
-  call.log[lift.span.from - 1..lift.span.to + 1].all(entry => entry is not none)
-}
-
+// This works a row out from what the made-up crane really did, and not from the cut signals.
 fn expected_row(label: Str, lifts: [Lift]) -> Text {
   mean = F64(lifts.sum(lift => lift.span.to - lift.span.from)) / F64(lifts.size)
   "{label} {lifts.size} {words.duration(mean.round().to_int_clamped(0, 9999))} "
@@ -47,6 +45,89 @@ test "the whole shift's counts and averages are those of the lifts that were hea
   expect times.sum() == call.log.size
   expect times.last() == call.log.count(entry => entry is none)
   expect not tab.has_text(css(".footnote"), "cut")
+}
+
+const activity_names: List<(Activity, Text)> = [
+  (:loading, "Loading"),
+  (:unloading, "Unloading"),
+  (:reshuffling, "Reshuffling"),
+  (:shifting_on_quay, "Truck to truck"),
+  (:swinging_empty, "Swinging empty"),
+  (:waiting_for_truck, "Waiting for a truck"),
+  (:standing_still, "Standing still"),
+  (:carrying_unclassified, "Incomplete move"),
+  (:no_signal, "No signal"),
+]
+
+const move_names: List<(Kind, Text)> = [
+  (:load, "Load"), (:unload, "Unload"), (:reshuffle, "Reshuffle"), (:quay_shift, "Truck to truck"),
+]
+
+fn expected_tally(label: Str, lifts: [Lift], seconds: [Activity]) -> Text {
+  if lifts.is_empty() { return "{label} 0 – –" }
+  waited =
+    lifts.sum(lift => seconds[lift.span.from..lift.span.to].count(it => it == :waiting_for_truck))
+  mean = F64(waited) / F64(lifts.size)
+  expected_row(label, lifts) + words.duration(mean.round().to_int_clamped(0, 9999))
+}
+
+fn expect_true_totals(number: ShipNumber, start: Int, length: Int) {
+  call = voyage.invent(number)
+  seconds = true_activities(call)
+  from = start % seconds.size
+  to = min(from + 1 + length, seconds.size)
+  heard = call.lifts.filter(
+    lift => from <= lift.span.from and lift.span.to <= to and was_heard_whole(call, lift)
+  )
+
+  tab = open_tab("/?ship={number}")
+  tab.click("Total the whole shift")
+  tab.type("First cursor", "{from}")
+  tab.type("Last cursor", "{to}")
+  expect tab.texts(css(".figures dd"))[..2] == [words.duration(to - from), "{heard.size}"]
+  expect tab.texts(css(".shares li")) == activity_names.map(((activity, name)) => {
+    "{name} {words.duration(seconds[from..to].count(it => it == activity))}"
+  })
+
+  expect tab.texts(css(".averages tbody tr"))[..4] == move_names.map(((kind, name)) => {
+    expected_tally(name, heard.filter(lift => true_kind(lift) == kind), seconds)
+  })
+
+  // The list has as many rows as the averages count.
+  counted = tab.texts(css(".averages tbody tr > :nth-child(2)"))
+    .sum(it => it.to_int() else panic("{it} isn't a count"))
+  expect text_of(tab, ".ledger header p").starts_with("{counted} of ")
+}
+
+test "wherever the cursors are, the totals are what the crane really did" (
+  number: ShipNumber,
+  start: u16,
+  length: u16,
+) {
+  set_time_limit(3m)
+  expect_true_totals(number, start, length)
+}
+
+// Move 127 runs from second 15,563 to 15,615.
+test "a move counts if the cursors are on its ends, and not if one is a second inside" {
+  (from, to) = each((15563, 15615), (15564, 15615), (15563, 15614))
+  expect_true_totals(1, from, to - from - 1)
+}
+
+test "with every activity between the cursors, each has its own name and each kind its own row" {
+  expect_true_totals(1, 0, 23327)
+  tab = open_with_whole_shift_between_cursors("/")
+  expect text_of(tab, ".averages thead th") == "Kind | No. | Average | Avg. wait"
+  expect tab.texts(css(".averages tbody tr"))[4..]
+    == ["Incomplete move 6 – –", "Empty swing 185 1m 07s 20s", "Incomplete swing 5 – –"]
+}
+
+test "the footnote counts a single move that's cut" {
+  tab = open_tab("/")
+  tab.type("First cursor", "15563")
+  tab.type("Last cursor", "15614")
+  expect text_of(tab, ".footnote")
+    == "Averages leave out what's incomplete. The cursors cut 1 move, counted only as time."
 }
 
 test "choosing a cause puts the cursors round its worst half hour" {
