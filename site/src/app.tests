@@ -46,6 +46,17 @@ test "keys step through the legs, and put the cursors round exactly one move" {
   expect tab.is_visible("Play")
 }
 
+// The page opens on Swing 126. These end on Swing 127, and on Swing 125.
+test "a key that would put one cursor past the other takes both to the chosen leg" {
+  (keys, shown) = each(
+    (["]", "j", "j", "["], "02:20:15 to 02:22:22"),
+    (["[", "k", "k", "]"], "02:12:34 to 02:14:52"),
+  )
+  tab = open_tab("/")
+  for key in keys { tab.press(key) }
+  expect text_of(tab, ".totals header p") == shown
+}
+
 test "keys zoom and pan, also after going to another ship and back" {
   tab = open_tab("/")
   tab.click("Next ship")

@@ -77,3 +77,35 @@ test "the first leg has no start to mark, and nothing before it" {
   expect tab.count(css(".start")) == 0 and tab.count(css(".finish")) == 1
   expect tab.is_disabled("Earlier")
 }
+
+test "the keys stop at the first leg and at the last" {
+  (fraction, key, name, button) =
+    each((0.0005, "k", "Swing 1", "Earlier"), (0.9995, "j", "Swing 190", "Later"))
+  tab = open_tab("/")
+  tab.click("Whole shift")
+  wait(1s)
+  point_across(tab, ".paper", fraction)
+  tab.pointer_down()
+  tab.pointer_up()
+  tab.press(key)
+  expect text_of(tab, ".closeup h2") == name and tab.is_disabled(button)
+}
+
+test "a cause's card opens its worst leg, and a break isn't called a wait for a truck" {
+  tab = open_tab("/")
+  tab.click(css(".cause[data-tone=stoppages]"))
+  expect heading(tab) == "Swing 95 | Empty swing · Lane 2 → Row 14 · 24m 22s"
+  expect text_of(tab, ".pause") == "Stood still for 22m 59s"
+}
+
+// The fingers spread evenly from Move 127, which is three quarters of the way across.
+test "a pinch draws the move that's under the fingers" {
+  tab = open_tab("/")
+  tab.click("Zoom in")
+  x = tab.bounding_box(css(".paper")).width * (1311.0 - 525.0) / 1050.0
+  tab.finger_down(css(".paper"), x - 20.0, 80)
+  tab.finger_down(css(".paper"), x + 20.0, 80, finger: 2)
+  tab.finger_move(css(".paper"), x - 100.0, 80)
+  tab.finger_move(css(".paper"), x + 100.0, 80, finger: 2)
+  expect heading(tab) == move_127
+}

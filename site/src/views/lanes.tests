@@ -26,3 +26,22 @@ test "each activity's blocks cover its own seconds" {
   expect waits.contains("M15376 0H15554V1") and not waits.contains("M15563 ")
   expect attribute_of(tab, ".hoist [data-tone=waiting_for_truck]", "d") == waits
 }
+
+test "each leg has its own kind's color, and lost seconds are shaded behind the signals" {
+  tab = open_tab("/")
+  tab.click(css(".cause[data-tone=unknown]"))
+  wait(1s)
+  expect attribute_of(tab, ".leg.chosen", "data-tone") == "incomplete_move"
+  lost = attribute_of(tab, ".activities [data-tone=no_signal]", "d")
+  expect lost != "" and attribute_of(tab, ".hoist [data-tone=no_signal]", "d") == lost
+}
+
+// The page opens with 2,100 seconds in view, and the cursors 150 seconds in from each edge.
+test "just what's outside the cursors is dimmed" {
+  tab = open_tab("/")
+  paper = tab.bounding_box(css(".paper"))
+  [left, right] = tab.bounding_boxes(css(".veil")) else panic("there should be two veils")
+  expect is_near((left.x - paper.x) / paper.width, 0.0)
+  expect is_near((right.x - paper.x) / paper.width, 1950.0 / 2100.0)
+  expect [left, right].all(veil => is_near(veil.width / paper.width, 150.0 / 2100.0))
+}

@@ -85,3 +85,22 @@ test "with nothing between the cursors, the list says so and offers no download"
   expect tab.has_text(css(".ledger"), "No whole move lies between the cursors.")
   expect tab.is_disabled("Download CSV")
 }
+
+test "the break is listed under Standing, and each column has its heading" {
+  tab = open_tab("/")
+  tab.click(css(".cause[data-tone=stoppages]"))
+  expect text_of(tab, ".ledger thead th")
+    == "Name | Kind | Route | Began | Time | Travel | Truck wait | Standing | No signal"
+  expect tab.texts(css(".ledger tbody tr"))
+    .has("Swing 95 Empty swing Lane 2 → Row 14 00:35:29 24m 22s 1m 23s – 22m 59s –")
+}
+
+test "the download has the list's headings, and only the rows that a search leaves" {
+  tab = open_incomplete_moves()
+  tab.click("Download CSV")
+  lines = tab.downloads()[0].text().lines()
+  expect lines[0].ends_with("Name,Kind,Route,Began,Seconds,Travel,Truck wait,Standing,No signal")
+  expect lines[1..].map(line => Text(line.cut(',').0))
+    == ["Move 36", "Move 60", "Move 61", "Move 88", "Move 120", "Move 147"]
+  expect lines[2] == "Move 60,Incomplete move,Missing its release,23:27:51,70,46,24,0,0"
+}

@@ -1,6 +1,6 @@
 import test_tabs { BrowserTab, css, open_blank_tab, open_tab, wait }
 import ../invent/voyage
-import ../reading { attribute_of, text_of }
+import ../reading { attribute_of, number_in, text_of }
 
 with test_tabs
 
@@ -73,4 +73,24 @@ test "a truck brings the box, and is empty once the hook has it" {
   expect tab.count(css(".truck .container")) == 1 and tab.count(css(".carried")) == 0
   tab.type("Moment", "218")
   expect tab.count(css(".truck .container")) == 0 and tab.count(css(".carried")) == 1
+}
+
+// The swing begins at second 15,345, and its wait at 15,376.
+test "the activity that's named changes on the very second" {
+  tab = open_tab("/")
+  tab.type("Moment", "30")
+  expect text_of(tab, ".now > *") == "02:16:15 | Swinging empty"
+  tab.type("Moment", "31")
+  expect text_of(tab, ".now > *") == "02:16:16 | Waiting for a truck"
+}
+
+test "between two readings, the hook is drawn between their places" {
+  tab = open_move_127()
+  wait(2s)
+  tab.click("Pause")
+  log = voyage.invent(1).log
+  expect text_of(tab, ".now time") == "02:19:46"
+  [some(before), some(after)] = log[15586..15588] else panic("those seconds were lost")
+  drawn = number_in(attribute_of(tab, ".hook", "transform").replace("translate(", "").cut(' ').0)
+  expect F64(before.trolley) < drawn < F64(after.trolley)
 }
