@@ -46,31 +46,69 @@ The brief left these open, so they were decided here.
 
 ## What's proved
 
-`stet prove` proves these for every log, of the code in site/src/rules.
+`stet prove` proves these for every log and every pair of cursors, of the code in site/src/rules and
+site/src/listing.stet. The first two groups are claims of the `Shift` type, which is what the page reads.
+
+**Moves and swings**
 
 - A grip and release that were heard throughout make one move, with just that start and end, and with
-  the kind that its two ends give it. Any grip that was heard begins a move, and any release ends
-  one. No two moves or swings share a second, and a brief gap never splits one in two.
+  the kind that its two ends give it. Any grip that was heard begins a move, and any release ends one.
+- Each second that was heard is in exactly one move or swing, and it's a move just if the lock was closed.
 - A move or swing is complete just if both of its ends, and every second between, were heard.
-- Each second has one activity. It's "no signal" just if nothing was heard, and a truck wait just if
-  the hook was at a standstill over the lanes. The activities' totals count each second once.
+- A gap of up to 12 seconds never splits one in two, and none runs across a longer gap. Each was heard
+  in its first second and its last.
+
+**Activities**
+
+- Each second has one activity. It's "no signal" just if nothing was heard. It's a truck wait just if
+  the hook stood over the lanes for 10 seconds or more, and standing still if it did so anywhere else.
+  Any other second is the sort of travel that goes with its move or swing.
+- A truck is never blamed while the hook is on its way somewhere, or is over the ship. An empty hook is
+  never said to be carrying a box, nor a full one to be swinging empty.
+
+**Between the cursors**
+
+- The activities' totals count each second between the cursors once, and no other second.
 - An average is the mean, to the nearest second, of just the complete moves or swings of its kind that
-  lie between the cursors. The count of complete moves leaves out the incomplete ones too.
-- The causes' times over the plan add up to the delay, to the second, and the largest comes first.
-- The strip's viewport stays inside the shift, if that's at least 30 seconds long.
+  lie between the cursors. So is the average wait, and the count beside them is of the same ones.
+- The count of complete moves leaves out the incomplete ones, and the moves an hour are that count over
+  the time between the cursors.
+- Each move or swing that reaches between the cursors is either wholly between them or reported as cut,
+  and never both.
+- The rows that are picked for the list are just those wholly between the cursors, in order. A row's
+  waiting, standing and lost seconds are what the signals give, and with its travel they add up to its
+  length. Its kind says "Incomplete" just if some of its signals are missing.
+
+**The delay, and the strip**
+
+- Each cause has its own activities' seconds and the plan's allowance. Their times over the plan add up
+  to the delay, to the second, and the largest comes first.
+- No half hour lost more to a cause than its worst one, and no move or swing lost more within that half
+  hour than the one that's picked.
+- A second is traced to the move or swing that has it, or in a gap to the nearest one.
+- However the viewport is dragged or zoomed, it stays inside the shift that it was made for, and so do
+  the seconds that it gives the cursors. That's for a shift of at least 30 seconds.
+
+### Where the proofs stop
+
+- They're about calls that return, and don't rule out a panic. It's checked at run time that the
+  cursors are in order and inside the shift, and that something was heard before a move is chosen.
+- The claims take the edges of the truck lanes from the code, so where those are is only tested.
+- No claim covers a view, or the page's state.
 
 ## What's only tested
 
-- Which sort of travel goes with which kind of move, which cause goes with which activity, the plan's
-  allowances, counting one move's waiting seconds for its average, the moves an hour, and finding the
-  worst half hour.
-- The made-up shift. The moves that are found in its signals are compared with the lifts that the
-  made-up crane really made.
-- All that the page shows and does, including which seconds it hands to the rules. Page tests read
-  back the figures, the list, the download, the traces and the arc, and try the mouse, fingers and keys.
-
-Zooming by Ctrl+scroll has no test, since the test browser's wheel doesn't carry Ctrl. It shares its
-code with the pinch, which has one.
+- The made-up shift. On generated ships, each second's activity is compared with a plain model that
+  works from the lifts that the crane really made (site/src/invent/truth.tests). On a few chosen ships,
+  the moves are compared too.
+- That the page hands the rules the right shift and cursors, and shows their answers. The activities'
+  times and the moves' counts and averages are read back and compared with that model, for generated
+  ships and cursors. The rest is read back on examples: the cards, the list, the traces and the arc.
+- The names, routes, labels and clock times, and the list's sorting, searching and download.
+- Where a drag or a zoom takes the viewport, and which half hour is shown when several tie.
+- The mouse, fingers and keys. A page test's wheel doesn't carry Ctrl, so site/test/ctrl_scroll.mjs
+  tries Ctrl+scroll on the built page. It's run by `stet test --scripts`, and is skipped if there's no
+  Chromium.
 
 ## The code
 
@@ -78,6 +116,7 @@ code with the pinch, which has one.
 |-|-|
 | rules/ | Cutting a log into legs, which are moves and swings. Activities, totals, the delay and the viewport |
 | invent/ | The made-up ship, crane and troubles |
+| listing.stet | The list's rows, and its download |
 | shapes/ | SVG paths for the traces, the overview and the arc |
 | views/ | The parts of the page, each with its styles |
 | app.stet, ship.stet, viewing.stet, replaying.stet | The page and its state |
