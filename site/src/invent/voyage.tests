@@ -1,3 +1,4 @@
+import ../rules/activities { Activity }
 import ../rules/shift { Shift }
 import ../rules/span { Span }
 import ./truth { true_activities, true_kind, was_heard_whole }
@@ -33,6 +34,12 @@ test "the hook is never said to wait while it's landed on a truck" {
   for second, activity in shift.activities {
     if activity == :waiting_for_truck { expect shift.log[second]?.hoist == 810 }
   }
+}
+
+// The hook hangs over a lane for the 29 seconds from 00:48:08, and the middle 11 of them are lost.
+test "a wait for a truck is still a wait if the radio drops out in the middle of it" {
+  (heard, lost) = (List.filled(9, Activity.waiting_for_truck), List.filled(11, Activity.no_signal))
+  expect Shift(invent(35).log).activities[10088..10117] == heard + lost + heard
 }
 
 test "a box leaves the bay when it's gripped, and is in the bay once it's released" {
