@@ -27,20 +27,40 @@ pub fn true_activities(call: Voyage) -> List<Activity> {
     for second in lift.span.from..lift.span.to { seconds[second] = activity }
   }
 
-  places = call.log.map(entry => entry.map(it => (it.trolley, it.hoist)))
   lanes = List.filled_by(bay.lane_count, bay.lane_x)
-  var arrived = 0
-  for now, place in places {
-    if place != places[arrived] { arrived = now }
-    if place is some((trolley, _)) and now - arrived >= 9 {
-      activity = if lanes.has(trolley) { Activity.waiting_for_truck } else { :standing_still }
-      for second in now - 9..=now { seconds[second] = activity }
+  for stay in stays(call) {
+    if stay.heard[stay.heard.size - 1] - stay.heard[0] < 9 { continue }
+    activity = if lanes.has(stay.trolley) { Activity.waiting_for_truck } else { :standing_still }
+    for i in 1..stay.heard.size {
+      (before, now) = (stay.heard[i - 1], stay.heard[i])
+      if now == before + 1 { (seconds[before], seconds[now]) = (activity, activity) }
     }
+  }
 
-    if place is none { seconds[now] = :no_signal }
+  for now, entry in call.log {
+    if entry is none { seconds[now] = :no_signal }
   }
 
   seconds
+}
+
+// The seconds at which the hook was heard in one place, with no more than 12 lost between any two.
+data Stay { trolley: Int, hoist: Int, heard: List<Int> }
+
+fn stays(call: Voyage) -> List<Stay> {
+  var found = List<Stay>(), last_heard = 0
+  for now, entry in call.log {
+    place = entry else continue
+    has_stayed = found.last() is some(last) and (last.trolley, last.hoist) == (place.trolley, place.hoist)
+    if not has_stayed or now - last_heard > 13 {
+      found.push(Stay { trolley: place.trolley, hoist: place.hoist, heard: [] })
+    }
+
+    found[found.size - 1].heard.push(now)
+    last_heard = now
+  }
+
+  found
 }
 
 fn carrying(lift: Lift) -> Activity {

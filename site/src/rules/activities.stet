@@ -80,11 +80,25 @@ spec fn is_in_same_place(log: [Reading?], second: Int, other: Int) -> Bool {
     and (one.trolley, one.hoist) == (another.trolley, another.hoist)
 }
 
-// The second is one of at least 10 in a row in which the hook was heard to be in exactly one place.
-spec fn is_at_standstill(log: [Reading?], second: Int) -> Bool {
-  any start in second - 9..=second {
-    every other in start..start + 10 { is_in_same_place(log, other, start) }
+// The hook was where it was at `other`. It was heard there, or else on both sides of a gap of up to
+// 12 seconds.
+spec fn is_known_in_same_place(log: [Reading?], second: Int, other: Int) -> Bool {
+  is_in_same_place(log, second, other) or any before in second - 12..second {
+    any after in second + 1..=before + 13 {
+      is_in_same_place(log, before, other)
+        and is_in_same_place(log, after, other)
+        and every lost in before + 1..after { reading_at(log, lost) is none }
+    }
   }
+}
+
+// The hook was heard not to move, in one of at least 10 seconds in a row that it spent in exactly
+// one place.
+spec fn is_at_standstill(log: [Reading?], second: Int) -> Bool {
+  (is_in_same_place(log, second - 1, second) or is_in_same_place(log, second + 1, second))
+    and any start in second - 9..=second {
+      every other in start..start + 10 { is_known_in_same_place(log, other, second) }
+    }
 }
 
 pub spec fn is_truck_wait(log: [Reading?], second: Int) -> Bool {
