@@ -33,7 +33,9 @@ The brief left these open, so they were decided here.
 
 - A move from quay to quay is a fourth kind, "truck to truck". The cards count it with the reshuffles.
 - There's no signal from the trucks. A hook that stays in exactly one place over their lanes for 10
-  seconds or more is taken to be waiting for one. Anywhere else, it's standing still.
+  seconds or more is taken to be waiting for one. Anywhere else, it's standing still. Either goes on
+  through a gap of up to 12 seconds, if the hook is heard standing in the same place on both sides.
+  The lost seconds themselves are still no signal.
 - If the lock is closed on both sides of a gap of up to 12 seconds, that's one incomplete move. After
   a longer gap the box may be another one, so each side is listed by itself. A move that falls wholly
   inside a gap can't be listed, and its seconds count as no signal.

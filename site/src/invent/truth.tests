@@ -51,7 +51,8 @@ fn stays(call: Voyage) -> List<Stay> {
   var found = List<Stay>(), last_heard = 0
   for now, entry in call.log {
     place = entry else continue
-    has_stayed = found.last() is some(last) and (last.trolley, last.hoist) == (place.trolley, place.hoist)
+    has_stayed =
+      found.last() is some(last) and (last.trolley, last.hoist) == (place.trolley, place.hoist)
     if not has_stayed or now - last_heard > 13 {
       found.push(Stay { trolley: place.trolley, hoist: place.hoist, heard: [] })
     }

@@ -1,5 +1,5 @@
 // Gives each second of a log one activity.
-import ./legs { Kind, Leg, are_in_order, cover_what_was_heard }
+import ./legs { Kind, Leg, are_in_order, cover_what_was_heard, longest_bridged_gap }
 import ./signals { Reading, reading_at }
 
 // A shorter pause is part of the move, since it takes a few seconds to land a box and turn the
@@ -33,19 +33,39 @@ table travel_in(kind: Kind) -> Activity {
   :empty_swing or :incomplete_swing => :swinging_empty
 }
 
-// The hook was seen in the same place for all of the `shortest_standstill` seconds from `start`.
-fn stands_still_from(log: [Reading?], start: Int) -> Bool {
-  require start < log.size
-  claim result == (every second in start..start + shortest_standstill {
-    reading_at(log, second) is some(now)
-      and reading_at(log, start) is some(first)
-      and (now.trolley, now.hoist) == (first.trolley, first.hoist)
-  })
+fn is_heard_at(log: [Reading?], second: Int, place: Reading) -> Bool {
+  reading_at(log, second) is some(now) and now.trolley == place.trolley and now.hoist == place.hoist
+}
 
-  first = reading_at(log, start) else return false
+// A hook that's in one place on both sides of a brief gap has had no time to go anywhere else.
+fn stays_at(log: [Reading?], second: Int, place: Reading) -> Bool {
+  claim every other: Int {
+    if reading_at(log, other) == place { result == is_known_in_same_place(log, second, other) }
+  }
+
+  if reading_at(log, second) is not none { return is_heard_at(log, second, place) }
+  for before in reverse second - longest_bridged_gap..second {
+    if reading_at(log, before) is none { continue }
+    for after in second + 1..=before + 1 + longest_bridged_gap {
+      if reading_at(log, after) is none { continue }
+      return is_heard_at(log, before, place) and is_heard_at(log, after, place)
+    }
+
+    return false
+  }
+
+  false
+}
+
+fn stands_still_from(log: [Reading?], start: Int, place: Reading) -> Bool {
+  claim every other: Int {
+    if reading_at(log, other) == place {
+      result == every second in start..start + 10 { is_known_in_same_place(log, second, other) }
+    }
+  }
+
   for second in start..start + shortest_standstill {
-    now = reading_at(log, second) else return false
-    if now.trolley != first.trolley or now.hoist != first.hoist { return false }
+    if not stays_at(log, second, place) { return false }
   }
 
   true
@@ -55,8 +75,15 @@ fn is_in_standstill(log: [Reading?], second: Size) -> Bool {
   require second < log.size
   claim result == is_at_standstill(log, second)
 
+  place = reading_at(log, second) else return false
+
+  // A hook that rises and falls during a gap can pass through the same place on each side of it.
+  if not is_heard_at(log, second - 1, place) and not is_heard_at(log, second + 1, place) {
+    return false
+  }
+
   for start in second - shortest_standstill + 1..=second {
-    if stands_still_from(log, start) { return true }
+    if stands_still_from(log, start, place) { return true }
   }
 
   false

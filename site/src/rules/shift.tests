@@ -46,7 +46,21 @@ test "a trolley that runs at one height is traveling" {
 }
 
 test "seconds that weren't heard are never guessed to be a wait" {
-  expect activities_of("wwwwwwwwww..wwwww") == "tttttttttt..eeeee"
+  expect activities_of("wwwwwwwwww..wwwww") == "tttttttttt..ttttt"
+}
+
+test "a standstill goes on through a gap of 12 seconds, and not through one of 13" {
+  (brief, long) = (".".repeat(12), ".".repeat(13))
+  expect activities_of("ww{brief}ww") == "tt{brief}tt"
+  expect activities_of("hh{brief}hh") == "zz{brief}zz"
+  expect activities_of("ww{long}ww") == "ee{long}ee"
+}
+
+test "a gap makes no standstill of a short pause, of two pauses, or of a hook that's passing" {
+  expect activities_of("qww.....wwq") == "eee.....eee"
+  expect activities_of("qww......wwq") == "ett......tte"
+  expect activities_of("www........hhh") == "eee........eee"
+  expect activities_of("qw..........wq") == "ee..........ee"
 }
 
 test "a wait that was seen counts, even in an incomplete move" {
