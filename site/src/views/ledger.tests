@@ -104,3 +104,15 @@ test "the download has the list's headings, and only the rows that a search leav
     == ["Move 36", "Move 60", "Move 61", "Move 88", "Move 120", "Move 147"]
   expect lines[2] == "Move 60,Incomplete move,Missing its release,23:27:51,70,46,24,0,0"
 }
+
+// The hook waits with one box all through a gap of 59 seconds.
+test "a lift that a long gap parts in two isn't passed off as two moves" {
+  tab = open_tab("/?ship=4")
+  tab.click("Total the whole shift")
+  tab.type(role(:field, "Search"), "incomplete move")
+  wait(1s)
+  expect tab.texts(css(".ledger tbody tr > :nth-child(3)"))[..2] == [
+    "Missing its release (may be the same as Move 55)",
+    "Missing its grip (may be the same as Move 54)",
+  ]
+}
