@@ -1,3 +1,4 @@
+import ./invent/voyage { ShipNumber }
 import ./rules/sketch { log_of }
 
 test "a row splits its leg into travel, waiting, standing and lost seconds" {
@@ -6,4 +7,18 @@ test "a row splits its leg into travel, waiting, standing and lost seconds" {
     "Move 1,Incomplete move,Missing 2s on the way,22:00:01,26,3,10,11,2",
     "Move 2,Load,Lane 2 to Row 7,22:00:29,2,2,0,0,0",
   ]
+}
+
+test "on any ship, the rows that are parts of one real lift name each other" (number: ShipNumber) {
+  set_time_limit(2m)
+  call = voyage.invent(number)
+  moves = entries(Shift(call.log)).filter(row => row.name.starts_with("Move"))
+  for lift in call.lifts {
+    parts =
+      moves.filter(row => lift.span.overlaps(Span { from: row.began, to: row.began + row.seconds }))
+    for i in 1..parts.size {
+      expect parts[i - 1].route.contains(parts[i].name)
+      expect parts[i].route.contains(parts[i - 1].name)
+    }
+  }
 }
