@@ -11,14 +11,28 @@ pub fn name(all: [Leg], index: Size) -> Text {
 }
 
 // Where a complete leg went, or what's missing from an incomplete one.
-pub fn route(log: [Reading?], leg: Leg) -> Text {
+pub fn route(log: [Reading?], all: [Leg], index: Size) -> Text {
+  leg = all[index]
   if leg.kind.is_complete
       and reading_at(log, leg.span.from) is some(first)
       and reading_at(log, leg.span.to) is some(last) {
     return "{place(first)} → {place(last)}"
   }
 
-  "Missing {missing_parts(log, leg).join(" and ")}"
+  missing = "Missing {missing_parts(log, leg).join(" and ")}"
+  others = possible_other_parts(all, index)
+  if others.is_empty() { missing } else { "{missing} (may be the same as {others.join(" or ")})" }
+}
+
+// Moves and swings take turns, unless a long gap came between two. Then the signals can't tell
+// whether those are one or two.
+fn possible_other_parts(all: [Leg], index: Size) -> List<Text> {
+  var names = List<Text>()
+  for other in [index - 1, index + 1] {
+    if all.get(other)?.kind.is_move == all[index].kind.is_move { names.push(name(all, other)) }
+  }
+
+  names
 }
 
 fn missing_parts(log: [Reading?], leg: Leg) -> List<Text> {

@@ -3,7 +3,7 @@ import ./rules/sketch { log_of }
 fn captions_of(sketch: Str) -> List<Text> {
   log = log_of(sketch)
   all = legs.cut(log)
-  List.filled_by(all.size, i => "{name(all, i)}: {route(log, all[i])}")
+  List.filled_by(all.size, i => "{name(all, i)}: {route(log, all, i)}")
 }
 
 test "a complete leg is described by its ends, and an incomplete one by what it lacks" {
@@ -14,5 +14,17 @@ test "a complete leg is described by its ends, and an incomplete one by what it 
     "Move 2: Missing 2s on the way",
     "Swing 3: Missing its end",
     "Move 3: Missing its grip and its release",
+  ]
+}
+
+test "the legs on each side of a long gap name each other, if the lock was the same" {
+  gap = ".".repeat(13)
+  expect captions_of("qQ{gap}S{gap}S{gap}s{gap}q") == [
+    "Swing 1: Missing its start",
+    "Move 1: Missing its release (may be the same as Move 2)",
+    "Move 2: Missing its grip and its release (may be the same as Move 1 or Move 3)",
+    "Move 3: Missing its grip and its release (may be the same as Move 2)",
+    "Swing 2: Missing its start and its end (may be the same as Swing 3)",
+    "Swing 3: Missing its start and its end (may be the same as Swing 2)",
   ]
 }

@@ -66,7 +66,7 @@ fn entry(shift: Shift, index: Size) -> Entry {
     index,
     name: captions.name(shift.legs, index),
     kind: words.kind_label(leg.kind),
-    route: captions.route(shift.log, leg),
+    route: captions.route(shift.log, shift.legs, index),
     began: leg.span.from,
     seconds: seconds.size,
     travel: seconds.count(it => not it.is_standstill() and it != :no_signal),

@@ -10,6 +10,7 @@ import ./scene { Scene }
 
 pub view Closeup(desk: study, playback: replay) {
   live leg = desk.leg
+  live route = captions.route(ship.worked.log, ship.worked.legs, desk.chosen)
 
   <section class="panel closeup" id="closeup" aria-label="The chosen move">
     <header>
@@ -18,7 +19,7 @@ pub view Closeup(desk: study, playback: replay) {
         <span class="kind" data-tone={@leg.kind.name}>
           <i class="swatch"></i>{words.kind_label(@leg.kind)}
         </span>
-        " · {captions.route(ship.worked.log, @leg)} · {words.leg_duration(@leg)}"
+        " · {@route} · {words.leg_duration(@leg)}"
       </p>
       <div class="buttons">
         <button

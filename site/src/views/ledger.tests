@@ -41,8 +41,8 @@ test "each lift that lost some of its signals is listed as incomplete, with what
   expect unheard == 1 and rows.size == spoiled - unheard
   expect rows[..3] == [
     "Move 36 Incomplete move Missing 7s on the way 22:48:29 at least 44s 37s – – 7s",
-    "Move 60 Incomplete move Missing its release 23:27:51 at least 1m 10s 46s 24s – –",
-    "Move 61 Incomplete move Missing its grip 23:29:44 at least 55s 55s – – –",
+    "Move 60 Incomplete move Missing its release (may be the same as Move 61) 23:27:51 at least 1m 10s 46s 24s – –",
+    "Move 61 Incomplete move Missing its grip (may be the same as Move 60) 23:29:44 at least 55s 55s – – –",
   ]
 }
 
@@ -102,7 +102,8 @@ test "the download has the list's headings, and only the rows that a search leav
   expect lines[0].ends_with("Name,Kind,Route,Began,Seconds,Travel,Truck wait,Standing,No signal")
   expect lines[1..].map(line => Text(line.cut(',').0))
     == ["Move 36", "Move 60", "Move 61", "Move 88", "Move 120", "Move 147"]
-  expect lines[2] == "Move 60,Incomplete move,Missing its release,23:27:51,70,46,24,0,0"
+  expect lines[2]
+    == "Move 60,Incomplete move,Missing its release (may be the same as Move 61),23:27:51,70,46,24,0,0"
 }
 
 // The hook waits with one box all through a gap of 59 seconds.
