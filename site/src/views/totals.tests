@@ -130,6 +130,15 @@ test "the footnote counts a single move that's cut" {
     == "Averages leave out what's incomplete. The cursors cut 1 move, counted only as time."
 }
 
+// The crane made 190 lifts, and one fell wholly inside a gap.
+test "the totals say that moves may be missing from their count" {
+  tab = open_with_whole_shift_between_cursors("/")
+  expect voyage.invent(1).lifts.size == 190
+  expect tab.texts(css(".figures dd"))[1] == "183"
+  expect text_of(tab, ".averages tbody tr:nth-child(5)") == "Incomplete move 6 – –"
+  expect tab.has_text(css(".footnote"), "A long gap can hide a move, or list one twice.")
+}
+
 test "choosing a cause puts the cursors round its worst half hour" {
   tab = open_tab("/?ship=3")
   tab.click(css(".cause[data-tone=trucks]"))
