@@ -97,6 +97,9 @@ fn expect_true_totals(number: ShipNumber, start: Int, length: Int) {
   counted = tab.texts(css(".averages tbody tr > :nth-child(2)"))
     .sum(it => it.to_int() else panic("{it} isn't a count"))
   expect text_of(tab, ".ledger header p").starts_with("{counted} of ")
+
+  // Only a lost signal can make those counts wrong, and then the page says that they may be.
+  expect tab.has_text(css(".footnote"), "can hide a move") == call.log[from..to].has(none)
 }
 
 test "wherever the cursors are, the totals are what the crane really did" (
