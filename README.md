@@ -39,6 +39,7 @@ The brief left these open, so they were decided here.
 - If the lock is closed on both sides of a gap of up to 12 seconds, that's one incomplete move. After
   a longer gap the box may be another one, so each side is listed by itself, and says that it may be
   the same as the other. So does a swing. A move that falls wholly inside a gap can't be listed, and its seconds count as no signal.
+  The totals warn of both whenever a signal between the cursors was lost.
 - A move that a cursor cuts through adds its seconds to the activities, but isn't counted, averaged or
   listed. The page says how many there are.
 - The plan allows 93 seconds of travel and 6 of waiting for each box, and a break of 20 minutes. The

@@ -78,11 +78,13 @@ view Averages(cursors: Span) {
 
 view Footnote(cursors: Span) {
   live cut = totals.legs_cut_by(ship.worked, cursors).map(leg => leg.kind)
+  live has_gap = ship.worked.activities[cursors.from..cursors.to].has(:no_signal)
 
   <p class="footnote">
     "Averages leave out what's incomplete."
     if not @cut.is_empty() {
       " The cursors cut {words.legs_counted(@cut)}, counted only as time."
     }
+    if @has_gap { " A long gap can hide a move, or list one twice." }
   </p>
 }
