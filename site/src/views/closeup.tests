@@ -33,6 +33,19 @@ test "clicking a move zooms into it, even with a double click, and leaves the cu
   expect text_of(tab, ".totals header p") == "02:00:28 to 02:30:28"
 }
 
+// This shows the 30 seconds from 02:19:22.2, so Swing 126 has some 30 pixels at the left edge.
+test "a click on the last of a leg, at the strip's edge, opens that leg" {
+  tab = open_tab("/")
+  tab.press("j")
+  wait(1s)
+  for _ in 0..3 { tab.press("=") }
+  tab.scroll_by(css(".paper"), -tab.bounding_box(css(".paper")).width * 11.8 / 30.0, 0)
+  point_across(tab, ".leg[data-tone=empty_swing]", 0.5)
+  tab.pointer_down()
+  tab.pointer_up()
+  expect heading(tab).starts_with("Swing 126")
+}
+
 test "a drag chooses nothing" {
   tab = open_tab("/")
   point_across(tab, ".paper", 0.2)
