@@ -26,6 +26,17 @@ test "positions and seconds convert both ways" {
   expect [-1.0, 0.25, 2.0].map(it => showing(100, 500).second_at(it)) == [100, 200, 500]
 }
 
+test "whatever is in view, the second at a position is the one that's drawn there" (
+  from: u16,
+  extra_width: u16,
+  pixel: u8,
+) {
+  viewport = fitted(from, narrowest + extra_width, 1_000_000)
+  position = (F64(pixel) + 0.5) / 256.0
+  second = viewport.second_at(position)
+  expect viewport.position_of(second) - 1e-9 <= position < viewport.position_of(second + 1) + 1e-9
+}
+
 test "ticks fall on round times" {
   expect showing(100, 500).ticks(5) == [120, 240, 360, 480]
   expect showing(100, 130).ticks(5) == [100, 110, 120, 130]
