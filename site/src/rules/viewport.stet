@@ -75,8 +75,16 @@ pub fn Viewport.span(self) -> Span {
 
 pub fn Viewport.position_of(self, second: Int) -> F64 { (F64(second) - @start()) / @seconds() }
 
-// A position beyond the strip's edge counts as that edge.
+// The second that's drawn at a position, even if only part of it is in view. Here and below, a
+// position beyond the strip's edge counts as that edge.
 pub fn Viewport.second_at(self, position: F64) -> Size {
+  claim @from < (result + 1) * 1000 and result * 1000 < @from + @width
+
+  (@start() + position * @seconds()).to_int_clamped(@from / 1000, (@from + @width - 1) / 1000)
+}
+
+// Where a cursor goes that's dragged to a position.
+pub fn Viewport.cursor_at(self, position: F64) -> Size {
   // Wherever a cursor is dragged, it stays in view, and so inside the shift.
   claim @from <= result * 1000 <= @from + @width
 

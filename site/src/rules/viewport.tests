@@ -23,7 +23,8 @@ test "any gesture at all leaves some of the shift in view" (from: F64, to: F64, 
 
 test "positions and seconds convert both ways" {
   expect showing(100, 500).position_of(200) == 0.25
-  expect [-1.0, 0.25, 2.0].map(it => showing(100, 500).second_at(it)) == [100, 200, 500]
+  expect [-1.0, 0.25, 2.0].map(it => showing(100, 500).cursor_at(it)) == [100, 200, 500]
+  expect [-1.0, 0.25, 2.0].map(it => showing(100, 500).second_at(it)) == [100, 200, 499]
 }
 
 test "whatever is in view, the second at a position is the one that's drawn there" (

@@ -15,7 +15,7 @@ pub view Paper(desk: study, edit cursors: Cursors, playhead: Int) {
   var taps = gestures.Taps.new()
   var sweep: Sweep? = none
 
-  fn second_under(event: PointerEvent) -> Int { desk.viewport.second_at(event.x / event.width) }
+  fn cursor_under(event: PointerEvent) -> Int { desk.viewport.cursor_at(event.x / event.width) }
 
   fn start_sweep(event: PointerEvent, anchor: Int) {
     if event.button != 0 or @sweep is not none { return }
@@ -23,13 +23,13 @@ pub view Paper(desk: study, edit cursors: Cursors, playhead: Int) {
   }
 
   fn press(event: PointerEvent) {
-    if event.shift { start_sweep(event, second_under(event)) }
+    if event.shift { start_sweep(event, cursor_under(event)) }
     if event.button == 0 and @sweep is none { @pointers.press(event) }
   }
 
   fn move(event: PointerEvent) {
     if @sweep is some(sweep) and sweep.pointer_id == event.id {
-      @cursors = cursors_on(sweep.anchor, second_under(event))
+      @cursors = cursors_on(sweep.anchor, cursor_under(event))
     } else if @pointers.move(event) is some(motion) {
       follow(motion, event.width)
     }
@@ -40,7 +40,7 @@ pub view Paper(desk: study, edit cursors: Cursors, playhead: Int) {
 
     // The strip has moved by the second half of a double click, which would land on another leg.
     if @pointers.lift(event) and not @taps.is_double(event) {
-      desk.zoom_into(ship.worked.leg_nearest(second_under(event)))
+      desk.zoom_into(ship.worked.leg_nearest(desk.viewport.second_at(event.x / event.width)))
     }
   }
 
