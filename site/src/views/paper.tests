@@ -24,6 +24,16 @@ test "a cursor is dragged without moving the strip, and can pass the other" {
   expect text_of(tab, ".strip h2") == "01:57:58 to 02:32:58"
 }
 
+test "a cursor that's taken by its label doesn't jump to the pointer" {
+  tab = open_tab("/")
+  label = tab.bounding_box(css(".cursor.first span"))
+  tab.point_at(css(".cursor.first span"), label.width - 4.0, 5)
+  tab.pointer_down()
+  tab.point_at(css(".cursor.first span"), label.width - 4.0, 8)
+  tab.pointer_up()
+  expect cursors_shown(tab) == opening_cursors
+}
+
 test "dragging with Shift sets both cursors" {
   tab = open_tab("/")
   tab.key_down("shift")
