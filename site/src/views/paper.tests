@@ -1,5 +1,5 @@
 import test_tabs { BrowserTab, css, open_tab, wait }
-import ../reading { point_across, seconds_in, text_of }
+import ../reading { attribute_of, number_in, point_across, seconds_in, text_of }
 
 with test_tabs
 
@@ -32,6 +32,29 @@ test "a cursor that's taken by its label doesn't jump to the pointer" {
   tab.point_at(css(".cursor.first span"), label.width - 4.0, 8)
   tab.pointer_up()
   expect cursors_shown(tab) == opening_cursors
+}
+
+// The keys show the whole shift, or one move with a cursor at each end.
+test "wherever a cursor is held, it moves as far as the pointer does, to the nearest second" {
+  set_time_limit(2m)
+  keys = each("0", "j[]")
+  (cursor, slider) = each((".cursor.first", "First cursor"), (".cursor.last", "Last cursor"))
+  (part, across) = each(("", 0.1), ("", 0.9), (" span", 0.5))
+  tab = open_tab("/")
+  tab.set_frame_rate(10)
+  for key in keys.chars { tab.press("{key}") }
+  wait(1s)
+
+  (paper, held) = (tab.bounding_box(css(".paper")), tab.bounding_box(css(cursor + part)))
+  (x, y) = ((held.x + across * held.width).round() - paper.x, held.y + held.height / 2.0 - paper.y)
+  seconds_in_view = number_in(attribute_of(tab, "svg.lock", "viewBox").split(' ').list()[2])
+  before = number_in(tab.value(slider))
+  tab.point_at(css(".paper"), x, y)
+  tab.pointer_down()
+  for pixels in [2.0, -20.0, 0.0] {
+    tab.point_at(css(".paper"), x + pixels, y)
+    expect number_in(tab.value(slider)) - before == (pixels * seconds_in_view / paper.width).round()
+  }
 }
 
 test "dragging with Shift sets both cursors" {
