@@ -83,13 +83,13 @@ pub fn Viewport.second_at(self, position: F64) -> Size {
   (@start() + position * @seconds()).to_int_clamped(@from / 1000, (@from + @width - 1) / 1000)
 }
 
-// Where a cursor goes that's dragged to a position.
+// A cursor stands between two seconds, so one that's dragged goes to the nearest such place.
 pub fn Viewport.cursor_at(self, position: F64) -> Size {
   // Wherever a cursor is dragged, it stays in view, and so inside the shift.
   claim @from <= result * 1000 <= @from + @width
 
   shown = @span()
-  (@start() + position * @seconds()).to_int_clamped(shown.from, shown.to)
+  (@start() + position * @seconds()).round().to_int_clamped(shown.from, shown.to)
 }
 
 pub fn Viewport.can_zoom_in(self) -> Bool { @width > narrowest }

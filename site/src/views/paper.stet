@@ -8,28 +8,39 @@ import ../words
 import ./lanes { Lanes }
 
 // While one cursor is dragged, the other stays at `anchor`, so that they can pass each other.
-data Sweep { pointer_id: Int, anchor: Int, before: Cursors }
+// The one that's dragged began at `start_position` on the strip, when the pointer was at `start_x`
+// in the window. It keeps that distance from the pointer, so that it doesn't jump when it's taken.
+data Sweep { pointer_id: Int, anchor: Int, before: Cursors, start_position: F64, start_x: F64 }
 
 pub view Paper(desk: study, edit cursors: Cursors, playhead: Int) {
   var pointers = gestures.Pointers.new()
   var taps = gestures.Taps.new()
   var sweep: Sweep? = none
 
-  fn cursor_under(event: PointerEvent) -> Int { desk.viewport.cursor_at(event.x / event.width) }
-
-  fn start_sweep(event: PointerEvent, anchor: Int) {
+  fn start_sweep(event: PointerEvent, start_position: F64, anchor: Int) {
     if event.button != 0 or @sweep is not none { return }
-    @sweep = Sweep { pointer_id: event.id, anchor, before: @cursors }
+    @sweep = Sweep {
+      pointer_id: event.id,
+      anchor,
+      before: @cursors,
+      start_position,
+      start_x: event.client_x,
+    }
   }
 
   fn press(event: PointerEvent) {
-    if event.shift { start_sweep(event, cursor_under(event)) }
+    position = event.x / event.width
+    if event.shift {
+      start_sweep(event, position, desk.viewport.cursor_at(position))
+    }
+
     if event.button == 0 and @sweep is none { @pointers.press(event) }
   }
 
   fn move(event: PointerEvent) {
     if @sweep is some(sweep) and sweep.pointer_id == event.id {
-      @cursors = cursors_on(sweep.anchor, cursor_under(event))
+      position = sweep.start_position + (event.client_x - sweep.start_x) / event.width
+      @cursors = cursors_on(sweep.anchor, desk.viewport.cursor_at(position))
     } else if @pointers.move(event) is some(motion) {
       follow(motion, event.width)
     }
@@ -84,13 +95,13 @@ pub view Paper(desk: study, edit cursors: Cursors, playhead: Int) {
       class="first"
       viewport={desk.viewport}
       second={@cursors.low}
-      on.pointerdown={start_sweep(event, @cursors.high)}
+      on.pointerdown={start_sweep(event, desk.viewport.position_of(@cursors.low), @cursors.high)}
     />
     <Cursor
       class="last"
       viewport={desk.viewport}
       second={@cursors.high}
-      on.pointerdown={start_sweep(event, @cursors.low)}
+      on.pointerdown={start_sweep(event, desk.viewport.position_of(@cursors.high), @cursors.low)}
     />
   </div>
 }
