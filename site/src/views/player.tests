@@ -56,6 +56,14 @@ test "choosing another leg during a replay plays that one from its start" {
   expect text_of(tab, ".strip h2") == "02:14:18 to 02:20:50"
 }
 
+test "clicking the leg that's already chosen plays it again" {
+  tab = open_tab("/")
+  wait(7s)
+  expect text_of(tab, ".now span") == "End"
+  tab.click(css(".leg.chosen"))
+  expect text_of(tab, ".now time") == "02:15:45" and tab.is_visible("Pause")
+}
+
 test "nothing moves by itself for someone who has asked for less motion" {
   tab = open_blank_tab()
   tab.set_reduced_motion(true)
