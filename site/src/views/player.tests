@@ -64,6 +64,19 @@ test "clicking the leg that's already chosen plays it again" {
   expect text_of(tab, ".now time") == "02:15:45" and tab.is_visible("Pause")
 }
 
+test "a row or a card plays its leg from the start, whichever leg was chosen before" {
+  tab = open_tab("/")
+  if each(false, true) { tab.click("Later") }
+  tab.type("Moment", "20")
+  if each(false, true) {
+    tab.click("Swing 126")
+  } else {
+    tab.click(css(".cause[data-tone=trucks]"))
+  }
+
+  expect text_of(tab, ".now time") == "02:15:45" and tab.is_visible("Pause")
+}
+
 test "nothing moves by itself for someone who has asked for less motion" {
   tab = open_blank_tab()
   tab.set_reduced_motion(true)
