@@ -12,8 +12,8 @@ one has only been tried in Chromium.
 ## Using it
 
 - **The five cards** split the delay by cause. Click one to go to its worst half hour.
-- **Click a move** on the strip, or zoom in on it, to replay its arc over the ship. Drag to pan, and
-  pinch or Ctrl+scroll to zoom. The columns under the strip show the whole shift.
+- **Click a move** on the strip to replay its arc over the ship. Zooming in on a move draws it too.
+  Drag to pan, and pinch or Ctrl+scroll to zoom. The columns under the strip show the whole shift.
 - **Drag the two cursors,** on the strip or on the slider, to total the time and the moves between
   them. The list at the bottom has those moves, to sort, filter or download.
 - **Next ship** makes up another shift. Its number is in the address, so a link gives the same one.

@@ -20,7 +20,7 @@ view Page() { <Desk key={ship.number}/> }
 view Desk() {
   live main_cause = ship.overruns[0].cause
   live desk = study(ship.worked, @main_cause)
-  live playback = replay(ship.worked, @desk.leg.span)
+  live playback = replay(ship.worked, @desk.leg.span, @desk.times_opened)
   var cursors = cursors_at(delay.worst_half_hour(ship.worked, @main_cause))
   var listener = shortcuts.Listener()
   var shows_help = false

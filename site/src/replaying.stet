@@ -1,4 +1,5 @@
-// Plays one leg back, faster than life. It starts by itself whenever it's given another span.
+// Plays one leg back, faster than life. It starts by itself whenever it's given another span, or
+// the same one is opened again.
 import ./motion
 import ./rules/shift { Shift }
 import ./rules/span { Span }
@@ -9,7 +10,7 @@ const travel_speed = 12.0
 // However long the hook stood still in a leg, that takes no longer than this to play.
 const longest_pause = 2.0
 
-pub helper replay(shift: Shift, span: Span) {
+pub helper replay(shift: Shift, span: Span, times_opened: Int) {
   var position = 0.0
   pub var is_playing = false
 
@@ -21,7 +22,7 @@ pub helper replay(shift: Shift, span: Span) {
   live pause_speed = max(travel_speed, F64(@seconds_still) / longest_pause)
 
   task start {
-    restart on span
+    restart on span, times_opened
 
     @is_playing = motion.is_welcome()
     @position = F64(if @is_playing { span.from } else { span.middle() })

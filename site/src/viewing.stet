@@ -17,6 +17,9 @@ pub helper study(shift: Shift, main_cause: Cause) {
   pub var chosen: Size = delay.worst_leg(shift, main_cause, @opening)
   pub live leg = shift.legs[@chosen]
 
+  // This counts each time that a leg is opened, even the one that was already chosen.
+  pub var times_opened = 0
+
   // Zooms in by `scale`, and brings what was at one position on the strip to another.
   pub fn drag(from_position: F64, to_position: F64, scale: F64) {
     glide.stop()
@@ -36,18 +39,23 @@ pub helper study(shift: Shift, main_cause: Cause) {
   pub fn show(span: Span) { glide(framing(@viewport, span)) }
 
   pub fn show_worst(cause: Cause, stretch: Span) {
-    @chosen = delay.worst_leg(shift, cause, stretch)
+    open(delay.worst_leg(shift, cause, stretch))
     show(stretch)
   }
 
   // The margin is enough to show, and to click, the legs on each side.
   pub fn zoom_into(index: Size) {
-    @chosen = index
+    open(index)
     glide(@viewport.around(@leg.span, 60 + @leg.span.seconds() / 8))
   }
 
   pub fn step(by: Int) {
     if 0 <= @chosen + by < shift.legs.size { zoom_into(@chosen + by) }
+  }
+
+  fn open(index: Size) {
+    @chosen = index
+    @times_opened += 1
   }
 
   action glide(target: Viewport) {
