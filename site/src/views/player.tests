@@ -115,3 +115,9 @@ test "between two readings, the hook is drawn between their places" {
   drawn = number_in(attribute_of(tab, ".hook", "transform").replace("translate(", "").cut(' ').0)
   expect F64(before.trolley) < drawn < F64(after.trolley)
 }
+
+test "the replay's slider is wide enough to use on a phone" {
+  tab = open_tab("/")
+  tab.resize(320, 700)
+  expect tab.bounding_box("Moment").width >= 120.0
+}
