@@ -116,8 +116,12 @@ test "between two readings, the hook is drawn between their places" {
   expect F64(before.trolley) < drawn < F64(after.trolley)
 }
 
-test "the replay's slider is wide enough to use on a phone" {
+test "the replay's slider is wide enough to use, and the page fits, at any width" {
+  set_time_limit(2m)
   tab = open_tab("/")
-  tab.resize(320, 700)
-  expect tab.bounding_box("Moment").width >= 120.0
+  for width in 320..=1400 by 40 {
+    tab.resize(width, 700)
+    expect tab.bounding_box("Moment").width >= 120.0
+    expect not tab.overflows_horizontally(css("html"))
+  }
 }
