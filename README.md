@@ -64,8 +64,9 @@ site/src/listing.stet. The first two groups are claims of the `Shift` type, whic
 **Activities**
 
 - Each second has one activity. It's "no signal" just if nothing was heard. It's a truck wait just if
-  the hook stood over the lanes for 10 seconds or more, and standing still if it did so anywhere else.
-  Any other second is the sort of travel that goes with its move or swing.
+  the hook was heard not to move, during a stay of 10 seconds or more in one place over the lanes,
+  which lie from 6 to 22 meters behind the quay's edge. It's standing still if that was anywhere else.
+  A stay is known from what was heard, across gaps of up to 12 seconds. Any other second is the sort of travel that goes with its move or swing.
 - A truck is never blamed while the hook is on its way somewhere, or is over the ship. An empty hook is
   never said to be carrying a box, nor a full one to be swinging empty.
 
@@ -96,7 +97,6 @@ site/src/listing.stet. The first two groups are claims of the `Shift` type, whic
 
 - They're about calls that return, and don't rule out a panic. It's checked at run time that the
   cursors are in order and inside the shift, and that something was heard before a move is chosen.
-- The claims take the edges of the truck lanes from the code, so where those are is only tested.
 - No claim covers a view, or the page's state.
 
 ## What's only tested

@@ -97,8 +97,10 @@ fn activity_at(log: [Reading?], second: Size, kind: Kind) -> Activity {
   if lanes_from <= reading.trolley <= lanes_to { :waiting_for_truck } else { :standing_still }
 }
 
+// The lanes lie from 6 to 22 meters behind the quay's edge. That's given apart from the constants
+// above, so that a slip there is caught.
 spec fn is_over_lanes(log: [Reading?], second: Int) -> Bool {
-  log.get(second) is some(some(reading)) and lanes_from <= reading.trolley <= lanes_to
+  log.get(second) is some(some(reading)) and 600 <= -reading.trolley <= 2200
 }
 
 spec fn is_in_same_place(log: [Reading?], second: Int, other: Int) -> Bool {
