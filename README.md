@@ -11,7 +11,7 @@ one has only been tried in Chromium.
 
 ## Using it
 
-- **The five cards** split the delay by cause. Click one to go to its worst half hour.
+- **The five cards** split the delay by cause. Click one to go to the half hour with the most of it.
 - **Click a move** on the strip to replay its arc over the ship. Zooming in on a move draws it too.
   Drag to pan, and pinch or Ctrl+scroll to zoom. The columns under the strip show the whole shift.
 - **Drag the two cursors,** on the strip or on the slider, to total the time and the moves between
@@ -87,8 +87,8 @@ site/src/listing.stet. The first two groups are claims of the `Shift` type, whic
 
 - Each cause has its own activities' seconds and the plan's allowance. Their times over the plan add up
   to the delay, to the second, and the largest comes first.
-- No half hour lost more to a cause than its worst one, and no move or swing lost more within that half
-  hour than the one that's picked.
+- No half hour has more of a cause's seconds than the one that's picked, and no move or swing has more
+  of them within that half hour than the one that's opened. That counts planned seconds too.
 - A second is traced to the move or swing that has it, or in a gap to the nearest one.
 - However the viewport is dragged or zoomed, it stays inside the shift that it was made for, and so do
   the seconds that it gives the cursors. That's for a shift of at least 30 seconds.

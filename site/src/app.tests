@@ -104,4 +104,5 @@ test "a cause's tip gives its whole time and its allowance, which is 178 × 6 se
   tab.hover(css(".cause[data-tone=trucks]"))
   wait(1s)
   expect tab.has_text(role(:tooltip), "That took 1h 17m 07s, against 17m 48s planned.")
+  expect tab.has_text(role(:tooltip), "Click for the half hour with the most of it.")
 }

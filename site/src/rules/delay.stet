@@ -84,6 +84,7 @@ pub fn overruns(seconds: [Activity], boxes_booked: Size) -> List<Overrun> {
   found.sorted_by(overrun => -overrun.seconds())
 }
 
+// The half hour with the most of a cause's seconds, whether or not the plan allowed for them.
 pub fn worst_half_hour(shift: Shift, cause: Cause) -> Span {
   claim is_worst_stretch(result, shift.activities, cause, 30 * 60)
 

@@ -36,11 +36,12 @@ view CauseCard(overrun: Overrun, largest: Int, ...button) {
   live percent = 100 * max(overrun.seconds(), 0) / max(largest, 1)
   live against_plan =
     "{words.duration(overrun.actual)}, against {words.duration(overrun.planned)} planned."
+  live explanation = "{words.cause_meaning(@cause)} That took {@against_plan}"
 
   <button
     class="cause plain"
     data-tone={@cause.name}
-    data-tip="{words.cause_meaning(@cause)} That took {@against_plan} Click for its worst half hour."
+    data-tip="{@explanation} Click for the half hour with the most of it."
     ...
   >
     <span>{words.cause_label(@cause)}</span>
