@@ -9,6 +9,32 @@ one has only been tried in Chromium.
     stet run --watch    # serves it at http://127.0.0.1:8080, and needs Node 22.15 or later
     stet release        # writes the site to site/dist
 
+## Open questions
+
+These are for the owner, and each can mislead a planner. The shares are of the first 20,000 ships.
+
+1. **Should the swing to a reshuffle count as part of it?** It counts as crane travel, which has no
+   allowance for it. Ship 2 shows travel 18m 43s over the plan, and 26m 43s of its travel is such
+   swings. Of the ships that were made late by bad stowage, 3% name crane travel as the main cause, as
+   ship 215 does. The alternative is to put each swing down to the cause of the move after it.
+2. **Should "Lost signals" be a cause of delay?** A dropout holds nothing up. But its seconds, and the
+   travel in incomplete moves, go on that card, while their allowance stays with the others. So on a
+   third of ships, crane travel seems to beat a plan that it missed. Ship 1 shows −4m 45s, and with no
+   signal lost it would show +3m 17s. The alternative is to move those boxes' allowance to that card too.
+3. **Is a lift that a long gap parts in two one move, or two?** The signals can't always tell. It's
+   listed as two that name each other, which is one too many on 23% of ships, such as ship 4. Joining
+   all such pairs would be wrong seven times in ten. Joining just those with the hook in the same place
+   on both sides would mend a fifth of the splits, and be wrong 3% of the time.
+4. **Should a long gap have a row in the list?** On 46% of ships, such as ship 1, a whole move falls
+   inside one. It isn't listed, and only a footnote says that it may have happened.
+5. **Should the moves an hour leave out an incomplete move's time?** They leave out the move but keep
+   its time, so a dropout lowers the pace. Ship 1 shows 28.2, where the crane made 29.3.
+6. **Should a card lead to the half hour that was furthest over the plan?** It leads to the one with the
+   most of that cause. For crane travel that's usually a fast one, and for stoppages it can be the break.
+7. **Is every standstill over the lanes a truck's fault?** It's taken to be, even if the hook has landed
+   on a truck and its lock has jammed. No made-up ship does that. The alternative is to ask that the
+   hook hang above a box's height.
+
 ## Using it
 
 - **The five cards** split the delay by cause. Click one to go to the half hour with the most of it.
@@ -23,7 +49,7 @@ one has only been tried in Chromium.
 
 1. **Each grip and release makes exactly one move, classified by where it began and ended.** Quay to
    ship is a load, ship to quay an unload, and ship to ship a reshuffle. From a release to the next
-   grip is an empty swing.
+   grip is an empty swing. A long gap can still hide a move or list one twice (questions 3 and 4).
 2. **Every second between the cursors belongs to one activity:** one of six sorts of travel, waiting
    for a truck, standing still, or no signal.
 3. **A move that's cut off by missing signals is listed as incomplete, and stays out of the
@@ -35,11 +61,12 @@ The brief left these open, so they were decided here.
 - There's no signal from the trucks. A hook that stays in exactly one place over their lanes for 10
   seconds or more is taken to be waiting for one. Anywhere else, it's standing still. Either goes on
   through a gap of up to 12 seconds, if the hook is heard standing in the same place on both sides.
-  The lost seconds themselves are still no signal.
+  The lost seconds themselves are still no signal. Beside a longer gap, a pause that's heard for less
+  than 10 seconds can't be told from a landing, and counts as travel.
 - If the lock is closed on both sides of a gap of up to 12 seconds, that's one incomplete move. After
   a longer gap the box may be another one, so each side is listed by itself, and says that it may be
-  the same as the other. So does a swing. A move that falls wholly inside a gap can't be listed, and its seconds count as no signal.
-  The totals warn of both whenever a signal between the cursors was lost.
+  the same as the other. So does a swing. A move that falls wholly inside a gap can't be listed, and
+  its seconds count as no signal. The totals warn of both if a signal between the cursors was lost.
 - A move that a cursor cuts through adds its seconds to the activities, but isn't counted, averaged or
   listed. The page says how many there are.
 - The plan allows 93 seconds of travel and 6 of waiting for each box, and a break of 20 minutes. The
@@ -66,7 +93,8 @@ site/src/listing.stet. The first two groups are claims of the `Shift` type, whic
 - Each second has one activity. It's "no signal" just if nothing was heard. It's a truck wait just if
   the hook was heard not to move, during a stay of 10 seconds or more in one place over the lanes,
   which lie from 6 to 22 meters behind the quay's edge. It's standing still if that was anywhere else.
-  A stay is known from what was heard, across gaps of up to 12 seconds. Any other second is the sort of travel that goes with its move or swing.
+  A stay is known from what was heard, across gaps of up to 12 seconds. Any other second is the sort of
+  travel that goes with its move or swing.
 - A truck is never blamed while the hook is on its way somewhere, or is over the ship. An empty hook is
   never said to be carrying a box, nor a full one to be swinging empty.
 
@@ -102,13 +130,16 @@ site/src/listing.stet. The first two groups are claims of the `Shift` type, whic
 ## What's only tested
 
 - The made-up shift. On generated ships, each second's activity is compared with a plain model that
-  works from the lifts that the crane really made (site/src/invent/truth.tests). On a few chosen ships,
-  the moves are compared too.
+  takes the moves from the lifts that the crane really made, and the standstills from the signals
+  (site/src/invent/truth.tests). On a few chosen ships, the moves are compared too.
+- That the rows which are parts of one real lift name each other, and that the totals warn of a gap.
+  Both are tried on generated ships.
 - That the page hands the rules the right shift and cursors, and shows their answers. The activities'
   times and the moves' counts and averages are read back and compared with that model, for generated
   ships and cursors. The rest is read back on examples: the cards, the list, the traces and the arc.
 - The names, routes, labels and clock times, and the list's sorting, searching and download.
-- Where a drag or a zoom takes the viewport, and which half hour is shown when several tie.
+- Where a drag or a zoom takes the viewport or a cursor, which second is under a click, and which half
+  hour is shown when several tie.
 - The mouse, fingers and keys. A page test's wheel doesn't carry Ctrl, so site/test/ctrl_scroll.mjs
   tries Ctrl+scroll on the built page. It's run by `stet test --scripts`, and is skipped if there's no
   Chromium.
