@@ -21,19 +21,8 @@ These are for the owner, and each can mislead a planner. The shares are of the f
    travel in incomplete moves, go on that card, while their allowance stays with the others. So on a
    third of ships, crane travel seems to beat a plan that it missed. Ship 1 shows −4m 45s, and with no
    signal lost it would show +3m 17s. The alternative is to move those boxes' allowance to that card too.
-3. **Is a lift that a long gap parts in two one move, or two?** The signals can't always tell. It's
-   listed as two that name each other, which is one too many on 23% of ships, such as ship 4. Joining
-   all such pairs would be wrong seven times in ten. Joining just those with the hook in the same place
-   on both sides would mend a fifth of the splits, and be wrong 3% of the time.
-4. **Should a long gap have a row in the list?** On 46% of ships, such as ship 1, a whole move falls
-   inside one. It isn't listed, and only a footnote says that it may have happened.
-5. **Should the moves an hour leave out an incomplete move's time?** They leave out the move but keep
+3. **Should the moves an hour leave out an incomplete move's time?** They leave out the move but keep
    its time, so a dropout lowers the pace. Ship 1 shows 28.2, where the crane made 29.3.
-6. **Should a card lead to the half hour that was furthest over the plan?** It leads to the one with the
-   most of that cause. For crane travel that's usually a fast one, and for stoppages it can be the break.
-7. **Is every standstill over the lanes a truck's fault?** It's taken to be, even if the hook has landed
-   on a truck and its lock has jammed. No made-up ship does that. The alternative is to ask that the
-   hook hang above a box's height.
 
 ## Using it
 
@@ -49,13 +38,13 @@ These are for the owner, and each can mislead a planner. The shares are of the f
 
 1. **Each grip and release makes exactly one move, classified by where it began and ended.** Quay to
    ship is a load, ship to quay an unload, and ship to ship a reshuffle. From a release to the next
-   grip is an empty swing. A long gap can still hide a move or list one twice (questions 3 and 4).
+   grip is an empty swing. A long gap can still hide a move or list one twice, as below.
 2. **Every second between the cursors belongs to one activity:** one of six sorts of travel, waiting
    for a truck, standing still, or no signal.
 3. **A move that's cut off by missing signals is listed as incomplete, and stays out of the
    averages.** One lost second is enough, and the same goes for a swing.
 
-The brief left these open, so they were decided here.
+These fill in what the brief leaves out. The shares are of the first 20,000 ships.
 
 - A move from quay to quay is a fourth kind, "truck to truck". The cards count it with the reshuffles.
 - There's no signal from the trucks. A hook that stays in exactly one place over their lanes for 10
@@ -63,14 +52,20 @@ The brief left these open, so they were decided here.
   through a gap of up to 12 seconds, if the hook is heard standing in the same place on both sides.
   The lost seconds themselves are still no signal. Beside a longer gap, a pause that's heard for less
   than 10 seconds can't be told from a landing, and counts as travel.
+- Any standstill over the lanes is a truck wait, whatever the hook's height. So a lock that jammed on a
+  truck would be blamed on the truck. No made-up ship has such a jam.
 - If the lock is closed on both sides of a gap of up to 12 seconds, that's one incomplete move. After
   a longer gap the box may be another one, so each side is listed by itself, and says that it may be
-  the same as the other. So does a swing. A move that falls wholly inside a gap can't be listed, and
-  its seconds count as no signal. The totals warn of both if a signal between the cursors was lost.
+  the same as the other. So does a swing. That lists one lift twice on 23% of ships, such as ship 4.
+- A gap has no row in the list. A move that falls wholly inside one isn't listed, and its seconds count
+  as no signal. That happens on 46% of ships, such as ship 1. If a signal between the cursors was lost,
+  the totals warn that a move may be hidden or listed twice.
 - A move that a cursor cuts through adds its seconds to the activities, but isn't counted, averaged or
   listed. The page says how many there are.
 - The plan allows 93 seconds of travel and 6 of waiting for each box, and a break of 20 minutes. The
   ship leaves when the log ends. All empty swings count as crane travel, even between reshuffles.
+- A card leads to the half hour with the most of its cause, planned or not, which needn't be the one
+  furthest over the plan. For crane travel it's usually a fast one, and for stoppages it can be the break.
 - The boxes and trucks in the picture come from the made-up shift itself. The arc, the moves and all
   the times come only from the signals, and the plan from the number of boxes booked.
 
