@@ -143,7 +143,7 @@ site/src/listing.stet. The first two groups are claims of the `Shift` type, whic
 
 | In site/src | What's there |
 |-|-|
-| rules/ | Cutting a log into legs, which are moves and swings. Activities, totals, the delay and the viewport |
+| rules/ | Cutting a log into legs, which are moves and swings. Activities, causes, totals, the delay and the viewport |
 | invent/ | The made-up ship, crane and troubles |
 | listing.stet | The list's rows, and its download |
 | shapes/ | SVG paths for the traces, the overview and the arc |

@@ -3,7 +3,8 @@ import widgets/tooltips
 import ./commands { Action }
 import ./cursors { cursors_at, cursors_on, span_between }
 import ./replaying { replay }
-import ./rules/delay { Cause }
+import ./rules/causes { Cause }
+import ./rules/delay
 import ./ship
 import ./viewing { study }
 import ./views/closeup { Closeup }

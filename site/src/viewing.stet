@@ -1,6 +1,7 @@
 // What the planner is looking at in one shift: a part of the strip, and one leg of it in close-up.
 import ./motion
-import ./rules/delay { Cause }
+import ./rules/causes { Cause }
+import ./rules/delay
 import ./rules/shift { Shift }
 import ./rules/span { Span }
 import ./rules/viewport { Viewport }

@@ -1,6 +1,6 @@
 // How the page writes times, and what it calls things.
 import ./rules/activities { Activity }
-import ./rules/delay { Cause }
+import ./rules/causes { Cause }
 import ./rules/legs { Kind, Leg }
 
 const shift_starts_at = 22 * 3600

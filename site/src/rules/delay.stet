@@ -1,37 +1,9 @@
 // Compares a shift with its plan, to say why the ship left late.
-import ./activities { Activity }
+import ./causes { Cause }
 import ./shift { Shift }
 import ./span { Span }
 
-// The plan allows each cause so many seconds for every box that's booked, and so many for the
-// shift.
-pub table Cause | each_box: Int | each_shift: Int {
-  trucks        | 6             | 0
-  reshuffles    | 0             | 0
-  stoppages     | 0             | 1200
-  travel        | 93            | 0
-  unknown       | 0             | 0
-}
-
-pub table cause_of(activity: Activity) -> Cause {
-  :waiting_for_truck                        => :trucks
-  :reshuffling or :shifting_on_quay         => :reshuffles
-  :standing_still                           => :stoppages
-  :loading or :unloading or :swinging_empty => :travel
-  :carrying_unclassified or :no_signal      => :unknown
-}
-
-// These two give the README's rules apart from the tables above, so that a slip there is caught.
-spec fn is_put_down_to(activity: Activity, cause: Cause) -> Bool {
-  match cause {
-    :trucks => activity == :waiting_for_truck
-    :reshuffles => activity is :reshuffling | :shifting_on_quay
-    :stoppages => activity == :standing_still
-    :travel => activity is :loading | :unloading | :swinging_empty
-    :unknown => activity is :no_signal | :carrying_unclassified
-  }
-}
-
+// This gives the README's plan apart from the code's, so that a slip there is caught.
 spec fn planned_for(cause: Cause, boxes_booked: Size) -> Int {
   match cause {
     :travel => 93 * boxes_booked
@@ -41,9 +13,7 @@ spec fn planned_for(cause: Cause, boxes_booked: Size) -> Int {
   }
 }
 
-spec fn lost_to(cause: Cause, seconds: [Activity]) -> Int {
-  seconds.count(activity => is_put_down_to(activity, cause))
-}
+spec fn lost_to(cause: Cause, seconds: [Cause]) -> Int { seconds.count(it => it == cause) }
 
 // The second of the shift at which the last box should have been aboard.
 pub fn due(boxes_booked: Size) -> Int {
@@ -66,34 +36,35 @@ pub fn Overrun.seconds(self) -> Int {
 }
 
 // The result has each cause, with the one that cost the most first.
-pub fn overruns(seconds: [Activity], boxes_booked: Size) -> List<Overrun> {
+pub fn overruns(shift: Shift, boxes_booked: Size) -> List<Overrun> {
   claim is_permutation(result.map(overrun => overrun.cause), Cause.all)
   claim every overrun in result {
-    overrun.actual == lost_to(overrun.cause, seconds)
+    overrun.actual == lost_to(overrun.cause, shift.causes)
       and overrun.planned == planned_for(overrun.cause, boxes_booked)
   }
 
   claim every i in 1..result.size { result[i - 1].seconds() >= result[i].seconds() }
 
   // Together they explain the whole delay, to the second.
-  claim result.sum(overrun => overrun.actual - overrun.planned) == seconds.size - due(boxes_booked)
+  claim result.sum(overrun => overrun.actual - overrun.planned)
+    == shift.log.size - due(boxes_booked)
 
   var found =
     Cause.all.map(cause => Overrun { cause, planned: allowance(cause, boxes_booked), actual: 0 })
-  for activity in seconds { found[Int(cause_of(activity))].actual += 1 }
+  for cause in shift.causes { found[Int(cause)].actual += 1 }
   found.sorted_by(overrun => -overrun.seconds())
 }
 
 // The half hour with the most of a cause's seconds, whether or not the plan allowed for them.
 pub fn worst_half_hour(shift: Shift, cause: Cause) -> Span {
-  claim is_worst_stretch(result, shift.activities, cause, 30 * 60)
+  claim is_worst_stretch(result, shift.causes, cause, 30 * 60)
 
-  worst_stretch(shift.activities, cause, 1800)
+  worst_stretch(shift.causes, cause, 1800)
 }
 
 spec fn lost_in_both(shift: Shift, cause: Cause, one: Span, other: Span) -> Int {
   (from, to) = (max(one.from, other.from), min(one.to, other.to))
-  if from < to <= shift.activities.size { lost_to(cause, shift.activities[from..to]) } else { 0 }
+  if from < to <= shift.causes.size { lost_to(cause, shift.causes[from..to]) } else { 0 }
 }
 
 // The position of the leg that lost the most to a cause within a stretch, or failing that, of the
@@ -114,8 +85,8 @@ pub fn worst_leg(shift: Shift, cause: Cause, stretch: Span) -> Size {
     }
 
     if not leg.span.overlaps(stretch) { continue }
-    inside = shift.activities[max(leg.span.from, stretch.from)..min(leg.span.to, stretch.to)]
-    lost = inside.count(activity => cause_of(activity) == cause)
+    inside = shift.causes[max(leg.span.from, stretch.from)..min(leg.span.to, stretch.to)]
+    lost = inside.count(it => it == cause)
     if lost > most { (worst, most) = (index, lost) }
   }
 
@@ -123,7 +94,7 @@ pub fn worst_leg(shift: Shift, cause: Cause, stretch: Span) -> Size {
 }
 
 // It's as long as was asked for, if the shift is, and no other stretch of that length lost more.
-spec fn is_worst_stretch(stretch: Span, seconds: [Activity], cause: Cause, length: Int) -> Bool {
+spec fn is_worst_stretch(stretch: Span, seconds: [Cause], cause: Cause, length: Int) -> Bool {
   stretch.to <= seconds.size
     and stretch.seconds() == min(length, seconds.size)
     and every from in 0..=seconds.size - stretch.seconds() {
@@ -134,11 +105,11 @@ spec fn is_worst_stretch(stretch: Span, seconds: [Activity], cause: Cause, lengt
 
 // The span of this length that lost the most to a cause. A short loss fits in many such spans, so
 // this takes the middle one of the first that tie, which shows what led up to it and what followed.
-fn worst_stretch(seconds: [Activity], cause: Cause, length: Size) -> Span {
+fn worst_stretch(seconds: [Cause], cause: Cause, length: Size) -> Span {
   claim is_worst_stretch(result, seconds, cause, length)
 
   if seconds.size <= length { return Span { from: 0, to: seconds.size } }
-  var lost = seconds[..length].count(activity => cause_of(activity) == cause)
+  var lost = seconds[..length].count(it => it == cause)
   var most = lost, first_best = 0, last_best = 0
   for from in 1..seconds.size - length + 1 {
     invariant lost == lost_to(cause, seconds[from - 1..from - 1 + length])
@@ -148,8 +119,8 @@ fn worst_stretch(seconds: [Activity], cause: Cause, length: Size) -> Span {
       lost_to(cause, seconds[start..start + length]) == most
     }
 
-    if cause_of(seconds[from - 1]) == cause { lost -= 1 }
-    if cause_of(seconds[from + length - 1]) == cause { lost += 1 }
+    if seconds[from - 1] == cause { lost -= 1 }
+    if seconds[from + length - 1] == cause { lost += 1 }
     if lost > most {
       (most, first_best, last_best) = (lost, from, from)
     } else if lost == most and last_best == from - 1 {

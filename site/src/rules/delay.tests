@@ -1,7 +1,12 @@
 import ./sketch { log_of }
 
-fn repeated(parts: [(Activity, Int)]) -> List<Activity> {
-  parts.flat_map(((activity, seconds)) => List.filled(seconds, activity))
+fn repeated(parts: [(Cause, Int)]) -> List<Cause> {
+  parts.flat_map(((cause, seconds)) => List.filled(seconds, cause))
+}
+
+// Each part is a sketch's letter, and how many seconds it lasts.
+fn shift_of(parts: [(Str, Int)]) -> Shift {
+  Shift(log_of(parts.map(((letter, seconds)) => letter.repeat(seconds)).join("")))
 }
 
 test "the plan allows 99 seconds a box, and a break of twenty minutes" {
@@ -9,27 +14,26 @@ test "the plan allows 99 seconds a box, and a break of twenty minutes" {
 }
 
 test "causes are ranked by their time over the plan, and not by their size" {
-  seconds = repeated([
-    (:loading, 500), (:unloading, 300), (:swinging_empty, 100), (:waiting_for_truck, 100),
-    (:reshuffling, 50), (:shifting_on_quay, 20), (:standing_still, 1210), (:no_signal, 3),
-    (:carrying_unclassified, 4),
+  shift = shift_of([
+    (".", 3), ("Q", 4), ("q", 1), ("S", 50), ("s", 1), ("Q", 20), ("q", 96), ("w", 100),
+    ("p", 1210), ("Q", 500), ("s", 1), ("S", 300), ("q", 1),
   ])
-  expect overruns(seconds, 10).map(overrun => "{overrun.cause.name} {overrun.seconds()}")
+  expect overruns(shift, 10).map(overrun => "{overrun.cause.name} {overrun.seconds()}")
     == ["reshuffles 70", "trucks 40", "stoppages 10", "unknown 7", "travel -30"]
 }
 
 test "a short loss is in the middle of its worst stretch" {
-  seconds = repeated([(:loading, 50), (:waiting_for_truck, 4), (:loading, 50)])
+  seconds = repeated([(:travel, 50), (:trucks, 4), (:travel, 50)])
   expect worst_stretch(seconds, :trucks, 10) == Span { from: 47, to: 57 }
 }
 
-test "no stretch lost more than the worst" (seconds: List<Activity>, cause: Cause, n: u8) {
+test "no stretch lost more than the worst" (seconds: List<Cause>, cause: Cause, n: u8) {
   length = min(Int(n) % 8, seconds.size)
   worst = worst_stretch(seconds, cause, Int(n) % 8)
-  most = seconds[worst.from..worst.to].count(it => cause_of(it) == cause)
+  most = seconds[worst.from..worst.to].count(it => it == cause)
   expect worst.seconds() == length
   for from in 0..=seconds.size - length {
-    expect seconds[from..from + length].count(it => cause_of(it) == cause) <= most
+    expect seconds[from..from + length].count(it => it == cause) <= most
   }
 }
 

@@ -1,5 +1,6 @@
 // A log, together with what it was cut into.
 import ./activities { Activity }
+import ./causes { Cause }
 import ./legs { Leg }
 import ./signals { Reading, lock_is }
 import ./span { Span }
@@ -8,6 +9,7 @@ pub type Shift {
   pub readonly log: List<Reading?>,
   pub readonly legs: List<Leg>,
   pub readonly activities: List<Activity>,
+  pub readonly causes: List<Cause>,
 }
   // The page reads a Shift, so the rules for legs hold of every Shift, however it's made.
   claim legs.are_in_order(@log, @legs)
@@ -22,12 +24,15 @@ pub type Shift {
   claim activities.mark_standstills(@log, @activities)
   claim activities.mark_travel(@log, @legs, @activities)
   claim activities.are_fair_to_trucks(@log, @activities)
+  // And those for causes.
+  claim causes.follow_activities(@activities, @causes)
 
 pub fn Shift.new(take log: List<Reading?>) -> Shift {
   claim result.log == log
 
   found = legs.cut(log)
-  Shift { activities: activities.of_each_second(log, found), legs: found, log }
+  doing = activities.of_each_second(log, found)
+  Shift { causes: causes.of_each_second(doing), activities: doing, legs: found, log }
 }
 
 // No time is put down to carrying a box while the hook was empty, or the other way round.

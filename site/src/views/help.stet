@@ -3,7 +3,7 @@ import widgets/dialog
 import widgets/shortcuts
 import ../commands
 import ../rules/activities
-import ../rules/delay { Cause }
+import ../rules/causes { Cause }
 
 pub view Help(on.close) {
   <dialog.Dialog class="help" aria-label="How it works" on.close={on.close()}>

@@ -1,5 +1,6 @@
 // Says how late the ship left, and what the delay was made of.
-import ../rules/delay { Cause, Overrun }
+import ../rules/causes { Cause }
+import ../rules/delay { Overrun }
 import ../ship
 import ../words
 
