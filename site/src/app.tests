@@ -106,3 +106,8 @@ test "a cause's tip gives its whole time and its allowance, which is 178 × 6 se
   expect tab.has_text(role(:tooltip), "That took 1h 17m 07s, against 17m 48s planned.")
   expect tab.has_text(role(:tooltip), "Click for the half hour with the most of it.")
 }
+
+test "the swings to reshuffles are blamed on the stowage, and not on the driver" {
+  (number, first_card) = each((2, "Reshuffles +58m 58s"), (215, "Reshuffles +1h 01m 50s"))
+  expect open_tab("/?ship={number}").texts(css(".cause"))[0] == first_card
+}

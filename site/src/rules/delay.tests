@@ -43,3 +43,9 @@ test "the worst leg is judged by its seconds inside the stretch" {
   expect worst_leg(shift, :trucks, Span { from: 5, to: 29 }) == 3
   expect worst_leg(shift, :stoppages, Span { from: 12, to: 18 }) == 1
 }
+
+test "a swing's travel goes with the next move across a gap, and its wait and its gap don't" {
+  shift = shift_of([("q", 20), (".", 30), ("q", 10), ("w", 15), ("s", 5), ("S", 40), ("s", 8)])
+  expect overruns(shift, 0).map(overrun => "{overrun.cause.name} {overrun.actual}")
+    == ["reshuffles 75", "unknown 30", "trucks 15", "travel 8", "stoppages 0"]
+}
