@@ -1,6 +1,7 @@
 // A slow, plain model of what the page should find. It works from the lifts that the made-up crane
 // really made, and calls none of the rules, so that it can't share their mistakes.
 import ../rules/activities { Activity }
+import ../rules/causes { Cause }
 import ../rules/legs { Kind }
 import ./bay
 import ./crane { Lift }
@@ -43,6 +44,34 @@ pub fn true_activities(call: Voyage) -> List<Activity> {
 
   seconds
 }
+
+// Each lift takes the travel since the one before, unless it fell wholly inside a gap.
+pub fn true_causes(call: Voyage) -> List<Cause> {
+  var seconds = List.filled(call.log.size, Cause.travel), last_release = 0
+  for lift in call.lifts {
+    if call.log[lift.span.from..lift.span.to].all(entry => entry is none) { continue }
+    cause = if not was_heard_whole(call, lift) {
+      Cause.unknown
+    } else if is_booked(lift) {
+      :travel
+    } else {
+      :reshuffles
+    }
+
+    for second in last_release..lift.span.to { seconds[second] = cause }
+    last_release = lift.span.to
+  }
+
+  for second, activity in true_activities(call) {
+    if activity == :waiting_for_truck { seconds[second] = :trucks }
+    if activity == :standing_still { seconds[second] = :stoppages }
+    if activity == :no_signal { seconds[second] = :unknown }
+  }
+
+  seconds
+}
+
+pub fn is_booked(lift: Lift) -> Bool { true_kind(lift) is :load | :unload }
 
 // The seconds at which the hook was heard in one place, with no more than 12 lost between any two.
 data Stay { trolley: Int, hoist: Int, heard: List<Int> }

@@ -1,7 +1,7 @@
 import ../rules/activities { Activity }
 import ../rules/shift { Shift }
 import ../rules/span { Span }
-import ./truth { true_activities, true_kind, was_heard_whole }
+import ./truth { true_activities, true_causes, true_kind, was_heard_whole }
 
 test "the complete moves found in the signals are just the lifts that were heard whole" {
   voyage = invent(each(1, 2, 3, 4, 5, 6, 999_999))
@@ -18,6 +18,13 @@ test "on any ship, each second's activity is what the crane was really doing" (n
   for second, activity in true_activities(voyage) {
     expect (second, found[second]) == (second, activity)
   }
+}
+
+test "on any ship, each second is on the card of what it was really spent on" (number: ShipNumber) {
+  set_time_limit(2m)
+  voyage = invent(number)
+  found = Shift(voyage.log).causes
+  for second, cause in true_causes(voyage) { expect (second, found[second]) == (second, cause) }
 }
 
 test "no move, even an incomplete one, joins two boxes" {

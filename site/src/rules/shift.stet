@@ -1,5 +1,5 @@
 // A log, together with what it was cut into.
-import ./activities { Activity }
+import ./activities { Activity, is_stoppage, is_truck_wait }
 import ./causes { Cause }
 import ./legs { Leg }
 import ./signals { Reading, lock_is }
@@ -25,14 +25,14 @@ pub type Shift {
   claim activities.mark_travel(@log, @legs, @activities)
   claim activities.are_fair_to_trucks(@log, @activities)
   // And those for causes.
-  claim causes.follow_activities(@activities, @causes)
+  claim causes.follow_activities(@legs, @activities, @causes)
 
 pub fn Shift.new(take log: List<Reading?>) -> Shift {
   claim result.log == log
 
   found = legs.cut(log)
   doing = activities.of_each_second(log, found)
-  Shift { causes: causes.of_each_second(doing), activities: doing, legs: found, log }
+  Shift { causes: causes.of_each_second(found, doing), activities: doing, legs: found, log }
 }
 
 // No time is put down to carrying a box while the hook was empty, or the other way round.
@@ -43,6 +43,21 @@ pub proof fn travel_agrees_with_lock(shift: Shift, second: Size) {
     :loading | :unloading | :reshuffling | :shifting_on_quay | :carrying_unclassified =>
       lock_is(shift.log, second, true)
     :waiting_for_truck | :standing_still | :no_signal => true
+  }
+}
+
+// The driver is never blamed for a second that was lost or spent standing, nor for one on the way
+// to or through any move but a complete load or unload.
+pub proof fn travel_is_fair_to_driver(shift: Shift, second: Size) {
+  require second < shift.log.size and shift.causes[second] == :travel
+  claim shift.log[second] is not none
+  claim not is_truck_wait(shift.log, second) and not is_stoppage(shift.log, second)
+  claim every move in shift.legs {
+    if move.kind.is_move and second < move.span.to {
+      any booked in shift.legs {
+        booked.kind is :load | :unload and second < booked.span.to <= move.span.to
+      }
+    }
   }
 }
 
