@@ -13,15 +13,11 @@ one has only been tried in Chromium.
 
 These are for the owner, and each can mislead a planner. The shares are of the first 20,000 ships.
 
-1. **Should the swing to a reshuffle count as part of it?** It counts as crane travel, which has no
-   allowance for it. Ship 2 shows travel 18m 43s over the plan, and 26m 43s of its travel is such
-   swings. Of the ships that were made late by bad stowage, 3% name crane travel as the main cause, as
-   ship 215 does. The alternative is to put each swing down to the cause of the move after it.
-2. **Should "Lost signals" be a cause of delay?** A dropout holds nothing up. But its seconds, and the
+1. **Should "Lost signals" be a cause of delay?** A dropout holds nothing up. But its seconds, and the
    travel in incomplete moves, go on that card, while their allowance stays with the others. So on a
    third of ships, crane travel seems to beat a plan that it missed. Ship 1 shows −4m 45s, and with no
    signal lost it would show +3m 17s. The alternative is to move those boxes' allowance to that card too.
-3. **Should the moves an hour leave out an incomplete move's time?** They leave out the move but keep
+2. **Should the moves an hour leave out an incomplete move's time?** They leave out the move but keep
    its time, so a dropout lowers the pace. Ship 1 shows 28.2, where the crane made 29.3.
 
 ## Using it
@@ -63,7 +59,10 @@ These fill in what the brief leaves out. The shares are of the first 20,000 ship
 - A move that a cursor cuts through adds its seconds to the activities, but isn't counted, averaged or
   listed. The page says how many there are.
 - The plan allows 93 seconds of travel and 6 of waiting for each box, and a break of 20 minutes. The
-  ship leaves when the log ends. All empty swings count as crane travel, even between reshuffles.
+  ship leaves when the log ends.
+- Every second is on exactly one card, and the five add up to the delay. A swing's travel goes on the
+  card of the next move, even across a gap, or on Crane travel if no move follows. Truck waits, standing
+  still and lost seconds stay on their own cards, in a move or in a swing.
 - A card leads to the half hour with the most of its cause, planned or not, which needn't be the one
   furthest over the plan. For crane travel it's usually a fast one, and for stoppages it can be the break.
 - The boxes and trucks in the picture come from the made-up shift itself. The arc, the moves and all

@@ -4,17 +4,17 @@ import ./reading { text_of }
 with test_tabs
 
 // The plan for 178 boxes is 178 × 99 + 1,200 = 18,822 seconds, and this log has 23,327. So the ship
-// is 4,505 seconds late, which is 3,559 + 539 + 513 + 179 − 285.
+// is 4,505 seconds late, which is 3,559 + 992 + 708 + 179 − 933.
 test "the first screen says how late the ship was, and why" {
   tab = open_tab("/")
   expect tab.texts(css(".verdict h2")) == ["Atlas Cedar left 1h 15m 05s late"]
   expect tab.texts(css(".verdict p")) == ["178 boxes from 22:00, due at 03:13:42, done at 04:28:47"]
   expect tab.texts(css(".cause")) == [
     "Truck waits +59m 19s",
-    "Reshuffles +8m 59s",
-    "Lost signals +8m 33s",
+    "Reshuffles +16m 32s",
+    "Lost signals +11m 48s",
     "Stoppages +2m 59s",
-    "Crane travel −4m 45s",
+    "Crane travel −15m 33s",
   ]
 }
 

@@ -76,10 +76,10 @@ pub table cause_label(cause: Cause) -> Str {
 
 pub table cause_meaning(cause: Cause) -> Str {
   :trucks     => "The hook stood still over the truck lanes."
-  :reshuffles => "A box was moved within the ship, or from truck to truck."
+  :reshuffles => "Moving a box within the ship or from truck to truck, and the swing to it."
   :stoppages  => "The hook stood still away from the lanes, as for a break, a jam or high wind."
-  :travel     => "Loading, unloading and every empty swing, including those between reshuffles."
-  :unknown    => "There was no signal, or a box was carried in an incomplete move."
+  :travel     => "Complete loads and unloads, the swings to them, and any after the last move."
+  :unknown    => "Lost seconds, the travel in incomplete moves, and the swings to those moves."
 }
 
 expect clock(0) == "22:00:00" and clock(7199) == "23:59:59" and clock(7265) == "00:01:05"

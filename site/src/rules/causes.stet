@@ -1,6 +1,7 @@
 // Puts each second of a shift down to one cause, which is the card that it's counted on.
-import ./activities { Activity }
-import ./legs { Leg }
+import ./activities { Activity, mark_lost_seconds, mark_standstills, mark_travel }
+import ./legs { Kind, Leg, are_in_order, cover_what_was_heard }
+import ./signals { Reading }
 
 // The plan allows each cause so many seconds for every box that's booked, and so many for the
 // shift.
@@ -12,12 +13,21 @@ pub table Cause | each_box: Int | each_shift: Int {
   unknown       | 0             | 0
 }
 
-table cause_of(activity: Activity) -> Cause {
-  :waiting_for_truck                        => :trucks
-  :reshuffling or :shifting_on_quay         => :reshuffles
-  :standing_still                           => :stoppages
-  :loading or :unloading or :swinging_empty => :travel
-  :carrying_unclassified or :no_signal      => :unknown
+// What the travel in a move, and on the way to it, is put down to. A swing has no cause of its own.
+table cause_of_travel(kind: Kind) -> Cause? {
+  :load or :unload                  => :travel
+  :reshuffle or :quay_shift         => :reshuffles
+  :incomplete_move                  => :unknown
+  :empty_swing or :incomplete_swing => none
+}
+
+fn cause_of(activity: Activity, of_travel: Cause) -> Cause {
+  match activity {
+    :waiting_for_truck => :trucks
+    :standing_still => :stoppages
+    :no_signal => :unknown
+    else => of_travel
+  }
 }
 
 // No other move comes between this second and that one.
@@ -32,15 +42,20 @@ spec fn is_next_move(legs: [Leg], second: Int, move: Leg) -> Bool {
 spec fn is_cause_of_swing(cause: Cause, legs: [Leg], second: Int) -> Bool {
   match cause {
     :travel => (every leg in legs { not leg.kind.is_move or leg.span.to <= second })
-      or any move in legs { is_next_move(legs, second, move) and move.kind is :load | :unload }
-    :reshuffles =>
-      any move in legs { is_next_move(legs, second, move) and move.kind is :reshuffle | :quay_shift }
-    :unknown => any move in legs { is_next_move(legs, second, move) and not move.kind.is_complete }
+      or any move in legs {
+        is_next_move(legs, second, move) and move.kind is :load | :unload
+      }
+    :reshuffles => any move in legs {
+      is_next_move(legs, second, move) and move.kind is :reshuffle | :quay_shift
+    }
+    :unknown => any move in legs {
+      is_next_move(legs, second, move) and not move.kind.is_complete
+    }
     :trucks | :stoppages => false
   }
 }
 
-// Every second is on exactly one card. This gives the README's rules apart from the code's table,
+// Every second is on exactly one card. This gives the README's rules apart from the code's tables,
 // so that a slip there is caught.
 pub spec fn follow_activities(legs: [Leg], activities: [Activity], causes: [Cause]) -> Bool {
   causes.size == activities.size and every second, cause in causes {
@@ -55,8 +70,22 @@ pub spec fn follow_activities(legs: [Leg], activities: [Activity], causes: [Caus
   }
 }
 
-pub fn of_each_second(legs: [Leg], activities: [Activity]) -> List<Cause> {
+// The result has an entry for each second of the log.
+pub fn of_each_second(log: [Reading?], legs: [Leg], activities: [Activity]) -> List<Cause> {
+  proved require are_in_order(log, legs) and cover_what_was_heard(log, legs)
+  proved require mark_lost_seconds(log, activities) and mark_standstills(log, activities)
+  proved require mark_travel(log, legs, activities)
+
   claim follow_activities(legs, activities, result)
 
-  activities.map(cause_of)
+  // This goes backward, so that a swing comes after the move that it leads to.
+  var causes = List.filled(log.size, Cause.unknown), of_travel = Cause.travel
+  for leg in reverse legs {
+    of_travel = cause_of_travel(leg.kind) else of_travel
+    for second in leg.span.from..leg.span.to {
+      causes[second] = cause_of(activities[second], of_travel)
+    }
+  }
+
+  causes
 }

@@ -19,7 +19,14 @@ test "causes are ranked by their time over the plan, and not by their size" {
     ("p", 1210), ("Q", 500), ("s", 1), ("S", 300), ("q", 1),
   ])
   expect overruns(shift, 10).map(overrun => "{overrun.cause.name} {overrun.seconds()}")
-    == ["reshuffles 70", "trucks 40", "stoppages 10", "unknown 7", "travel -30"]
+    == ["reshuffles 72", "trucks 40", "stoppages 10", "unknown 7", "travel -32"]
+}
+
+test "a card's click finds a swing that's on that card, and not one that's on another" {
+  shift = shift_of([("q", 9), ("Q", 4), ("s", 2000), ("S", 20), ("s", 5), ("S", 12), ("q", 1)])
+  expect worst_leg(shift, :reshuffles, shift.whole()) == 2
+  expect worst_leg(shift, :travel, shift.whole()) == 5
+  expect worst_half_hour(shift, :reshuffles) == Span { from: 123, to: 1923 }
 }
 
 test "a short loss is in the middle of its worst stretch" {

@@ -32,7 +32,7 @@ pub fn Shift.new(take log: List<Reading?>) -> Shift {
 
   found = legs.cut(log)
   doing = activities.of_each_second(log, found)
-  Shift { causes: causes.of_each_second(found, doing), activities: doing, legs: found, log }
+  Shift { causes: causes.of_each_second(log, found, doing), activities: doing, legs: found, log }
 }
 
 // No time is put down to carrying a box while the hook was empty, or the other way round.

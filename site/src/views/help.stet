@@ -43,6 +43,11 @@ view Rules() {
       "A move that's missing even one second is incomplete. It's listed, but it has no kind and stays "
       "out of the averages. Lost seconds are counted as lost, and never guessed."
     </p>
+    <h3>"The cards"</h3>
+    <p>
+      "A swing's travel goes on the card of the next move, even across a gap, and with no move after "
+      "it, on Crane travel. Truck waits, standing still and lost seconds stay on their own cards."
+    </p>
     <h3>"The plan"</h3>
     <p>
       "The plan allows {Cause.travel.each_box} seconds of travel and {Cause.trucks.each_box} of waiting "
