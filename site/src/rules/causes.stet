@@ -55,19 +55,22 @@ spec fn is_cause_of_swing(cause: Cause, legs: [Leg], second: Int) -> Bool {
   }
 }
 
-// Every second is on exactly one card. This gives the README's rules apart from the code's tables,
-// so that a slip there is caught.
-pub spec fn follow_activities(legs: [Leg], activities: [Activity], causes: [Cause]) -> Bool {
-  causes.size == activities.size and every second, cause in causes {
-    match activities[second] {
-      :waiting_for_truck => cause == :trucks
-      :standing_still => cause == :stoppages
-      :loading | :unloading => cause == :travel
-      :reshuffling | :shifting_on_quay => cause == :reshuffles
-      :no_signal | :carrying_unclassified => cause == :unknown
-      :swinging_empty => is_cause_of_swing(cause, legs, second)
-    }
+// This gives the README's rules apart from the code's tables, so that a slip there is caught.
+spec fn is_cause_at(cause: Cause, legs: [Leg], second: Int, activity: Activity) -> Bool {
+  match activity {
+    :waiting_for_truck => cause == :trucks
+    :standing_still => cause == :stoppages
+    :loading | :unloading => cause == :travel
+    :reshuffling | :shifting_on_quay => cause == :reshuffles
+    :no_signal | :carrying_unclassified => cause == :unknown
+    :swinging_empty => is_cause_of_swing(cause, legs, second)
   }
+}
+
+// Every second is on exactly one card.
+pub spec fn follow_activities(legs: [Leg], activities: [Activity], causes: [Cause]) -> Bool {
+  causes.size == activities.size
+    and every second, cause in causes { is_cause_at(cause, legs, second, activities[second]) }
 }
 
 // The result has an entry for each second of the log.
@@ -80,8 +83,20 @@ pub fn of_each_second(log: [Reading?], legs: [Leg], activities: [Activity]) -> L
 
   // This goes backward, so that a swing comes after the move that it leads to.
   var causes = List.filled(log.size, Cause.unknown), of_travel = Cause.travel
-  for leg in reverse legs {
+  for index, leg in reverse legs {
+    spec done_from = if index < legs.size { legs[index].span.from } else { log.size }
+
+    invariant is_cause_of_swing(of_travel, legs, done_from)
+    invariant causes.size == log.size and every second, cause in causes {
+      if second < done_from {
+        cause == :unknown
+      } else {
+        is_cause_at(cause, legs, second, activities[second])
+      }
+    }
+
     of_travel = cause_of_travel(leg.kind) else of_travel
+    prove every second in leg.span.from..leg.span.to { is_cause_of_swing(of_travel, legs, second) }
     for second in leg.span.from..leg.span.to {
       causes[second] = cause_of(activities[second], of_travel)
     }

@@ -51,7 +51,15 @@ pub fn overruns(shift: Shift, boxes_booked: Size) -> List<Overrun> {
 
   var found =
     Cause.all.map(cause => Overrun { cause, planned: allowance(cause, boxes_booked), actual: 0 })
-  for cause in shift.causes { found[Int(cause)].actual += 1 }
+  for done, cause in shift.causes {
+    invariant found.sum(overrun => overrun.actual - overrun.planned) == done - due(boxes_booked)
+    invariant every overrun in found {
+      overrun.actual == lost_to(overrun.cause, shift.causes[..done])
+    }
+
+    found[Int(cause)].actual += 1
+  }
+
   found.sorted_by(overrun => -overrun.seconds())
 }
 
