@@ -4,7 +4,7 @@ import ./reading { text_of }
 with test_tabs
 
 // The plan for 178 boxes is 178 × 99 + 1,200 = 18,822 seconds, and this log has 23,327. So the ship
-// is 4,505 seconds late, which is 3,559 + 992 + 708 + 179 − 933.
+// is 4,505 seconds late, which is 3,559 + 992 + 179 + 57 − 282.
 test "the first screen says how late the ship was, and why" {
   tab = open_tab("/")
   expect tab.texts(css(".verdict h2")) == ["Atlas Cedar left 1h 15m 05s late"]
@@ -12,9 +12,9 @@ test "the first screen says how late the ship was, and why" {
   expect tab.texts(css(".cause")) == [
     "Truck waits +59m 19s",
     "Reshuffles +16m 32s",
-    "Lost signals +11m 48s",
     "Stoppages +2m 59s",
-    "Crane travel −15m 33s",
+    "Not known +57s",
+    "Crane travel −4m 42s",
   ]
 }
 
@@ -110,4 +110,41 @@ test "a cause's tip gives its whole time and its allowance, which is 178 × 6 se
 test "the swings to reshuffles are blamed on the stowage, and not on the driver" {
   (number, first_card) = each((2, "Reshuffles +58m 58s"), (215, "Reshuffles +1h 01m 50s"))
   expect open_tab("/?ship={number}").texts(css(".cause"))[0] == first_card
+}
+
+test "the boxes that were moved in the gaps take their allowance to Not known" {
+  (number, late, cards) = each(
+    (
+      2,
+      "1h 11m 27s late",
+      [
+        "Reshuffles +58m 58s",
+        "Truck waits +8m 42s",
+        "Stoppages +5m 05s",
+        "Not known +2m 05s",
+        "Crane travel −3m 23s",
+      ],
+    ),
+    (
+      215,
+      "1h 41m 08s late",
+      [
+        "Reshuffles +1h 01m 50s",
+        "Crane travel +22m 39s",
+        "Stoppages +7m 53s",
+        "Not known +5m 21s",
+        "Truck waits +3m 25s",
+      ],
+    ),
+  )
+  tab = open_tab("/?ship={number}")
+  expect text_of(tab, ".verdict h2 em") == late
+  expect tab.texts(css(".cause")).join(", ") == cards.join(", ")
+}
+
+test "the tip of Not known counts the 7 of 178 boxes that had no complete load or unload" {
+  tab = open_tab("/")
+  tab.hover(css(".cause[data-tone=unknown]"))
+  wait(1s)
+  expect tab.has_text(role(:tooltip), "That took 11m 48s, against 10m 51s planned for the 7 boxes ")
 }
