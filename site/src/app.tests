@@ -1,5 +1,8 @@
 import test_tabs { css, open_tab, role, wait }
+import ./invent/truth { is_booked, true_causes, was_heard_whole }
+import ./invent/voyage { ShipNumber }
 import ./reading { text_of }
+import ./words
 
 with test_tabs
 
@@ -147,4 +150,22 @@ test "the tip of Not known counts the 7 of 178 boxes that had no complete load o
   tab.hover(css(".cause[data-tone=unknown]"))
   wait(1s)
   expect tab.has_text(role(:tooltip), "That took 11m 48s, against 10m 51s planned for the 7 boxes ")
+}
+
+test "on any ship, the cards are what the crane really did, against the plan" (number: ShipNumber) {
+  set_time_limit(3m)
+  call = voyage.invent(number)
+  seconds = true_causes(call)
+  heard = call.lifts.count(lift => is_booked(lift) and was_heard_whole(call, lift))
+  plan: List<(Cause, Text, Int)> = [
+    (:trucks, "Truck waits", 6 * call.boxes_booked),
+    (:reshuffles, "Reshuffles", 0),
+    (:stoppages, "Stoppages", 1200),
+    (:travel, "Crane travel", 93 * heard),
+    (:unknown, "Not known", 93 * (call.boxes_booked - heard)),
+  ]
+  cards = plan.map(((cause, name, planned)) => (seconds.count(it => it == cause) - planned, name))
+  expect open_tab("/?ship={number}").texts(css(".cause")) == cards
+    .sorted_by(card => -card.0)
+    .map(((over, name)) => "{name} {words.signed_duration(over)}")
 }

@@ -1,16 +1,23 @@
 // Compares a shift with its plan, to say why the ship left late.
 import ./causes { Cause }
+import ./legs
 import ./shift { Shift }
 import ./span { Span }
 
 // This gives the README's plan apart from the code's, so that a slip there is caught.
-spec fn planned_for(cause: Cause, boxes_booked: Size) -> Int {
+spec fn planned_for(cause: Cause, shift: Shift, boxes_booked: Size) -> Int {
+  counted = min(boxes_seen_across(shift), boxes_booked)
   match cause {
-    :travel => 93 * boxes_booked
+    :travel => 93 * counted
+    :unknown => 93 * (boxes_booked - counted)
     :trucks => 6 * boxes_booked
     :stoppages => 20 * 60
-    :reshuffles | :unknown => 0
+    :reshuffles => 0
   }
+}
+
+spec fn boxes_seen_across(shift: Shift) -> Int {
+  shift.legs.count(leg => leg.kind == :load or leg.kind == :unload)
 }
 
 spec fn lost_to(cause: Cause, seconds: [Cause]) -> Int { seconds.count(it => it == cause) }
@@ -40,7 +47,15 @@ pub fn overruns(shift: Shift, boxes_booked: Size) -> List<Overrun> {
   claim is_permutation(result.map(overrun => overrun.cause), Cause.all)
   claim every overrun in result {
     overrun.actual == lost_to(overrun.cause, shift.causes)
-      and overrun.planned == planned_for(overrun.cause, boxes_booked)
+      and overrun.planned == planned_for(overrun.cause, shift, boxes_booked)
+  }
+
+  // Lost signals can't flatter the driver, who is allowed no time for a move that wasn't heard
+  // whole. Nor does a box that wasn't booked take time from any card.
+  claim every overrun in result {
+    overrun.planned >= 0 and if overrun.cause == :travel {
+      overrun.planned <= 93 * shift.legs.count(leg => legs.is_seen_whole(shift.log, leg.span, true))
+    }
   }
 
   claim every i in 1..result.size { result[i - 1].seconds() >= result[i].seconds() }
