@@ -13,11 +13,7 @@ one has only been tried in Chromium.
 
 These are for the owner, and each can mislead a planner. The shares are of the first 20,000 ships.
 
-1. **Should "Lost signals" be a cause of delay?** A dropout holds nothing up. But its seconds, and the
-   travel in incomplete moves, go on that card, while their allowance stays with the others. So on a
-   third of ships, crane travel seems to beat a plan that it missed. Ship 1 shows −4m 45s, and with no
-   signal lost it would show +3m 17s. The alternative is to move those boxes' allowance to that card too.
-2. **Should the moves an hour leave out an incomplete move's time?** They leave out the move but keep
+1. **Should the moves an hour leave out an incomplete move's time?** They leave out the move but keep
    its time, so a dropout lowers the pace. Ship 1 shows 28.2, where the crane made 29.3.
 
 ## Using it
@@ -63,6 +59,9 @@ These fill in what the brief leaves out. The shares are of the first 20,000 ship
 - Every second is on exactly one card, and the five add up to the delay. A swing's travel goes on the
   card of the next move, even across a gap, or on Crane travel if no move follows. Truck waits, standing
   still and lost seconds stay on their own cards, in a move or in a swing.
+- "Not known" has the lost seconds, the travel in incomplete moves, and the swings to those moves. Crane
+  travel is allowed 93 seconds for each complete load or unload, up to the number of boxes booked. "Not
+  known" is allowed 93 for each of the other booked boxes, and may be negative.
 - A card leads to the half hour with the most of its cause, planned or not, which needn't be the one
   furthest over the plan. For crane travel it's usually a fast one, and for stoppages it can be the break.
 - The boxes and trucks in the picture come from the made-up shift itself. The arc, the moves and all

@@ -1,7 +1,7 @@
 import test_tabs { css, open_tab, role, wait }
 import ./invent/truth { is_booked, true_causes, was_heard_whole }
 import ./invent/voyage { ShipNumber }
-import ./reading { text_of }
+import ./reading { attribute_of, text_of }
 import ./words
 
 with test_tabs
@@ -150,6 +150,15 @@ test "the tip of Not known counts the 7 of 178 boxes that had no complete load o
   tab.hover(css(".cause[data-tone=unknown]"))
   wait(1s)
   expect tab.has_text(role(:tooltip), "That took 11m 48s, against 10m 51s planned for the 7 boxes ")
+}
+
+test "the tip of Crane travel counts the other 171, and the help gives the cards' rules" {
+  tab = open_tab("/")
+  expect attribute_of(tab, ".cause[data-tone=travel]", "data-tip")
+    .contains("against 4h 25m 03s planned for the 171 boxes booked with a complete load or unload")
+  tab.press("?")
+  expect tab.has_text(role(:dialog), "A swing's travel goes on the card of the next move")
+  expect tab.has_text(role(:dialog), "Not known has that of the others")
 }
 
 test "on any ship, the cards are what the crane really did, against the plan" (number: ShipNumber) {

@@ -8,6 +8,7 @@ pub live number = number_in(router.query("ship")) else 1
 pub live call = voyage.invent(@number)
 pub live worked = Shift(@call.log)
 pub live due = delay.due(@call.boxes_booked)
+pub live boxes = delay.count_boxes(@worked, @call.boxes_booked)
 pub live overruns = delay.overruns(@worked, @call.boxes_booked)
 
 fn number_in(text: Str?) -> ShipNumber? { ShipNumber.of(try (try text).to_int()) }

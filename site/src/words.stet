@@ -1,6 +1,7 @@
 // How the page writes times, and what it calls things.
 import ./rules/activities { Activity }
 import ./rules/causes { Cause }
+import ./rules/delay { Boxes }
 import ./rules/legs { Kind, Leg }
 
 const shift_starts_at = 22 * 3600
@@ -71,7 +72,7 @@ pub table cause_label(cause: Cause) -> Str {
   :reshuffles => "Reshuffles"
   :stoppages  => "Stoppages"
   :travel     => "Crane travel"
-  :unknown    => "Lost signals"
+  :unknown    => "Not known"
 }
 
 pub table cause_meaning(cause: Cause) -> Str {
@@ -80,6 +81,18 @@ pub table cause_meaning(cause: Cause) -> Str {
   :stoppages  => "The hook stood still away from the lanes, as for a break, a jam or high wind."
   :travel     => "Complete loads and unloads, the swings to them, and any after the last move."
   :unknown    => "Lost seconds, the travel in incomplete moves, and the swings to those moves."
+}
+
+// Which boxes a cause's allowance is for, in words that follow "planned".
+pub fn planned_for(cause: Cause, boxes: Boxes) -> Text {
+  (count, having) = match cause {
+    :travel => (boxes.heard, "a")
+    :unknown => (boxes.others, "no")
+    else => return ""
+  }
+
+  " for the {count.with_noun("box", "boxes")} booked with {having} complete load or unload, "
+    + "at {delay.travel_each_box}s each"
 }
 
 expect clock(0) == "22:00:00" and clock(7199) == "23:59:59" and clock(7265) == "00:01:05"

@@ -3,15 +3,7 @@ import ./activities { Activity, mark_lost_seconds, mark_standstills, mark_travel
 import ./legs { Kind, Leg, are_in_order, cover_what_was_heard }
 import ./signals { Reading }
 
-// The plan allows each cause so many seconds for every box that's booked, and so many for the
-// shift.
-pub table Cause | each_box: Int | each_shift: Int {
-  trucks        | 6             | 0
-  reshuffles    | 0             | 0
-  stoppages     | 0             | 1200
-  travel        | 93            | 0
-  unknown       | 0             | 0
-}
+pub type Cause = trucks | reshuffles | stoppages | travel | unknown
 
 // What the travel in a move, and on the way to it, is put down to. A swing has no cause of its own.
 table cause_of_travel(kind: Kind) -> Cause? {

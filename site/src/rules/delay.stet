@@ -4,9 +4,14 @@ import ./legs
 import ./shift { Shift }
 import ./span { Span }
 
+// The plan, in seconds.
+pub const travel_each_box = 93
+pub const wait_each_box = 6
+pub const break_each_shift = 1200
+
 // This gives the README's plan apart from the code's, so that a slip there is caught.
 spec fn planned_for(cause: Cause, shift: Shift, boxes_booked: Size) -> Int {
-  counted = min(boxes_seen_across(shift), boxes_booked)
+  counted = min(complete_loads_and_unloads(shift), boxes_booked)
   match cause {
     :travel => 93 * counted
     :unknown => 93 * (boxes_booked - counted)
@@ -16,7 +21,7 @@ spec fn planned_for(cause: Cause, shift: Shift, boxes_booked: Size) -> Int {
   }
 }
 
-spec fn boxes_seen_across(shift: Shift) -> Int {
+spec fn complete_loads_and_unloads(shift: Shift) -> Int {
   shift.legs.count(leg => leg.kind == :load or leg.kind == :unload)
 }
 
@@ -26,11 +31,28 @@ spec fn lost_to(cause: Cause, seconds: [Cause]) -> Int { seconds.count(it => it 
 pub fn due(boxes_booked: Size) -> Int {
   claim result == (93 + 6) * boxes_booked + 20 * 60
 
-  Cause.all.sum(cause => allowance(cause, boxes_booked))
+  (travel_each_box + wait_each_box) * boxes_booked + break_each_shift
 }
 
-fn allowance(cause: Cause, boxes_booked: Size) -> Int {
-  cause.each_box * boxes_booked + cause.each_shift
+// The boxes that were booked, by whether there's a complete load or unload to show for them.
+pub data Boxes { heard: Size, others: Size }
+
+pub fn count_boxes(shift: Shift, boxes_booked: Size) -> Boxes {
+  claim result.heard == min(complete_loads_and_unloads(shift), boxes_booked)
+  claim result.heard + result.others == boxes_booked
+
+  heard = min(shift.legs.count(leg => leg.kind is :load | :unload), boxes_booked)
+  Boxes { heard, others: boxes_booked - heard }
+}
+
+fn allowance(cause: Cause, boxes: Boxes) -> Int {
+  match cause {
+    :trucks => wait_each_box * (boxes.heard + boxes.others)
+    :reshuffles => 0
+    :stoppages => break_each_shift
+    :travel => travel_each_box * boxes.heard
+    :unknown => travel_each_box * boxes.others
+  }
 }
 
 pub data Overrun { cause: Cause, planned: Int, actual: Int }
@@ -53,9 +75,11 @@ pub fn overruns(shift: Shift, boxes_booked: Size) -> List<Overrun> {
   // Lost signals can't flatter the driver, who is allowed no time for a move that wasn't heard
   // whole. Nor does a box that wasn't booked take time from any card.
   claim every overrun in result {
-    overrun.planned >= 0 and if overrun.cause == :travel {
-      overrun.planned <= 93 * shift.legs.count(leg => legs.is_seen_whole(shift.log, leg.span, true))
-    }
+    overrun.planned >= 0
+      and if overrun.cause == :travel {
+        overrun.planned
+          <= 93 * shift.legs.count(leg => legs.is_seen_whole(shift.log, leg.span, true))
+      }
   }
 
   claim every i in 1..result.size { result[i - 1].seconds() >= result[i].seconds() }
@@ -64,8 +88,8 @@ pub fn overruns(shift: Shift, boxes_booked: Size) -> List<Overrun> {
   claim result.sum(overrun => overrun.actual - overrun.planned)
     == shift.log.size - due(boxes_booked)
 
-  var found =
-    Cause.all.map(cause => Overrun { cause, planned: allowance(cause, boxes_booked), actual: 0 })
+  boxes = count_boxes(shift, boxes_booked)
+  var found = Cause.all.map(cause => Overrun { cause, planned: allowance(cause, boxes), actual: 0 })
   for done, cause in shift.causes {
     invariant found.sum(overrun => overrun.actual - overrun.planned) == done - due(boxes_booked)
     invariant every overrun in found {

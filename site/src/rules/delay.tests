@@ -19,7 +19,22 @@ test "causes are ranked by their time over the plan, and not by their size" {
     ("p", 1210), ("Q", 500), ("s", 1), ("S", 300), ("q", 1),
   ])
   expect overruns(shift, 10).map(overrun => "{overrun.cause.name} {overrun.seconds()}")
-    == ["reshuffles 72", "trucks 40", "stoppages 10", "unknown 7", "travel -32"]
+    == ["travel 712", "reshuffles 72", "trucks 40", "stoppages 10", "unknown -737"]
+}
+
+fn allowances(sketch: Str, boxes_booked: Size) -> List<Int> {
+  overruns(Shift(log_of(sketch)), boxes_booked)
+    .sorted_by(overrun => Int(overrun.cause))
+    .map(overrun => overrun.planned)
+}
+
+// There's a load, a reshuffle, an unload, a move from truck to truck, and an incomplete load.
+test "crane travel is allowed for the complete loads and unloads, up to the number booked" {
+  sketch = "qQSsSsSQqQqQ.Ss"
+  expect allowances(sketch, 5) == [30, 0, 1200, 186, 279]
+  expect allowances(sketch, 2) == [12, 0, 1200, 186, 0]
+  expect allowances(sketch, 1) == [6, 0, 1200, 93, 0]
+  expect allowances("...", 1) == [6, 0, 1200, 0, 93]
 }
 
 test "a card's click finds a swing that's on that card, and not one that's on another" {

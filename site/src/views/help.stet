@@ -3,7 +3,7 @@ import widgets/dialog
 import widgets/shortcuts
 import ../commands
 import ../rules/activities
-import ../rules/causes { Cause }
+import ../rules/delay
 
 pub view Help(on.close) {
   <dialog.Dialog class="help" aria-label="How it works" on.close={on.close()}>
@@ -45,14 +45,17 @@ view Rules() {
     </p>
     <h3>"The cards"</h3>
     <p>
-      "A swing's travel goes on the card of the next move, even across a gap, and with no move after "
-      "it, on Crane travel. Truck waits, standing still and lost seconds stay on their own cards."
+      "A swing's travel goes on the card of the next move, even across a gap. That's Crane travel for "
+      "a load or an unload, Reshuffles for a reshuffle or truck to truck, and Not known for an "
+      "incomplete move. With no move after it, it's Crane travel. Truck waits and standing still stay "
+      "on their own cards, and lost seconds are Not known."
     </p>
     <h3>"The plan"</h3>
     <p>
-      "The plan allows {Cause.travel.each_box} seconds of travel and {Cause.trucks.each_box} of waiting "
-      "for each box, and a break of {Cause.stoppages.each_shift / 60} minutes. The five cards show each "
-      "cause's time over that, and add up to the delay."
+      "The plan allows {delay.travel_each_box} seconds of travel and {delay.wait_each_box} of waiting "
+      "for each box booked, and a break of {delay.break_each_shift / 60} minutes. Crane travel has the "
+      "allowance of each box with a complete load or unload, and Not known has that of the others, so "
+      "it may be negative. The five cards show the time over the plan, and add up to the delay."
     </p>
   </section>
 }

@@ -36,8 +36,9 @@ view CauseCard(overrun: Overrun, largest: Int, ...button) {
   live cause = overrun.cause
   live percent = 100 * max(overrun.seconds(), 0) / max(largest, 1)
   live against_plan =
-    "{words.duration(overrun.actual)}, against {words.duration(overrun.planned)} planned."
-  live explanation = "{words.cause_meaning(@cause)} That took {@against_plan}"
+    "{words.duration(overrun.actual)}, against {words.duration(overrun.planned)} planned"
+  live planned_for = words.planned_for(@cause, ship.boxes)
+  live explanation = "{words.cause_meaning(@cause)} That took {@against_plan}{@planned_for}."
 
   <button
     class="cause plain"
