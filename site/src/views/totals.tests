@@ -1,4 +1,4 @@
-import test_tabs { css, open_tab, wait }
+import test_tabs { BrowserTab, css, open_tab, wait }
 import ../invent/crane { Lift }
 import ../invent/truth { true_activities, true_kind, was_heard_whole }
 import ../invent/voyage { ShipNumber }
@@ -164,4 +164,34 @@ test "an activity's bar is its share of the time between the cursors" {
   tab = open_tab("/")
   row = ".shares [data-tone=waiting_for_truck]"
   expect is_near(extent_in(tab, row, css("{row} .bar")).1, 1110.0 / 1800.0)
+}
+
+fn open_with_cursors(from: Int, to: Int) -> BrowserTab {
+  tab = open_tab("/")
+  tab.click("Total the whole shift")
+  tab.type("First cursor", "{from}")
+  tab.type("Last cursor", "{to}")
+  tab
+}
+
+test "the whole shift's moves an hour leave out the time that's not known, and say so" {
+  tab = open_with_whole_shift_between_cursors("/")
+  expect text_of(tab, ".figures dd") == "6h 28m 47s | 183 | 29.1"
+  expect tab.has_text(css(".footnote"), "The moves an hour leave out 11m 48s ")
+}
+
+// Move 36 is incomplete, and takes 44 seconds from 22:48:29. The swing to it takes 30.
+test "an incomplete move and the swing to it don't lower the moves an hour" {
+  tab = open_with_cursors(2797, 3033)
+  expect text_of(tab, ".totals header p") == "22:46:37 to 22:50:33"
+  expect text_of(tab, ".figures dd") == "3m 56s | 2 | 44.4"
+  expect tab.has_text(css(".footnote"), "The moves an hour leave out 1m 14s ")
+  expect text_of(tab, ".shares [data-tone=swinging_empty]") == "Swinging empty 1m 41s"
+}
+
+test "with just an incomplete move between the cursors, there are totals but no pace" {
+  tab = open_with_cursors(2909, 2953)
+  expect text_of(tab, ".totals header p") == "22:48:29 to 22:49:13"
+  expect text_of(tab, ".figures dd") == "44s | 0 | –"
+  expect text_of(tab, ".shares li:not(.nothing)") == "Incomplete move 37s | No signal 7s"
 }
