@@ -1,5 +1,6 @@
 // Adds up the time and the moves between two cursors.
 import ./activities { Activity, is_truck_wait }
+import ./causes { Cause }
 import ./legs { Kind, Leg }
 import ./shift { Shift }
 import ./span { Span }
@@ -146,14 +147,19 @@ pub fn complete_moves(shift: Shift, cursors: Span) -> Int {
   shift.legs.count(leg => cursors.contains(leg.span) and leg.kind.is_move and leg.kind.is_complete)
 }
 
+spec fn seconds_known(shift: Shift, cursors: Span) -> Int {
+  range_list(cursors.from, cursors.to).count(second => shift.causes.get(second) != Cause.unknown)
+}
+
 // How many complete moves the crane made in an hour, at the pace that it kept between the cursors.
 pub fn moves_an_hour(shift: Shift, cursors: Span) -> F64? {
-  claim (result is none) == (cursors.from == cursors.to)
+  require cursors.to <= shift.log.size
+  claim (result is none) == (seconds_known(shift, cursors) == 0)
 
-  // Keeping that pace for the time between the cursors makes just the complete moves between them.
+  // Keeping that pace for the time that's known makes just the complete moves between the cursors.
   spec moves = F64(complete_moves(shift, cursors))
   claim if result is some(pace) {
-    (pace * F64(cursors.seconds()) / 3600.0 - moves).abs() <= moves * 1e-12
+    (pace * F64(seconds_known(shift, cursors)) / 3600.0 - moves).abs() <= moves * 1e-12
   }
 
   if cursors.seconds() == 0 { return none }

@@ -1,6 +1,6 @@
 import test_tabs { BrowserTab, css, open_tab, wait }
 import ../invent/crane { Lift }
-import ../invent/truth { true_activities, true_kind, was_heard_whole }
+import ../invent/truth { true_activities, true_causes, true_kind, was_heard_whole }
 import ../invent/voyage { ShipNumber }
 import ../rules/activities { Activity }
 import ../reading { extent_in, is_near, open_with_whole_shift_between_cursors, seconds_in, text_of }
@@ -71,6 +71,14 @@ fn expected_tally(label: Str, lifts: [Lift], seconds: [Activity]) -> Text {
   expected_row(label, lifts) + words.duration(mean.round().to_int_clamped(0, 9999))
 }
 
+fn open_with_cursors(number: ShipNumber, from: Int, to: Int) -> BrowserTab {
+  tab = open_tab("/?ship={number}")
+  tab.click("Total the whole shift")
+  tab.type("First cursor", "{from}")
+  tab.type("Last cursor", "{to}")
+  tab
+}
+
 fn expect_true_totals(number: ShipNumber, start: Int, length: Int) {
   call = voyage.invent(number)
   seconds = true_activities(call)
@@ -80,11 +88,18 @@ fn expect_true_totals(number: ShipNumber, start: Int, length: Int) {
     lift => from <= lift.span.from and lift.span.to <= to and was_heard_whole(call, lift)
   )
 
-  tab = open_tab("/?ship={number}")
-  tab.click("Total the whole shift")
-  tab.type("First cursor", "{from}")
-  tab.type("Last cursor", "{to}")
-  expect tab.texts(css(".figures dd"))[..2] == [words.duration(to - from), "{heard.size}"]
+  left_out = true_causes(call)[from..to].count(cause => cause == :unknown)
+  known = to - from - left_out
+  pace = if known == 0 { "–" } else { (F64(heard.size * 3600) / F64(known)).to_fixed(1) }
+
+  tab = open_with_cursors(number, from, to)
+  expect tab.texts(css(".figures dd")) == [words.duration(to - from), "{heard.size}", pace]
+  expect if left_out > 0 {
+    tab.has_text(css(".footnote"), "The moves an hour leave out {words.duration(left_out)} ")
+  } else {
+    not tab.has_text(css(".footnote"), "The moves an hour")
+  }
+
   expect tab.texts(css(".shares li")) == activity_names.map(((activity, name)) => {
     "{name} {words.duration(seconds[from..to].count(it => it == activity))}"
   })
@@ -166,14 +181,6 @@ test "an activity's bar is its share of the time between the cursors" {
   expect is_near(extent_in(tab, row, css("{row} .bar")).1, 1110.0 / 1800.0)
 }
 
-fn open_with_cursors(from: Int, to: Int) -> BrowserTab {
-  tab = open_tab("/")
-  tab.click("Total the whole shift")
-  tab.type("First cursor", "{from}")
-  tab.type("Last cursor", "{to}")
-  tab
-}
-
 test "the whole shift's moves an hour leave out the time that's not known, and say so" {
   tab = open_with_whole_shift_between_cursors("/")
   expect text_of(tab, ".figures dd") == "6h 28m 47s | 183 | 29.1"
@@ -182,7 +189,7 @@ test "the whole shift's moves an hour leave out the time that's not known, and s
 
 // Move 36 is incomplete, and takes 44 seconds from 22:48:29. The swing to it takes 30.
 test "an incomplete move and the swing to it don't lower the moves an hour" {
-  tab = open_with_cursors(2797, 3033)
+  tab = open_with_cursors(1, 2797, 3033)
   expect text_of(tab, ".totals header p") == "22:46:37 to 22:50:33"
   expect text_of(tab, ".figures dd") == "3m 56s | 2 | 44.4"
   expect tab.has_text(css(".footnote"), "The moves an hour leave out 1m 14s ")
@@ -190,7 +197,7 @@ test "an incomplete move and the swing to it don't lower the moves an hour" {
 }
 
 test "with just an incomplete move between the cursors, there are totals but no pace" {
-  tab = open_with_cursors(2909, 2953)
+  tab = open_with_cursors(1, 2909, 2953)
   expect text_of(tab, ".totals header p") == "22:48:29 to 22:49:13"
   expect text_of(tab, ".figures dd") == "44s | 0 | –"
   expect text_of(tab, ".shares li:not(.nothing)") == "Incomplete move 37s | No signal 7s"
