@@ -9,13 +9,6 @@ one has only been tried in Chromium.
     stet run --watch    # serves it at http://127.0.0.1:8080, and needs Node 22.15 or later
     stet release        # writes the site to site/dist
 
-## Open questions
-
-These are for the owner, and each can mislead a planner. The shares are of the first 20,000 ships.
-
-1. **Should the moves an hour leave out an incomplete move's time?** They leave out the move but keep
-   its time, so a dropout lowers the pace. Ship 1 shows 28.2, where the crane made 29.3.
-
 ## Using it
 
 - **The five cards** split the delay by cause. Click one to go to the half hour with the most of it.
@@ -62,6 +55,9 @@ These fill in what the brief leaves out. The shares are of the first 20,000 ship
 - "Not known" has the lost seconds, the travel in incomplete moves, and the swings to those moves. Crane
   travel is allowed 93 seconds for each complete load or unload, up to the number of boxes booked. "Not
   known" is allowed 93 for each of the other booked boxes, and may be negative.
+- The moves an hour are the complete moves between the cursors, over the time between them less the
+  seconds there that are on the "Not known" card. The totals say how much was left out, and show "–" if
+  that's all of it. A standstill in an incomplete move stays in, since it's on its own card.
 - A card leads to the half hour with the most of its cause, planned or not, which needn't be the one
   furthest over the plan. For crane travel it's usually a fast one, and for stoppages it can be the break.
 - The boxes and trucks in the picture come from the made-up shift itself. The arc, the moves and all

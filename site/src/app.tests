@@ -152,13 +152,14 @@ test "the tip of Not known counts the 7 of 178 boxes that had no complete load o
   expect tab.has_text(role(:tooltip), "That took 11m 48s, against 10m 51s planned for the 7 boxes ")
 }
 
-test "the tip of Crane travel counts the other 171, and the help gives the cards' rules" {
+test "the tip of Crane travel counts the other 171, and the help gives the rules" {
   tab = open_tab("/")
   expect attribute_of(tab, ".cause[data-tone=travel]", "data-tip")
     .contains("against 4h 25m 03s planned for the 171 boxes booked with a complete load or unload")
   tab.press("?")
   expect tab.has_text(role(:dialog), "A swing's travel goes on the card of the next move")
   expect tab.has_text(role(:dialog), "Not known has that of the others")
+  expect tab.has_text(role(:dialog), "less the seconds that are on the Not known card")
 }
 
 test "on any ship, the cards are what the crane really did, against the plan" (number: ShipNumber) {

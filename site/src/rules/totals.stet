@@ -151,6 +151,14 @@ spec fn seconds_known(shift: Shift, cursors: Span) -> Int {
   range_list(cursors.from, cursors.to).count(second => shift.causes.get(second) != Cause.unknown)
 }
 
+// The seconds between the cursors that are on the "Not known" card.
+pub fn seconds_left_out(shift: Shift, cursors: Span) -> Int {
+  require cursors.to <= shift.log.size
+  claim result + seconds_known(shift, cursors) == cursors.seconds()
+
+  shift.causes[cursors.from..cursors.to].count(cause => cause == :unknown)
+}
+
 // How many complete moves the crane made in an hour, at the pace that it kept between the cursors.
 pub fn moves_an_hour(shift: Shift, cursors: Span) -> F64? {
   require cursors.to <= shift.log.size
@@ -162,6 +170,7 @@ pub fn moves_an_hour(shift: Shift, cursors: Span) -> F64? {
     (pace * F64(seconds_known(shift, cursors)) / 3600.0 - moves).abs() <= moves * 1e-12
   }
 
-  if cursors.seconds() == 0 { return none }
-  F64(complete_moves(shift, cursors)) * 3600.0 / F64(cursors.seconds())
+  known = cursors.seconds() - seconds_left_out(shift, cursors)
+  if known == 0 { return none }
+  F64(complete_moves(shift, cursors)) * 3600.0 / F64(known)
 }

@@ -57,5 +57,10 @@ view Rules() {
       "allowance of each box with a complete load or unload, and Not known has that of the others, so "
       "it may be negative. The five cards show the time over the plan, and add up to the delay."
     </p>
+    <h3>"Moves an hour"</h3>
+    <p>
+      "That's the complete moves between the cursors, over the time between them less the seconds that "
+      "are on the Not known card."
+    </p>
   </section>
 }

@@ -13,11 +13,12 @@ pub view Totals(cursors: Span) {
       <h2>"Between the cursors"</h2>
       <p>"{words.clock(cursors.from)} to {words.clock(cursors.to)}"</p>
     </header>
-    if totals.moves_an_hour(ship.worked, cursors) is some(pace) {
+    if cursors.seconds() > 0 {
+      pace = totals.moves_an_hour(ship.worked, cursors).map(it => it.to_fixed(1)) else "–"
       <dl class="figures">
         <div><dt>"Time"</dt><dd>{words.duration(cursors.seconds())}</dd></div>
         <div><dt>"Complete moves"</dt><dd>"{totals.complete_moves(ship.worked, cursors)}"</dd></div>
-        <div><dt>"Complete moves an hour"</dt><dd>{pace.to_fixed(1)}</dd></div>
+        <div><dt>"Complete moves an hour"</dt><dd>{pace}</dd></div>
       </dl>
       <div class="halves">
         <TimeSpent cursors={cursors}/>
@@ -78,10 +79,14 @@ view Averages(cursors: Span) {
 
 view Footnote(cursors: Span) {
   live cut = totals.legs_cut_by(ship.worked, cursors).map(leg => leg.kind)
+  live left_out = totals.seconds_left_out(ship.worked, cursors)
   live has_gap = ship.worked.activities[cursors.from..cursors.to].has(:no_signal)
 
   <p class="footnote">
     "Averages leave out what's incomplete."
+    if @left_out > 0 {
+      " The moves an hour leave out {words.duration(@left_out)} that's on the Not known card."
+    }
     if not @cut.is_empty() {
       " The cursors cut {words.legs_counted(@cut)}, counted only as time."
     }

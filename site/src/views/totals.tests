@@ -196,6 +196,11 @@ test "an incomplete move and the swing to it don't lower the moves an hour" {
   expect text_of(tab, ".shares [data-tone=swinging_empty]") == "Swinging empty 1m 41s"
 }
 
+// The last cursor falls two seconds into the swing to Move 36.
+test "a swing to an incomplete move is left out, even if that move is beyond the cursors" {
+  expect_true_totals(1, 0, 2880)
+}
+
 test "with just an incomplete move between the cursors, there are totals but no pace" {
   tab = open_with_cursors(1, 2909, 2953)
   expect text_of(tab, ".totals header p") == "22:48:29 to 22:49:13"
