@@ -179,3 +179,14 @@ test "on any ship, the cards are what the crane really did, against the plan" (n
     .sorted_by(card => -card.0)
     .map(((over, name)) => "{name} {words.signed_duration(over)}")
 }
+
+// The page opens on Swing 133, which runs from 02:09:28 to 02:25:36.
+test "i and o move the cursors, as the brackets do" {
+  (first, last) = each(("[", "]"), ("i", "o"))
+  tab = open_tab("/?ship=3")
+  expect text_of(tab, ".totals header p") == "02:11:47 to 02:41:47"
+  tab.press(first)
+  expect text_of(tab, ".totals header p") == "02:09:28 to 02:41:47"
+  tab.press(last)
+  expect text_of(tab, ".totals header p") == "02:09:28 to 02:25:36"
+}
