@@ -27,3 +27,8 @@ pub const all: List<Command<Action>> = [
   Command { id: :pan_right, label: "Pan right", keys: "l" },
   Command { id: :help, label: "How it works", keys: "?" },
 ]
+
+// A French keyboard needs Alt or AltGr to type these, and a shortcut does nothing with Alt held.
+test "every action has a key that a French keyboard types without Alt" (action: Action) {
+  expect all.any(command => command.id == action and not `~#{[|\^@]}€`.contains(command.keys))
+}
