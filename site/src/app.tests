@@ -190,3 +190,11 @@ test "i and o move the cursors, as the brackets do" {
   tab.press(last)
   expect text_of(tab, ".totals header p") == "02:09:28 to 02:25:36"
 }
+
+test "the help lists both keys for each cursor" {
+  tab = open_tab("/")
+  tab.press("?")
+  keys = text_of(tab, ".help dl")
+  expect keys.contains("First cursor to its start I First cursor to its start [")
+  expect keys.contains("Last cursor to its end O Last cursor to its end ]")
+}

@@ -18,7 +18,9 @@ pub const all: List<Command<Action>> = [
   Command { id: :earlier_leg, label: "Earlier move or swing", keys: "k" },
   Command { id: :later_leg, label: "Later move or swing", keys: "j" },
   Command { id: :play, label: "Play or pause it", keys: "p" },
+  Command { id: :first_cursor, label: "First cursor to its start", keys: "i" },
   Command { id: :first_cursor, label: "First cursor to its start", keys: "[" },
+  Command { id: :last_cursor, label: "Last cursor to its end", keys: "o" },
   Command { id: :last_cursor, label: "Last cursor to its end", keys: "]" },
   Command { id: :zoom_in, label: "Zoom in", keys: "=" },
   Command { id: :zoom_out, label: "Zoom out", keys: "-" },

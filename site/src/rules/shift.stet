@@ -62,11 +62,15 @@ pub proof fn travel_is_fair_to_driver(shift: Shift, second: Size) {
 }
 
 // The moves an hour leave out what's not known. That takes in all of an incomplete move but its
-// standstills, so a dropout can't slow the pace, and none of a complete one, so it can't flatter it.
+// standstills, so a dropout can't slow the pace, and none of a complete one, so it can't flatter
+// it.
 pub proof fn only_incomplete_moves_are_unknown(shift: Shift, index: Size, second: Size) {
   require index < shift.legs.size
+
   spec move = shift.legs[index]
+
   require move.kind.is_move and move.span.has(second)
+
   claim (shift.causes[second] == :unknown)
     == (not move.kind.is_complete and not shift.activities[second].is_standstill())
 }
