@@ -207,3 +207,11 @@ test "with just an incomplete move between the cursors, there are totals but no 
   expect text_of(tab, ".figures dd") == "44s | 0 | –"
   expect text_of(tab, ".shares li:not(.nothing)") == "Incomplete move 37s | No signal 7s"
 }
+
+test "the bar for Standing still doesn't end in the middle of its time" {
+  tab = open_tab("/?ship=3")
+  row = ".shares [data-tone=standing_still]"
+  expect text_of(tab, row) == "Standing still 26m 38s"
+  expect not tab.bounding_box(css("{row} .bar"))
+    .overlaps(tab.bounding_box(css("{row} > :last-child")))
+}
