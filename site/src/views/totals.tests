@@ -215,3 +215,16 @@ test "the bar for Standing still doesn't end in the middle of its time" {
   expect not tab.bounding_box(css("{row} .bar"))
     .overlaps(tab.bounding_box(css("{row} > :last-child")))
 }
+
+// The whole shift has a bar for most activities, and one swing has a bar that fills its row.
+test "no activity's bar touches any text, from a phone's width to a desk's" {
+  (from, to) = each((0, 23327), (2879, 2909))
+  tab = open_with_cursors(1, from, to)
+  for width in [320, 390, 600, 800, 1080, 1600] {
+    tab.resize(width, 800)
+    texts = tab.bounding_boxes(css(".shares li > :not(.bar)"))
+    for bar in tab.bounding_boxes(css(".shares li:not(.nothing) .bar")) {
+      expect bar.height >= 3.0 and not texts.any(text => text.overlaps(bar))
+    }
+  }
+}
