@@ -11,24 +11,17 @@
 .shares { display: grid; gap: 2px; margin: 0; padding: 0; font-size: 0.9rem; list-style: none }
 
 .shares li {
-  position: relative;
-  display: flex;
-  align-items: center;
-  justify-content: space-between;
+  display: grid;
+  grid-template-columns: 1fr auto;
+  align-content: center;
   margin: 0;
-  padding: 0 6px;
   white-space: nowrap;
 }
 
-.shares span { position: relative }
 .shares .nothing { color: var(--muted-foreground) }
 
-.shares .bar {
-  position: absolute;
-  inset: 0 auto 0 0;
-  border-radius: 3px;
-  background: color-mix(in srgb, var(--tone) 30%, transparent);
-}
+/* A bar has a line to itself, under its activity's name and time. */
+.shares .bar { grid-area: 2 / 1 / auto / -1; height: 3px; border-radius: 2px; background: var(--tone) }
 
 .averages { --row-background: var(--card); font-size: 0.9rem }
 .averages :global(table) { height: 100%; font-size: inherit }
