@@ -1,4 +1,4 @@
-import test_tabs { BrowserTab, css, open_tab, wait }
+import test_tabs { BoundingBox, BrowserTab, css, open_tab, wait }
 import ../invent/voyage
 import ../reading { attribute_of, corners_of, point_across, text_of }
 
@@ -109,6 +109,21 @@ test "a cause's card opens its worst leg, and a break isn't called a wait for a 
   tab.click(css(".cause[data-tone=stoppages]"))
   expect heading(tab) == "Swing 95 | Empty swing · Lane 2 → Row 14 · 24m 22s"
   expect text_of(tab, ".pause") == "Stood still for 22m 59s"
+}
+
+// The picture is 8,400 centimeters wide, and its top left corner is at -3700, -3050.
+test "the arc doesn't run through the label of a parked hook, on a desk or a phone" {
+  tab = open_tab("/?ship=3")
+  tab.resize(each(1280, 360), 800)
+  expect text_of(tab, ".pause") == "Stood still for 14m 57s"
+  (scene, label) = (tab.bounding_box(css(".scene")), tab.bounding_box(css(".pause text")))
+  scale = scene.width / 8400.0
+  for (x, y) in corners_of(attribute_of(tab, ".trail .heard", "d")) {
+    (left, top) = (scene.x + (x + 3700.0) * scale, scene.y + (y + 3050.0) * scale)
+    expect not label.overlaps(BoundingBox { x: left - 1.0, y: top - 1.0, width: 2.0, height: 2.0 })
+  }
+
+  expect scene.x <= label.x and scene.y <= label.y
 }
 
 // The fingers spread evenly from Move 127, which is three quarters of the way across.
