@@ -1,0 +1,81 @@
+#!/usr/bin/env node
+// Checks that nothing shows through a label in the picture, or covers it. A page test can't read an
+// SVG's pixels, so this takes a picture of each label as it is, and another with its neighbors hidden.
+import assert from "node:assert/strict";
+import { twoFrames, withChromium } from "./support/chromium.mjs";
+
+const labels = `[...document.querySelectorAll(".pause text, .no-signal")]`;
+const neighbors = `document.querySelectorAll(".trail, .hook, .pause text, .no-signal")`;
+
+async function pictureOf(page, index) {
+  const clip = await page.ask(`(({ x, y, width, height }) => (
+    { x: x + scrollX + 1, y: y + scrollY + 1, width: width - 2, height: height - 2, scale: 1 }
+  ))(${labels}[${index}].getBoundingClientRect())`);
+  return (await page.tell("Page.captureScreenshot", { clip })).data;
+}
+
+// Returns the labels' words.
+async function checkLabels(page, where) {
+  const found = await page.ask(`${labels}.map(label => label.textContent)`);
+  for (const [index, words] of found.entries()) {
+    await page.ask(`document.querySelector(".scene").scrollIntoView()`);
+    const asShown = await pictureOf(page, index);
+    await page.ask(`${neighbors}.forEach(it => { if (it !== ${labels}[${index}]) it.style.opacity = 0 })`);
+    const alone = await pictureOf(page, index);
+    await page.ask(`${neighbors}.forEach(it => { it.style.opacity = "" })`);
+    assert.ok(asShown === alone, `${where}, something is drawn across "${words}"`);
+  }
+
+  return found;
+}
+
+async function click(page, selector) {
+  await page.ask(`document.querySelector("${selector}").click()`);
+  await page.ask(twoFrames);
+}
+
+// With reduced motion, the hook rests at the middle of each leg that's opened.
+async function openShip(open, ship, width) {
+  const page = await open(`/?ship=${ship}`, width);
+  const features = [{ name: "prefers-reduced-motion", value: "reduce" }];
+  await page.tell("Emulation.setEmulatedMedia", { features });
+  return page;
+}
+
+// Move 10 has a jam and then a wait for a truck, at nearly the same height.
+async function checkTwoLabels(open, width) {
+  const page = await openShip(open, 360, width);
+  const press = text => page.ask(
+    `[...document.querySelectorAll("button")].find(it => it.textContent === "${text}").click(), ${twoFrames}`
+  );
+  await press("Total the whole shift");
+  await press("Move 10");
+  assert.equal((await checkLabels(page, `On ship 360, ${width} pixels wide`)).length, 2);
+}
+
+// Tries the leg that each card opens, and the next few.
+async function checkShip(open, ship, width) {
+  const page = await openShip(open, ship, width);
+  const found = [];
+  for (const cause of ["trucks", "stoppages", "reshuffles", "unknown"]) {
+    await click(page, `.cause[data-tone=${cause}]`);
+    for (let step = 0; step < 4; step++) {
+      found.push(...(await checkLabels(page, `On ship ${ship}, ${width} pixels wide`)));
+      await click(page, "[aria-label=Later]");
+    }
+  }
+
+  return found;
+}
+
+await withChromium(async open => {
+  const found = [];
+  for (const width of [1280, 360]) {
+    for (const ship of [1, 2, 3]) found.push(...(await checkShip(open, ship, width)));
+    await checkTwoLabels(open, width);
+  }
+
+  for (const sort of ["Waited", "Stood still"]) {
+    assert.ok(found.some(words => words.startsWith(sort)), `no label began with "${sort}"`);
+  }
+});
