@@ -1,6 +1,7 @@
 #!/usr/bin/env node
 // Checks that nothing shows through a label in the picture, or covers it. A page test can't read an
-// SVG's pixels, so this takes a picture of each label as it is, and another with its neighbors hidden.
+// SVG's pixels, so this takes a picture of each label's place as it is, and another with its
+// neighbors hidden.
 import assert from "node:assert/strict";
 import { twoFrames, withChromium } from "./support/chromium.mjs";
 
@@ -19,10 +20,13 @@ async function checkLabels(page, where) {
   const found = await page.ask(`${labels}.map(label => label.textContent)`);
   for (const [index, words] of found.entries()) {
     await page.ask(`document.querySelector(".scene").scrollIntoView()`);
+
+    // The letters are left out of both, since Chromium may draw one a quarter of a pixel further along.
+    await page.ask(`${labels}[${index}].style.fill = "transparent"`);
     const asShown = await pictureOf(page, index);
     await page.ask(`${neighbors}.forEach(it => { if (it !== ${labels}[${index}]) it.style.opacity = 0 })`);
     const alone = await pictureOf(page, index);
-    await page.ask(`${neighbors}.forEach(it => { it.style.opacity = "" })`);
+    await page.ask(`${neighbors}.forEach(it => { it.style.opacity = it.style.fill = "" })`);
     assert.ok(asShown === alone, `${where}, something is drawn across "${words}"`);
   }
 

@@ -15,17 +15,13 @@
 
 text {
   fill: var(--tone, white);
-  stroke: #0a1330;
-  stroke-width: 70;
-  stroke-linejoin: round;
-  paint-order: stroke;
   font-size: 200px;
   font-weight: 650;
   text-anchor: middle;
 }
 
 /* These keep a label that's near an edge inside the picture. */
-.from-left { text-anchor: start; translate: -300px 760px }
+.from-left { text-anchor: start; translate: -300px }
 .from-right { text-anchor: end; translate: 300px }
 
 @media (width < 500px) { text { font-size: 260px } }

@@ -11,6 +11,11 @@ pub view Scene(leg: Leg, second: Int, fraction: F64) {
   live stowed = ship.call.bay_at(second)
 
   <svg class="scene" viewBox={scenery.frame} role="img" aria-label="The hook's arc over the ship">
+    // This gives a label a solid backing of its own size, so that nothing shows through its words.
+    <filter id="backing" x="-0.03" y="0" width="1.06" height="1">
+      <feFlood flood-color="#0a1330"/>
+      <feComposite in="SourceGraphic"/>
+    </filter>
     <scenery.Backdrop/>
     <scenery.Gantry/>
     <scenery.Quay/>
@@ -27,7 +32,7 @@ pub view Scene(leg: Leg, second: Int, fraction: F64) {
         paint={ship.call.paint_on_hook(second)}
       />
     } else {
-      <text class="no-signal" x="500" y="-2150">"No signal"</text>
+      <text class="no-signal" x="500" y="-2150" filter="url(#backing)">"No signal"</text>
     }
     <Marks leg={leg}/>
   </svg>
@@ -48,6 +53,8 @@ view Trail(leg: Leg) {
 
 // An end of the leg is only marked if the lock was seen to change there.
 view Marks(leg: Leg) {
+  live standstills = arc.standstills(ship.worked, leg.span)
+
   if reading_at(ship.worked.log, leg.span.from - 1) is not none
       and reading_at(ship.worked.log, leg.span.from) is some(start) {
     <circle class="start" cx={start.trolley} cy={-start.hoist} r="55"/>
@@ -55,12 +62,14 @@ view Marks(leg: Leg) {
   if reading_at(ship.worked.log, leg.span.to) is some(end) {
     <circle class="finish" cx={end.trolley} cy={-end.hoist} r="55"/>
   }
-  for i, standstill in arc.standstills(ship.worked, leg.span) key i {
-    <Pause standstill={standstill}/>
+  for i, standstill in @standstills key i {
+    is_crowded = @standstills[..i].any(other => (other.place.hoist - standstill.place.hoist).abs() < 320)
+    <Pause standstill={standstill} is_crowded={is_crowded}/>
   }
 }
 
-view Pause(standstill: Standstill) {
+// The label goes under the ring if another one is at nearly the same height.
+view Pause(standstill: Standstill, is_crowded: Bool) {
   live place = standstill.place
   live time = words.duration(standstill.seconds)
 
@@ -73,7 +82,8 @@ view Pause(standstill: Standstill) {
     <text
       class.from-left={@place.trolley < -2200}
       class.from-right={@place.trolley > 2600}
-      y="-310"
+      y={if is_crowded { 480 } else { -310 }}
+      filter="url(#backing)"
     >
       if standstill.activity == :waiting_for_truck {
         "Waited {@time} for a truck"
