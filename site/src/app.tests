@@ -198,3 +198,18 @@ test "the help lists both keys for each cursor" {
   expect keys.contains("First cursor to its start I First cursor to its start [")
   expect keys.contains("Last cursor to its end O Last cursor to its end ]")
 }
+
+test "a card puts the cursors round the half hour with the most of its own seconds" {
+  cause = each(Cause.reshuffles, Cause.travel, Cause.unknown)
+  tab = open_tab("/?ship=2")
+  tab.click(css(".cause[data-tone={cause.name}]"))
+  from = tab.value("First cursor").to_int() else panic("the cursor has no second")
+  expect tab.value("Last cursor") == "{from + 1800}"
+
+  // This is how many of the cause's seconds come before each second.
+  var before: List<Int> = [0]
+  for second, it in true_causes(voyage.invent(2)) { before.push(before[second] + Int(it == cause)) }
+  for start in 0..before.size - 1800 {
+    expect before[start + 1800] - before[start] <= before[from + 1800] - before[from]
+  }
+}
