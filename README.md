@@ -17,7 +17,7 @@ one has only been tried in Chromium.
 - **Drag the two cursors,** on the strip or on the slider, to total the time and the moves between
   them. The list at the bottom has those moves, to sort, filter or download.
 - **Next ship** makes up another shift. Its number is in the address, so a link gives the same one.
-  Press `?` for the keys.
+  Press `?` for the keys. `i` and `o`, or `[` and `]`, put the cursors on the chosen move's ends.
 
 ## The rules
 
@@ -66,7 +66,7 @@ These fill in what the brief leaves out. The shares are of the first 20,000 ship
 ## What's proved
 
 `stet prove` proves these for every log and every pair of cursors, of the code in site/src/rules and
-site/src/listing.stet. The first two groups are claims of the `Shift` type, which is what the page reads.
+site/src/listing.stet. The first three groups are claims of the `Shift` type, which is what the page reads.
 
 **Moves and swings**
 
@@ -87,13 +87,23 @@ site/src/listing.stet. The first two groups are claims of the `Shift` type, whic
 - A truck is never blamed while the hook is on its way somewhere, or is over the ship. An empty hook is
   never said to be carrying a box, nor a full one to be swinging empty.
 
+**Causes**
+
+- Each second is on exactly one card. Truck waits, standing still and lost seconds are on their own. A
+  move's travel is on its kind's card, and a swing's is on that of the next move, or on Crane travel if
+  none follows.
+- Crane travel has no second that was lost or spent standing. Each of its seconds is in a complete load
+  or unload, or is followed by one before any other move, or has no move after it.
+- "Not known" has all of an incomplete move but its standstills, and none of a complete one.
+
 **Between the cursors**
 
 - The activities' totals count each second between the cursors once, and no other second.
 - An average is the mean, to the nearest second, of just the complete moves or swings of its kind that
   lie between the cursors. So is the average wait, and the count beside them is of the same ones.
 - The count of complete moves leaves out the incomplete ones, and the moves an hour are that count over
-  the time between the cursors.
+  the seconds between the cursors that aren't on the "Not known" card. There's no pace just if there are
+  no such seconds, and the time that's given as left out is the rest.
 - Each move or swing that reaches between the cursors is either wholly between them or reported as cut,
   and never both.
 - The rows that are picked for the list are just those wholly between the cursors, in order. A row's
@@ -102,8 +112,9 @@ site/src/listing.stet. The first two groups are claims of the `Shift` type, whic
 
 **The delay, and the strip**
 
-- Each cause has its own activities' seconds and the plan's allowance. Their times over the plan add up
-  to the delay, to the second, and the largest comes first.
+- Each card has its own seconds and the plan's allowance. Crane travel's is for the complete loads and
+  unloads, up to the number booked, and that of "Not known" is for the other booked boxes. No allowance
+  is negative. The times over the plan add up to the delay, to the second, and the largest comes first.
 - No half hour has more of a cause's seconds than the one that's picked, and no move or swing has more
   of them within that half hour than the one that's opened. That counts planned seconds too.
 - A second is traced to the move or swing that has it, or in a gap to the nearest one.
@@ -118,20 +129,23 @@ site/src/listing.stet. The first two groups are claims of the `Shift` type, whic
 
 ## What's only tested
 
-- The made-up shift. On generated ships, each second's activity is compared with a plain model that
-  takes the moves from the lifts that the crane really made, and the standstills from the signals
-  (site/src/invent/truth.tests). On a few chosen ships, the moves are compared too.
+- The made-up shift. On generated ships, each second's activity and card are compared with a plain
+  model that takes the moves from the lifts that the crane really made, and the standstills from the
+  signals (site/src/invent/truth.tests). On a few chosen ships, the moves are compared too.
 - That the rows which are parts of one real lift name each other, and that the totals warn of a gap.
   Both are tried on generated ships.
-- That the page hands the rules the right shift and cursors, and shows their answers. The activities'
-  times and the moves' counts and averages are read back and compared with that model, for generated
-  ships and cursors. The rest is read back on examples: the cards, the list, the traces and the arc.
+- That the page hands the rules the right shift and cursors, and shows their answers. The cards, the
+  activities' times, the moves an hour and the moves' counts and averages are read back and compared
+  with that model, for generated ships and cursors. The rest is read back on examples: the tips, where a
+  card leads, the list, the traces and the arc.
+- That the activities' bars are clear of their text, at six widths, and that nothing is drawn across a
+  standstill's label, which site/test/labels.mjs checks in pictures of a few ships.
 - The names, routes, labels and clock times, and the list's sorting, searching and download.
 - Where a drag or a zoom takes the viewport or a cursor, which second is under a click, and which half
   hour is shown when several tie.
 - The mouse, fingers and keys. A page test's wheel doesn't carry Ctrl, so site/test/ctrl_scroll.mjs
-  tries Ctrl+scroll on the built page. It's run by `stet test --scripts`, and is skipped if there's no
-  Chromium.
+  tries Ctrl+scroll on the built page. Both scripts are run by `stet test --scripts`, and are skipped if
+  there's no Chromium.
 
 ## The code
 
