@@ -76,6 +76,8 @@ pub fn of_each_second(log: [Reading?], legs: [Leg], activities: [Activity]) -> L
   // This goes backward, so that a swing comes after the move that it leads to.
   var causes = List.filled(log.size, Cause.unknown), of_travel = Cause.travel
   for index, leg in reverse legs {
+    // The seconds from `done_from` on have their causes, and a swing just before it gets
+    // `of_travel`.
     spec done_from = if index < legs.size { legs[index].span.from } else { log.size }
 
     invariant is_cause_of_swing(of_travel, legs, done_from)
@@ -88,7 +90,6 @@ pub fn of_each_second(log: [Reading?], legs: [Leg], activities: [Activity]) -> L
     }
 
     of_travel = cause_of_travel(leg.kind) else of_travel
-    prove every second in leg.span.from..leg.span.to { is_cause_of_swing(of_travel, legs, second) }
     for second in leg.span.from..leg.span.to {
       causes[second] = cause_of(activities[second], of_travel)
     }

@@ -63,7 +63,8 @@ view Marks(leg: Leg) {
     <circle class="finish" cx={end.trolley} cy={-end.hoist} r="55"/>
   }
   for i, standstill in @standstills key i {
-    is_crowded = @standstills[..i].any(other => (other.place.hoist - standstill.place.hoist).abs() < 320)
+    is_crowded =
+      @standstills[..i].any(other => (other.place.hoist - standstill.place.hoist).abs() < 320)
     <Pause standstill={standstill} is_crowded={is_crowded}/>
   }
 }
