@@ -54,7 +54,8 @@ These fill in what the brief leaves out. The shares are of the first 20,000 ship
   still and lost seconds stay on their own cards, in a move or in a swing.
 - "Not known" has the lost seconds, the travel in incomplete moves, and the swings to those moves. Crane
   travel is allowed 93 seconds for each complete load or unload, up to the number of boxes booked. "Not
-  known" is allowed 93 for each of the other booked boxes, and may be negative.
+  known" is allowed 93 for each of the other booked boxes, and may be negative. A complete load or
+  unload keeps all 93 even if part of the swing to it was lost, which leaves crane travel a little low.
 - The moves an hour are the complete moves between the cursors, over the time between them less the
   seconds there that are on the "Not known" card. The totals say how much was left out, and show "–" if
   that's all of it. A standstill in an incomplete move stays in, since it's on its own card.

@@ -72,8 +72,8 @@ pub fn overruns(shift: Shift, boxes_booked: Size) -> List<Overrun> {
       and overrun.planned == planned_for(overrun.cause, shift, boxes_booked)
   }
 
-  // Lost signals can't flatter the driver, who is allowed no time for a move that wasn't heard
-  // whole. Nor does a box that wasn't booked take time from any card.
+  // The driver is allowed no time for a move that wasn't heard whole, and a box that wasn't booked
+  // takes none from any card.
   claim every overrun in result {
     overrun.planned >= 0
       and if overrun.cause == :travel {
