@@ -28,6 +28,11 @@ one has only been tried in Chromium.
    for a truck, standing still, or no signal.
 3. **A move that's cut off by missing signals is listed as incomplete, and stays out of the
    averages.** One lost second is enough, and the same goes for a swing.
+4. **Whatever the reasons, exactly one of Terminal, Ship, Weather and Not settled answers for each
+   second,** and their figures add up to the delay, to the second, as the cards' do.
+5. **Ship and Weather never answer for a lost second,** or for a stop that the planner didn't put down
+   to them.
+6. **A reason never changes the delay,** a move, an activity, an average or the moves an hour.
 
 These fill in what the brief leaves out. The shares are of the first 20,000 ships.
 
@@ -38,7 +43,7 @@ These fill in what the brief leaves out. The shares are of the first 20,000 ship
   The lost seconds themselves are still no signal. Beside a longer gap, a pause that's heard for less
   than 10 seconds can't be told from a landing, and counts as travel.
 - Any standstill over the lanes is a truck wait, whatever the hook's height. So a lock that jammed on a
-  truck would be blamed on the truck. No made-up ship has such a jam.
+  truck would be blamed on the truck until it's given another reason. No made-up ship has such a jam.
 - If the lock is closed on both sides of a gap of up to 12 seconds, that's one incomplete move. After
   a longer gap the box may be another one, so each side is listed by itself, and says that it may be
   the same as the other. So does a swing. That lists one lift twice on 23% of ships, such as ship 4.
@@ -50,8 +55,8 @@ These fill in what the brief leaves out. The shares are of the first 20,000 ship
 - The plan allows 93 seconds of travel and 6 of waiting for each box, and a break of 20 minutes. The
   ship leaves when the log ends.
 - Every second is on exactly one card, and the five add up to the delay. A swing's travel goes on the
-  card of the next move, even across a gap, or on Crane travel if no move follows. Truck waits, standing
-  still and lost seconds stay on their own cards, in a move or in a swing.
+  card of the next move, even across a gap, or on Crane travel if no move follows. A stop is on its
+  reason's card, and lost seconds are on "Not known", in a move or in a swing.
 - "Not known" has the lost seconds, the travel in incomplete moves, and the swings to those moves. Crane
   travel is allowed 93 seconds for each complete load or unload, up to the number of boxes booked. "Not
   known" is allowed 93 for each of the other booked boxes, and may be negative. A complete load or
@@ -63,6 +68,42 @@ These fill in what the brief leaves out. The shares are of the first 20,000 ship
   furthest over the plan. For crane travel it's usually a fast one, and for stoppages it can be the break.
 - The boxes and trucks in the picture come from the made-up shift itself. The arc, the moves and all
   the times come only from the signals, and the plan from the number of boxes booked.
+
+### Stops, and who answers
+
+A stop is one stay in one place that has any seconds of truck wait or standing still. It begins at the
+first of those seconds, and its time is their count. A grip, a release or a gap of up to 12 seconds
+doesn't part it. A truck wait starts as Late truck, any other stop as None given, and the planner can
+give any stop any reason.
+
+| Reason | Card | Who answers |
+|-|-|-|
+| Late truck | Truck waits | Terminal |
+| Crane fault | Stoppages | Terminal |
+| Meal break | Stoppages | Terminal |
+| Ship's gear | Stoppages | Ship |
+| High wind | Stoppages | Weather |
+| None given | Stoppages | Not settled |
+
+- Besides their stops, Ship has the travel in reshuffles aboard and in the swings to them. Terminal has
+  the rest of the Reshuffles card, and Crane travel. Not settled has "Not known", with its allowance.
+- The break's 20 minutes cover Meal break stops first. What's left covers None given stops, up to their
+  time, and that part is allowed to Not settled. Every other allowance is the Terminal's, so a figure
+  may be negative. The cards keep their allowances whatever the reasons.
+- Both rates of boxes an hour count the complete loads and unloads between the cursors. Gross divides by
+  the same time as the moves an hour. Net also leaves out the Ship's seconds, the Weather's and meal
+  breaks, however long. Each shows "–" if no time is left.
+- The list has the whole shift's stops, longest first and then earliest. A click opens the move or swing
+  with most of the stop's seconds, the earlier on a tie, and leaves the cursors where they are.
+- A stop's place is its row or its lane, or else "Behind the lanes" or "Quay's edge".
+- Giving a reason doesn't move the strip, the cursors, the chosen move or the focus, and adds no step to
+  the history. The activities keep their names, so the picture of a truck wait still says that it waited
+  for a truck, whatever its reason.
+- The address has each reason that isn't the one its stop started with, by when the stop began, as in
+  `?ship=3&reasons=002908-meal_break.021009-high_wind`. An unknown reason, one for no stop, or a second
+  one for the same stop is ignored. The page says so until a reason is next given, which drops it from
+  the address.
+- The statement gives lengths of time in seconds, and a stop's start as a time of day, to the second.
 
 ## What's proved
 
