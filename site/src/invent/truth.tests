@@ -71,6 +71,14 @@ pub fn true_causes(call: Voyage) -> List<Cause> {
   seconds
 }
 
+// Each stop's seconds, in time order.
+pub fn true_stops(call: Voyage) -> List<List<Int>> {
+  doing = true_activities(call)
+  stays(call)
+    .map(stay => stay.heard.filter(second => doing[second] is :waiting_for_truck | :standing_still))
+    .filter(seconds => not seconds.is_empty())
+}
+
 pub fn is_booked(lift: Lift) -> Bool { true_kind(lift) is :load | :unload }
 
 // The seconds at which the hook was heard in one place, with no more than 12 lost between any two.

@@ -57,14 +57,14 @@ fn stays_at(log: [Reading?], second: Int, place: Reading) -> Bool {
   false
 }
 
-fn stands_still_from(log: [Reading?], start: Int, place: Reading) -> Bool {
+pub fn stays_through(log: [Reading?], from: Int, to: Int, place: Reading) -> Bool {
   claim every other: Int {
     if reading_at(log, other) == place {
-      result == every second in start..start + 10 { is_known_in_same_place(log, second, other) }
+      result == every second in from..to { is_known_in_same_place(log, second, other) }
     }
   }
 
-  for second in start..start + shortest_standstill {
+  for second in from..to {
     if not stays_at(log, second, place) { return false }
   }
 
@@ -83,7 +83,7 @@ fn is_in_standstill(log: [Reading?], second: Size) -> Bool {
   }
 
   for start in second - shortest_standstill + 1..=second {
-    if stands_still_from(log, start, place) { return true }
+    if stays_through(log, start, start + shortest_standstill, place) { return true }
   }
 
   false
@@ -119,6 +119,10 @@ spec fn is_known_in_same_place(log: [Reading?], second: Int, other: Int) -> Bool
         and every lost in before + 1..after { reading_at(log, lost) is none }
     }
   }
+}
+
+pub spec fn is_one_stay(log: [Reading?], first: Int, last: Int) -> Bool {
+  every second in first..=last { is_known_in_same_place(log, second, first) }
 }
 
 // The hook was heard not to move, in one of at least 10 seconds in a row that it spent in exactly

@@ -4,11 +4,13 @@ import ./causes { Cause }
 import ./legs { Leg }
 import ./signals { Reading, lock_is }
 import ./span { Span }
+import ./stops { Stop }
 
 pub type Shift {
   pub readonly log: List<Reading?>,
   pub readonly legs: List<Leg>,
   pub readonly activities: List<Activity>,
+  pub readonly stops: List<Stop>,
   pub readonly causes: List<Cause>,
 }
   // The page reads a Shift, so the rules for legs hold of every Shift, however it's made.
@@ -24,6 +26,11 @@ pub type Shift {
   claim activities.mark_standstills(@log, @activities)
   claim activities.mark_travel(@log, @legs, @activities)
   claim activities.are_fair_to_trucks(@log, @activities)
+  // And those for stops.
+  claim stops.are_in_order(@activities, @stops)
+  claim stops.cover_standstills(@activities, @stops)
+  claim stops.are_timed(@activities, @stops)
+  claim stops.are_whole_stays(@log, @stops)
   // And those for causes.
   claim causes.follow_activities(@legs, @activities, @causes)
 
@@ -32,7 +39,13 @@ pub fn Shift.new(take log: List<Reading?>) -> Shift {
 
   found = legs.cut(log)
   doing = activities.of_each_second(log, found)
-  Shift { causes: causes.of_each_second(log, found, doing), activities: doing, legs: found, log }
+  Shift {
+    stops: stops.find(log, doing),
+    causes: causes.of_each_second(log, found, doing),
+    activities: doing,
+    legs: found,
+    log,
+  }
 }
 
 // No time is put down to carrying a box while the hook was empty, or the other way round.
