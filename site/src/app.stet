@@ -11,6 +11,7 @@ import ./views/closeup { Closeup }
 import ./views/help { Help }
 import ./views/ledger { Ledger }
 import ./views/masthead { Masthead }
+import ./views/stop_list { StopList }
 import ./views/strip { Strip }
 import ./views/totals { Totals }
 import ./views/verdict { Verdict }
@@ -60,6 +61,7 @@ view Desk() {
       <Closeup desk={@desk} playback={@playback}/>
       <Totals cursors={span_between(@cursors)}/>
     </div>
+    <StopList desk={@desk}/>
     <Ledger
       desk={@desk}
       cursors={span_between(@cursors)}

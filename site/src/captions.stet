@@ -1,5 +1,6 @@
 // Describes one leg in words.
 import ./invent/bay
+import ./rules/activities { lanes_from, lanes_to }
 import ./rules/legs { Leg }
 import ./rules/signals { Reading, reading_at }
 
@@ -43,6 +44,16 @@ fn missing_parts(log: [Reading?], leg: Leg) -> List<Text> {
   if lost > 0 { parts.push("{lost}s on the way") }
   if reading_at(log, leg.span.to) is none { parts.push("its {end}") }
   parts
+}
+
+// A box is only gripped in a row or a lane, but the hook can stop anywhere.
+pub fn stopping_place(reading: Reading) -> Text {
+  if reading.trolley < lanes_from { return "Behind the lanes" }
+  if reading.trolley > lanes_to and reading.side() == :quay {
+    "Quay's edge"
+  } else {
+    place(reading)
+  }
 }
 
 // Rows and lanes are both numbered from the quay's edge.

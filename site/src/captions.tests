@@ -28,3 +28,13 @@ test "the legs on each side of a long gap name each other, if the lock was the s
     "Swing 3: Missing its start and its end (may be the same as Swing 2)",
   ]
 }
+
+test "a stop is only said to be in a lane if it's over the lanes" {
+  places = [-2201, -2200, -600, -599, 0, 1].map(trolley => stopping_place(Reading {
+    trolley,
+    hoist: 900,
+    is_locked: false,
+  }))
+
+  expect places == ["Behind the lanes", "Lane 3", "Lane 1", "Quay's edge", "Quay's edge", "Row 1"]
+}

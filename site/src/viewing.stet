@@ -4,6 +4,7 @@ import ./rules/causes { Cause }
 import ./rules/delay
 import ./rules/shift { Shift }
 import ./rules/span { Span }
+import ./rules/stops { Stop }
 import ./rules/viewport { Viewport }
 
 // Zooming in to this many seconds or fewer chooses the leg that's being zoomed in on.
@@ -44,11 +45,18 @@ pub helper study(shift: Shift, main_cause: Cause) {
     show(stretch)
   }
 
-  // The margin is enough to show, and to click, the legs on each side.
   pub fn zoom_into(index: Size) {
     open(index)
-    glide(@viewport.around(@leg.span, 60 + @leg.span.seconds() / 8))
+    close_in_on(@leg.span)
   }
+
+  pub fn show_stop(stop: Stop) {
+    open(shift.leg_of(stop))
+    close_in_on(stop.span)
+  }
+
+  // The margin is enough to show, and to click, the legs on each side.
+  fn close_in_on(span: Span) { glide(@viewport.around(span, 60 + span.seconds() / 8)) }
 
   pub fn step(by: Int) {
     if 0 <= @chosen + by < shift.legs.size { zoom_into(@chosen + by) }

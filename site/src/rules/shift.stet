@@ -109,3 +109,27 @@ pub fn Shift.leg_nearest(self, second: Int) -> Size {
   positions = List.filled_by(@legs.size, index => index)
   positions.min_by(index => @legs[index].span.distance_to(second)) else panic("nothing was heard")
 }
+
+fn Shift.seconds_stopped_in(self, leg: Leg, stop: Stop) -> Int {
+  claim result == range_list(stop.span.from, stop.span.to).count(second => {
+    leg.span.has(second) and @activities.get(second) is some(:waiting_for_truck | :standing_still)
+  })
+
+  var count = 0
+  for second in stop.span.from..stop.span.to {
+    if leg.span.has(second) and @activities[second].is_standstill() { count += 1 }
+  }
+
+  count
+}
+
+// The position of the leg with most of a stop's seconds, or of the earlier one on a tie.
+pub fn Shift.leg_of(self, stop: Stop) -> Size {
+  claim result < @legs.size
+  claim every index, leg in @legs {
+    @seconds_stopped_in(leg, stop) + Int(index < result) <= @seconds_stopped_in(@legs[result], stop)
+  }
+
+  positions = List.filled_by(@legs.size, index => index)
+  positions.min_by(index => -@seconds_stopped_in(@legs[index], stop)) else panic("nothing was heard")
+}

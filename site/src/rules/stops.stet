@@ -67,3 +67,17 @@ pub fn find(log: [Reading?], activities: [Activity]) -> List<Stop> {
 
   stops
 }
+
+// The stops' positions, with the longest first, and the earlier of two that are equally long.
+pub fn longest_first(stops: [Stop]) -> List<Size> {
+  claim result.size == stops.size and every index in 0..stops.size { result.has(index) }
+  claim every index in result { index < stops.size }
+  claim every i in 1..result.size {
+    stops[result[i - 1]].seconds > stops[result[i]].seconds
+      or (stops[result[i - 1]].seconds == stops[result[i]].seconds
+        and stops[result[i - 1]].span.from <= stops[result[i]].span.from)
+  }
+
+  positions = List.filled_by(stops.size, index => Size(index))
+  positions.sorted_by(index => (-stops[index].seconds, stops[index].span.from))
+}

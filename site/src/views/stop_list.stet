@@ -1,0 +1,63 @@
+// Lists the whole shift's stops.
+import fields
+import extra/data_table
+import ../captions
+import ../rules/stops
+import ../ship
+import ../viewing { study }
+import ../words
+
+// `index` is the stop's position in its shift.
+data StopRow { index: Size, began: Text, time: Text, place: Text }
+
+StopRow is fields.Fields
+
+fn row_for(index: Size) -> StopRow {
+  stop = ship.worked.stops[index]
+  StopRow {
+    index,
+    began: words.clock(stop.span.from),
+    time: words.duration(stop.seconds),
+    place: captions.stopping_place(stop.place),
+  }
+}
+
+pub view StopList(desk: study) {
+  live columns = [
+    data_table.column("began", "Began", sortable: false),
+    data_table.column("time", "Time", sortable: false, numeric: true),
+    data_table.column("place", "Place", sortable: false),
+  ]
+  live rows = stops.longest_first(ship.worked.stops).map(index => row_for(index))
+  live one_page = data_table.Query { page_size: max(@rows.size, 1) }
+  live table = data_table.table(@rows, row => row.began, @columns, @one_page)
+
+  <section class="panel stops" aria-label="The list of stops">
+    <header>
+      <h2>"Stops"</h2>
+      <p>"{@rows.size} in the whole shift, longest first"</p>
+    </header>
+    <data_table.Table
+      table={@table}
+      label="Stops"
+      cards={false}
+      class="stop-rows"
+      empty="The hook never stood still."
+    >
+      view cell(row, field) { <Cell desk={desk} row={row} field={field}/> }
+    </data_table.Table>
+  </section>
+}
+
+view Cell(desk: study, row: StopRow, field: Str) {
+  fn open() {
+    desk.show_stop(ship.worked.stops[row.index])
+    Window.scroll_into_view("strip")
+  }
+
+  match field {
+    "began" => <button class="link row-link" on.click={open()}>{row.began}</button>
+    "time" => "{row.time}"
+    else => "{row.place}"
+  }
+}

@@ -1,0 +1,42 @@
+import test_tabs { css, open_tab, wait }
+import ../invent/truth { true_stops }
+import ../invent/voyage
+import ../reading { text_of }
+
+with test_tabs
+
+test "ship 3 has 49 stops wherever the cursors are, and the break leaves out 4 lost seconds" {
+  tab = open_tab("/?ship=3")
+  tab.type("First cursor", tab.value("Last cursor"))
+  expect text_of(tab, ".stops header p").starts_with("49 in the whole shift")
+  expect tab.count(css(".stops tbody tr")) == 49
+  expect tab.texts(css(".stops tbody tr > :nth-child(-n+3)"))[..15] == [
+    "00:29:08", "20m 58s", "Behind the lanes",
+    "02:10:09", "14m 57s", "Behind the lanes",
+    "02:28:28", "14m 57s", "Behind the lanes",
+    "02:47:09", "14m 50s", "Behind the lanes",
+    "03:30:02", "3m 06s", "Lane 2",
+  ]
+}
+
+test "every stop is listed, longest first and then earliest, even across midnight" {
+  number = each(1, 2, 4)
+  stood = true_stops(voyage.invent(number)).sorted_by(seconds => -seconds.size)
+  expect open_tab("/?ship={number}").texts(css(".stops .row-link"))
+    == stood.map(seconds => words.clock(seconds[0]))
+}
+
+// A box is gripped 4 seconds into this stop. Its 178 seconds get a margin of 82.
+test "clicking a stop shows it on the strip, and opens the move with most of its seconds" {
+  tab = open_tab("/?ship=2")
+  cursors = text_of(tab, ".totals header p")
+  expect tab.texts(css(".stops tbody tr")).any(row => row.starts_with("23:30:37 2m 58s Row "))
+  tab.click("23:30:37")
+  wait(500ms)
+  tab.type("Moment", "0")
+  expect text_of(tab, ".closeup .kind") == "Reshuffle" and text_of(tab, ".now time") == "23:30:41"
+  expect text_of(tab, ".strip h2") == "23:29:15 to 23:34:57"
+  expect text_of(tab, ".totals header p") == cursors
+  paper = tab.bounding_box(css(".paper"))
+  expect 0.0 <= paper.y and paper.y + paper.height <= 800.0
+}
