@@ -23,7 +23,7 @@ test "on any ship, each second's activity is what the crane was really doing" (n
 test "on any ship, each second is on the card of what it was really spent on" (number: ShipNumber) {
   set_time_limit(2m)
   voyage = invent(number)
-  found = Shift(voyage.log).causes
+  found = Shift(voyage.log).charges.map(charge => charge.cause())
   for second, cause in true_causes(voyage) { expect (second, found[second]) == (second, cause) }
 }
 

@@ -1,5 +1,5 @@
 // Compares a shift with its plan, to say why the ship left late.
-import ./causes { Cause }
+import ./causes { Cause, Charge }
 import ./legs
 import ./shift { Shift }
 import ./span { Span }
@@ -25,7 +25,7 @@ spec fn complete_loads_and_unloads(shift: Shift) -> Int {
   shift.legs.count(leg => leg.kind == :load or leg.kind == :unload)
 }
 
-spec fn lost_to(cause: Cause, seconds: [Cause]) -> Int { seconds.count(it => it == cause) }
+spec fn lost_to(cause: Cause, seconds: [Charge]) -> Int { seconds.count(it => it.cause() == cause) }
 
 // The second of the shift at which the last box should have been aboard.
 pub fn due(boxes_booked: Size) -> Int {
@@ -68,7 +68,7 @@ pub fn Overrun.seconds(self) -> Int {
 pub fn overruns(shift: Shift, boxes_booked: Size) -> List<Overrun> {
   claim is_permutation(result.map(overrun => overrun.cause), Cause.all)
   claim every overrun in result {
-    overrun.actual == lost_to(overrun.cause, shift.causes)
+    overrun.actual == lost_to(overrun.cause, shift.charges)
       and overrun.planned == planned_for(overrun.cause, shift, boxes_booked)
   }
 
@@ -90,13 +90,13 @@ pub fn overruns(shift: Shift, boxes_booked: Size) -> List<Overrun> {
 
   boxes = count_boxes(shift, boxes_booked)
   var found = Cause.all.map(cause => Overrun { cause, planned: allowance(cause, boxes), actual: 0 })
-  for done, cause in shift.causes {
+  for done, charge in shift.charges {
     invariant found.sum(overrun => overrun.actual - overrun.planned) == done - due(boxes_booked)
     invariant every overrun in found {
-      overrun.actual == lost_to(overrun.cause, shift.causes[..done])
+      overrun.actual == lost_to(overrun.cause, shift.charges[..done])
     }
 
-    found[Int(cause)].actual += 1
+    found[Int(charge.cause())].actual += 1
   }
 
   found.sorted_by(overrun => -overrun.seconds())
@@ -104,14 +104,14 @@ pub fn overruns(shift: Shift, boxes_booked: Size) -> List<Overrun> {
 
 // The half hour with the most of a cause's seconds, whether or not the plan allowed for them.
 pub fn worst_half_hour(shift: Shift, cause: Cause) -> Span {
-  claim is_worst_stretch(result, shift.causes, cause, 30 * 60)
+  claim is_worst_stretch(result, shift.charges, cause, 30 * 60)
 
-  worst_stretch(shift.causes, cause, 1800)
+  worst_stretch(shift.charges, cause, 1800)
 }
 
 spec fn lost_in_both(shift: Shift, cause: Cause, one: Span, other: Span) -> Int {
   (from, to) = (max(one.from, other.from), min(one.to, other.to))
-  if from < to <= shift.causes.size { lost_to(cause, shift.causes[from..to]) } else { 0 }
+  if from < to <= shift.charges.size { lost_to(cause, shift.charges[from..to]) } else { 0 }
 }
 
 // The position of the leg that lost the most to a cause within a stretch, or failing that, of the
@@ -132,8 +132,8 @@ pub fn worst_leg(shift: Shift, cause: Cause, stretch: Span) -> Size {
     }
 
     if not leg.span.overlaps(stretch) { continue }
-    inside = shift.causes[max(leg.span.from, stretch.from)..min(leg.span.to, stretch.to)]
-    lost = inside.count(it => it == cause)
+    inside = shift.charges[max(leg.span.from, stretch.from)..min(leg.span.to, stretch.to)]
+    lost = inside.count(it => it.cause() == cause)
     if lost > most { (worst, most) = (index, lost) }
   }
 
@@ -141,7 +141,7 @@ pub fn worst_leg(shift: Shift, cause: Cause, stretch: Span) -> Size {
 }
 
 // It's as long as was asked for, if the shift is, and no other stretch of that length lost more.
-spec fn is_worst_stretch(stretch: Span, seconds: [Cause], cause: Cause, length: Int) -> Bool {
+spec fn is_worst_stretch(stretch: Span, seconds: [Charge], cause: Cause, length: Int) -> Bool {
   stretch.to <= seconds.size
     and stretch.seconds() == min(length, seconds.size)
     and every from in 0..=seconds.size - stretch.seconds() {
@@ -152,11 +152,11 @@ spec fn is_worst_stretch(stretch: Span, seconds: [Cause], cause: Cause, length: 
 
 // The span of this length that lost the most to a cause. A short loss fits in many such spans, so
 // this takes the middle one of the first that tie, which shows what led up to it and what followed.
-fn worst_stretch(seconds: [Cause], cause: Cause, length: Size) -> Span {
+fn worst_stretch(seconds: [Charge], cause: Cause, length: Size) -> Span {
   claim is_worst_stretch(result, seconds, cause, length)
 
   if seconds.size <= length { return Span { from: 0, to: seconds.size } }
-  var lost = seconds[..length].count(it => it == cause)
+  var lost = seconds[..length].count(it => it.cause() == cause)
   var most = lost, first_best = 0, last_best = 0
   for from in 1..seconds.size - length + 1 {
     invariant lost == lost_to(cause, seconds[from - 1..from - 1 + length])
@@ -166,8 +166,8 @@ fn worst_stretch(seconds: [Cause], cause: Cause, length: Size) -> Span {
       lost_to(cause, seconds[start..start + length]) == most
     }
 
-    if seconds[from - 1] == cause { lost -= 1 }
-    if seconds[from + length - 1] == cause { lost += 1 }
+    if seconds[from - 1].cause() == cause { lost -= 1 }
+    if seconds[from + length - 1].cause() == cause { lost += 1 }
     if lost > most {
       (most, first_best, last_best) = (lost, from, from)
     } else if lost == most and last_best == from - 1 {

@@ -1,7 +1,7 @@
 import ./sketch { log_of }
 
-fn repeated(parts: [(Cause, Int)]) -> List<Cause> {
-  parts.flat_map(((cause, seconds)) => List.filled(seconds, cause))
+fn repeated(parts: [(Charge, Int)]) -> List<Charge> {
+  parts.flat_map(((charge, seconds)) => List.filled(seconds, charge))
 }
 
 // Each part is a sketch's letter, and how many seconds it lasts.
@@ -45,17 +45,17 @@ test "a card's click finds a swing that's on that card, and not one that's on an
 }
 
 test "a short loss is in the middle of its worst stretch" {
-  seconds = repeated([(:travel, 50), (:trucks, 4), (:travel, 50)])
+  seconds = repeated([(:load_or_unload, 50), (:stop(:late_truck), 4), (:load_or_unload, 50)])
   expect worst_stretch(seconds, :trucks, 10) == Span { from: 47, to: 57 }
 }
 
-test "no stretch lost more than the worst" (seconds: List<Cause>, cause: Cause, n: u8) {
+test "no stretch lost more than the worst" (seconds: List<Charge>, cause: Cause, n: u8) {
   length = min(Int(n) % 8, seconds.size)
   worst = worst_stretch(seconds, cause, Int(n) % 8)
-  most = seconds[worst.from..worst.to].count(it => it == cause)
+  most = seconds[worst.from..worst.to].count(it => it.cause() == cause)
   expect worst.seconds() == length
   for from in 0..=seconds.size - length {
-    expect seconds[from..from + length].count(it => it == cause) <= most
+    expect seconds[from..from + length].count(it => it.cause() == cause) <= most
   }
 }
 

@@ -1,6 +1,7 @@
 // A log, together with what it was cut into.
 import ./activities { Activity, is_stoppage, is_truck_wait }
-import ./causes { Cause }
+import ./causes { Charge }
+import ./charges
 import ./legs { Leg }
 import ./signals { Reading, lock_is }
 import ./span { Span }
@@ -11,7 +12,7 @@ pub type Shift {
   pub readonly legs: List<Leg>,
   pub readonly activities: List<Activity>,
   pub readonly stops: List<Stop>,
-  pub readonly causes: List<Cause>,
+  pub readonly charges: List<Charge>,
 }
   // The page reads a Shift, so the rules for legs hold of every Shift, however it's made.
   claim legs.are_in_order(@log, @legs)
@@ -31,8 +32,8 @@ pub type Shift {
   claim stops.cover_standstills(@activities, @stops)
   claim stops.are_timed(@activities, @stops)
   claim stops.are_whole_stays(@log, @stops)
-  // And those for causes.
-  claim causes.follow_activities(@legs, @activities, @causes)
+  // And those for charges.
+  claim charges.follow_activities(@legs, @activities, @charges)
 
 pub fn Shift.new(take log: List<Reading?>) -> Shift {
   claim result.log == log
@@ -41,7 +42,7 @@ pub fn Shift.new(take log: List<Reading?>) -> Shift {
   doing = activities.of_each_second(log, found)
   Shift {
     stops: stops.find(log, doing),
-    causes: causes.of_each_second(log, found, doing),
+    charges: charges.of_each_second(log, found, doing),
     activities: doing,
     legs: found,
     log,
@@ -62,7 +63,7 @@ pub proof fn travel_agrees_with_lock(shift: Shift, second: Size) {
 // The driver is never blamed for a second that was lost or spent standing, nor for one on the way
 // to or through any move but a complete load or unload.
 pub proof fn travel_is_fair_to_driver(shift: Shift, second: Size) {
-  require second < shift.log.size and shift.causes[second] == :travel
+  require second < shift.log.size and shift.charges[second].cause() == :travel
   claim shift.log[second] is not none
   claim not is_truck_wait(shift.log, second) and not is_stoppage(shift.log, second)
   claim every move in shift.legs {
@@ -84,7 +85,7 @@ pub proof fn only_incomplete_moves_are_unknown(shift: Shift, index: Size, second
 
   require move.kind.is_move and move.span.has(second)
 
-  claim (shift.causes[second] == :unknown)
+  claim (shift.charges[second].cause() == :unknown)
     == (not move.kind.is_complete and not shift.activities[second].is_standstill())
 }
 
@@ -131,5 +132,6 @@ pub fn Shift.leg_of(self, stop: Stop) -> Size {
   }
 
   positions = List.filled_by(@legs.size, index => index)
-  positions.min_by(index => -@seconds_stopped_in(@legs[index], stop)) else panic("nothing was heard")
+  positions.min_by(index => -@seconds_stopped_in(@legs[index], stop))
+    else panic("nothing was heard")
 }

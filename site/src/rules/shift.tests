@@ -76,3 +76,16 @@ test "a second in a gap belongs with the nearer leg" {
 test "a standstill goes on through a grip, and is shared between the swing and the move" {
   expect activities_of("swwwwwWWWWWQSs") == "ettttttttttLLe"
 }
+
+// The first letter of whoever answers for each second.
+fn parties_of(sketch: Str) -> Text {
+  Shift(log_of(sketch)).charges.map(charge => Text(charge.party().name[..1])).join("")
+}
+
+test "the ship answers for a reshuffle aboard and the swing to it, but not for truck to truck" {
+  expect parties_of("ssSSsqQQqQSs") == "sssstttttttt"
+}
+
+test "on the way to a reshuffle, a truck wait is the terminal's, and a gap or a jam is nobody's" {
+  expect parties_of("swwwwwwwwwws..sHHHHHHHHHHSs") == "sttttttttttsnnsnnnnnnnnnnst"
+}

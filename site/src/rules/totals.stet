@@ -1,6 +1,6 @@
 // Adds up the time and the moves between two cursors.
 import ./activities { Activity, is_truck_wait }
-import ./causes { Cause }
+import ./causes { Charge }
 import ./legs { Kind, Leg }
 import ./shift { Shift }
 import ./span { Span }
@@ -148,7 +148,7 @@ pub fn complete_moves(shift: Shift, cursors: Span) -> Int {
 }
 
 spec fn seconds_known(shift: Shift, cursors: Span) -> Int {
-  range_list(cursors.from, cursors.to).count(second => shift.causes.get(second) != Cause.unknown)
+  range_list(cursors.from, cursors.to).count(second => shift.charges.get(second) != Charge.unknown)
 }
 
 // The seconds between the cursors that are on the "Not known" card.
@@ -156,7 +156,7 @@ pub fn seconds_left_out(shift: Shift, cursors: Span) -> Int {
   require cursors.to <= shift.log.size
   claim result + seconds_known(shift, cursors) == cursors.seconds()
 
-  shift.causes[cursors.from..cursors.to].count(cause => cause == :unknown)
+  shift.charges[cursors.from..cursors.to].count(charge => charge.cause() == :unknown)
 }
 
 // How many complete moves the crane made in an hour, at the pace that it kept between the cursors.

@@ -1,0 +1,102 @@
+// Gives each second of a shift one charge, from the signals alone.
+import ./activities { Activity, mark_lost_seconds, mark_standstills, mark_travel }
+import ./causes { Charge }
+import ./legs { Kind, Leg, are_in_order, cover_what_was_heard }
+import ./signals { Reading }
+
+// What the travel in a move, and on the way to it, is put down to. A swing has no charge of its
+// own.
+table charge_of_travel(kind: Kind) -> Charge? {
+  :load or :unload                  => :load_or_unload
+  :reshuffle                        => :reshuffle
+  :quay_shift                       => :quay_shift
+  :incomplete_move                  => :unknown
+  :empty_swing or :incomplete_swing => none
+}
+
+fn charge_of(activity: Activity, of_travel: Charge) -> Charge {
+  match activity {
+    :waiting_for_truck => :stop(:late_truck)
+    :standing_still => :stop(:none_given)
+    :no_signal => :unknown
+    else => of_travel
+  }
+}
+
+// No other move comes between this second and that one.
+spec fn is_next_move(legs: [Leg], second: Int, move: Leg) -> Bool {
+  move.kind.is_move and second < move.span.to and every other in legs {
+    if other.kind.is_move and second < other.span.to { move.span.from <= other.span.from }
+  }
+}
+
+// A swing's travel is charged as the next move's is, however far off that is. With no move after
+// it, it's crane travel.
+spec fn is_charge_of_swing(charge: Charge, legs: [Leg], second: Int) -> Bool {
+  match charge {
+    :load_or_unload => (every leg in legs { not leg.kind.is_move or leg.span.to <= second })
+      or any move in legs {
+        is_next_move(legs, second, move) and move.kind is :load | :unload
+      }
+    :reshuffle => any move in legs { is_next_move(legs, second, move) and move.kind == :reshuffle }
+    :quay_shift => any move in legs {
+      is_next_move(legs, second, move) and move.kind == :quay_shift
+    }
+    :unknown => any move in legs {
+      is_next_move(legs, second, move) and not move.kind.is_complete
+    }
+    :stop(_) => false
+  }
+}
+
+// This gives the README's rules apart from the code's tables, so that a slip there is caught.
+spec fn is_charge_at(charge: Charge, legs: [Leg], second: Int, activity: Activity) -> Bool {
+  match activity {
+    :waiting_for_truck => charge == :stop(:late_truck)
+    :standing_still => charge == :stop(:none_given)
+    :loading | :unloading => charge == :load_or_unload
+    :reshuffling => charge == :reshuffle
+    :shifting_on_quay => charge == :quay_shift
+    :no_signal | :carrying_unclassified => charge == :unknown
+    :swinging_empty => is_charge_of_swing(charge, legs, second)
+  }
+}
+
+// Every second has exactly one charge.
+pub spec fn follow_activities(legs: [Leg], activities: [Activity], charges: [Charge]) -> Bool {
+  charges.size == activities.size
+    and every second, charge in charges { is_charge_at(charge, legs, second, activities[second]) }
+}
+
+// The result has an entry for each second of the log.
+pub fn of_each_second(log: [Reading?], legs: [Leg], activities: [Activity]) -> List<Charge> {
+  proved require are_in_order(log, legs) and cover_what_was_heard(log, legs)
+  proved require mark_lost_seconds(log, activities) and mark_standstills(log, activities)
+  proved require mark_travel(log, legs, activities)
+
+  claim follow_activities(legs, activities, result)
+
+  // This goes backward, so that a swing comes after the move that it leads to.
+  var charges = List.filled(log.size, Charge.unknown), of_travel = Charge.load_or_unload
+  for index, leg in reverse legs {
+    // The seconds from `done_from` on have their charges, and a swing just before it gets
+    // `of_travel`.
+    spec done_from = if index < legs.size { legs[index].span.from } else { log.size }
+
+    invariant is_charge_of_swing(of_travel, legs, done_from)
+    invariant charges.size == log.size and every second, charge in charges {
+      if second < done_from {
+        charge == :unknown
+      } else {
+        is_charge_at(charge, legs, second, activities[second])
+      }
+    }
+
+    of_travel = charge_of_travel(leg.kind) else of_travel
+    for second in leg.span.from..leg.span.to {
+      charges[second] = charge_of(activities[second], of_travel)
+    }
+  }
+
+  charges
+}
