@@ -21,14 +21,14 @@ view Page() { <Desk key={ship.number}/> }
 
 view Desk() {
   live main_cause = ship.overruns[0].cause
-  live desk = study(ship.worked, @main_cause)
+  live desk = study(ship.explained, @main_cause)
   live playback = replay(ship.worked, @desk.leg.span, @desk.times_opened)
-  var cursors = cursors_at(delay.worst_half_hour(ship.worked, @main_cause))
+  var cursors = cursors_at(delay.worst_half_hour(ship.explained, @main_cause))
   var listener = shortcuts.Listener()
   var shows_help = false
 
   fn study_cause(cause: Cause) {
-    worst = delay.worst_half_hour(ship.worked, cause)
+    worst = delay.worst_half_hour(ship.explained, cause)
     @cursors = cursors_at(worst)
     @desk.show_worst(cause, worst)
   }

@@ -1,8 +1,8 @@
 // What the planner is looking at in one shift: a part of the strip, and one leg of it in close-up.
 import ./motion
+import ./rules/account { Account }
 import ./rules/causes { Cause }
 import ./rules/delay
-import ./rules/shift { Shift }
 import ./rules/span { Span }
 import ./rules/stops { Stop }
 import ./rules/viewport { Viewport }
@@ -12,12 +12,12 @@ const close_enough = 300.0
 const glide_milliseconds = 280.0
 
 // A study opens on the worst that came of `main_cause`.
-pub helper study(shift: Shift, main_cause: Cause) {
-  live opening = delay.worst_half_hour(shift, main_cause)
+pub helper study(account: Account, main_cause: Cause) {
+  live opening = delay.worst_half_hour(account, main_cause)
 
-  pub var viewport = framing(Viewport(@opening, shift.log.size), @opening)
-  pub var chosen: Size = delay.worst_leg(shift, main_cause, @opening)
-  pub live leg = shift.legs[@chosen]
+  pub var viewport = framing(Viewport(@opening, account.shift.log.size), @opening)
+  pub var chosen: Size = delay.worst_leg(account, main_cause, @opening)
+  pub live leg = account.shift.legs[@chosen]
 
   // This counts each time that a leg is opened, even the one that was already chosen.
   pub var times_opened = 0
@@ -27,7 +27,7 @@ pub helper study(shift: Shift, main_cause: Cause) {
     glide.stop()
     @viewport = @viewport.moved(from_position, to_position, scale)
     if scale > 1.0 and @viewport.seconds() <= close_enough {
-      @chosen = shift.leg_nearest(@viewport.second_at(to_position))
+      @chosen = account.shift.leg_nearest(@viewport.second_at(to_position))
     }
   }
 
@@ -41,7 +41,7 @@ pub helper study(shift: Shift, main_cause: Cause) {
   pub fn show(span: Span) { glide(framing(@viewport, span)) }
 
   pub fn show_worst(cause: Cause, stretch: Span) {
-    open(delay.worst_leg(shift, cause, stretch))
+    open(delay.worst_leg(account, cause, stretch))
     show(stretch)
   }
 
@@ -51,7 +51,7 @@ pub helper study(shift: Shift, main_cause: Cause) {
   }
 
   pub fn show_stop(stop: Stop) {
-    open(shift.leg_of(stop))
+    open(account.shift.leg_of(stop))
     close_in_on(stop.span)
   }
 
@@ -59,7 +59,7 @@ pub helper study(shift: Shift, main_cause: Cause) {
   fn close_in_on(span: Span) { glide(@viewport.around(span, 60 + span.seconds() / 8)) }
 
   pub fn step(by: Int) {
-    if 0 <= @chosen + by < shift.legs.size { zoom_into(@chosen + by) }
+    if 0 <= @chosen + by < account.shift.legs.size { zoom_into(@chosen + by) }
   }
 
   fn open(index: Size) {

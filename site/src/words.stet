@@ -76,9 +76,9 @@ pub table cause_label(cause: Cause) -> Str {
 }
 
 pub table cause_meaning(cause: Cause) -> Str {
-  :trucks     => "The hook stood still over the truck lanes."
+  :trucks     => "Stops for a late truck. Any stop over the truck lanes starts with that reason."
   :reshuffles => "Moving a box within the ship or from truck to truck, and the swing to it."
-  :stoppages  => "The hook stood still away from the lanes, as for a break, a jam or high wind."
+  :stoppages  => "Stops for a crane fault, a meal break, ship's gear or high wind, or with no reason."
   :travel     => "Complete loads and unloads, the swings to them, and any after the last move."
   :unknown    => "Lost seconds, the travel in incomplete moves, and the swings to those moves."
 }

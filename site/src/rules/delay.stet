@@ -1,4 +1,5 @@
 // Compares a shift with its plan, to say why the ship left late.
+import ./account { Account }
 import ./causes { Cause, Charge }
 import ./legs
 import ./shift { Shift }
@@ -65,10 +66,11 @@ pub fn Overrun.seconds(self) -> Int {
 }
 
 // The result has each cause, with the one that cost the most first.
-pub fn overruns(shift: Shift, boxes_booked: Size) -> List<Overrun> {
+pub fn overruns(account: Account, boxes_booked: Size) -> List<Overrun> {
+  spec shift = account.shift
   claim is_permutation(result.map(overrun => overrun.cause), Cause.all)
   claim every overrun in result {
-    overrun.actual == lost_to(overrun.cause, shift.charges)
+    overrun.actual == lost_to(overrun.cause, account.charges)
       and overrun.planned == planned_for(overrun.cause, shift, boxes_booked)
   }
 
@@ -88,12 +90,12 @@ pub fn overruns(shift: Shift, boxes_booked: Size) -> List<Overrun> {
   claim result.sum(overrun => overrun.actual - overrun.planned)
     == shift.log.size - due(boxes_booked)
 
-  boxes = count_boxes(shift, boxes_booked)
+  boxes = count_boxes(account.shift, boxes_booked)
   var found = Cause.all.map(cause => Overrun { cause, planned: allowance(cause, boxes), actual: 0 })
-  for done, charge in shift.charges {
+  for done, charge in account.charges {
     invariant found.sum(overrun => overrun.actual - overrun.planned) == done - due(boxes_booked)
     invariant every overrun in found {
-      overrun.actual == lost_to(overrun.cause, shift.charges[..done])
+      overrun.actual == lost_to(overrun.cause, account.charges[..done])
     }
 
     found[Int(charge.cause())].actual += 1
@@ -103,36 +105,36 @@ pub fn overruns(shift: Shift, boxes_booked: Size) -> List<Overrun> {
 }
 
 // The half hour with the most of a cause's seconds, whether or not the plan allowed for them.
-pub fn worst_half_hour(shift: Shift, cause: Cause) -> Span {
-  claim is_worst_stretch(result, shift.charges, cause, 30 * 60)
+pub fn worst_half_hour(account: Account, cause: Cause) -> Span {
+  claim is_worst_stretch(result, account.charges, cause, 30 * 60)
 
-  worst_stretch(shift.charges, cause, 1800)
+  worst_stretch(account.charges, cause, 1800)
 }
 
-spec fn lost_in_both(shift: Shift, cause: Cause, one: Span, other: Span) -> Int {
+spec fn lost_in_both(account: Account, cause: Cause, one: Span, other: Span) -> Int {
   (from, to) = (max(one.from, other.from), min(one.to, other.to))
-  if from < to <= shift.charges.size { lost_to(cause, shift.charges[from..to]) } else { 0 }
+  if from < to <= account.charges.size { lost_to(cause, account.charges[from..to]) } else { 0 }
 }
 
 // The position of the leg that lost the most to a cause within a stretch, or failing that, of the
 // one nearest to its middle.
-pub fn worst_leg(shift: Shift, cause: Cause, stretch: Span) -> Size {
-  claim result < shift.legs.size
-  claim every leg in shift.legs {
-    lost_in_both(shift, cause, leg.span, stretch)
-      <= lost_in_both(shift, cause, shift.legs[result].span, stretch)
+pub fn worst_leg(account: Account, cause: Cause, stretch: Span) -> Size {
+  claim result < account.shift.legs.size
+  claim every leg in account.shift.legs {
+    lost_in_both(account, cause, leg.span, stretch)
+      <= lost_in_both(account, cause, account.shift.legs[result].span, stretch)
   }
 
-  var worst = shift.leg_nearest(stretch.middle()), most = 0
-  for index, leg in shift.legs {
-    invariant worst < shift.legs.size
-    invariant 0 <= most <= lost_in_both(shift, cause, shift.legs[worst].span, stretch)
-    invariant every earlier in shift.legs[..index] {
-      lost_in_both(shift, cause, earlier.span, stretch) <= most
+  var worst = account.shift.leg_nearest(stretch.middle()), most = 0
+  for index, leg in account.shift.legs {
+    invariant worst < account.shift.legs.size
+    invariant 0 <= most <= lost_in_both(account, cause, account.shift.legs[worst].span, stretch)
+    invariant every earlier in account.shift.legs[..index] {
+      lost_in_both(account, cause, earlier.span, stretch) <= most
     }
 
     if not leg.span.overlaps(stretch) { continue }
-    inside = shift.charges[max(leg.span.from, stretch.from)..min(leg.span.to, stretch.to)]
+    inside = account.charges[max(leg.span.from, stretch.from)..min(leg.span.to, stretch.to)]
     lost = inside.count(it => it.cause() == cause)
     if lost > most { (worst, most) = (index, lost) }
   }

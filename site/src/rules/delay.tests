@@ -1,12 +1,18 @@
+import ./account { first_reasons }
 import ./sketch { log_of }
 
 fn repeated(parts: [(Charge, Int)]) -> List<Charge> {
   parts.flat_map(((charge, seconds)) => List.filled(seconds, charge))
 }
 
+fn unexplained(sketch: Str) -> Account {
+  shift = Shift(log_of(sketch))
+  Account(shift, first_reasons(shift))
+}
+
 // Each part is a sketch's letter, and how many seconds it lasts.
-fn shift_of(parts: [(Str, Int)]) -> Shift {
-  Shift(log_of(parts.map(((letter, seconds)) => letter.repeat(seconds)).join("")))
+fn account_of(parts: [(Str, Int)]) -> Account {
+  unexplained(parts.map(((letter, seconds)) => letter.repeat(seconds)).join(""))
 }
 
 test "the plan allows 99 seconds a box, and a break of twenty minutes" {
@@ -14,16 +20,16 @@ test "the plan allows 99 seconds a box, and a break of twenty minutes" {
 }
 
 test "causes are ranked by their time over the plan, and not by their size" {
-  shift = shift_of([
+  given = account_of([
     (".", 3), ("Q", 4), ("q", 1), ("S", 50), ("s", 1), ("Q", 20), ("q", 96), ("w", 100),
     ("p", 1210), ("Q", 500), ("s", 1), ("S", 300), ("q", 1),
   ])
-  expect overruns(shift, 10).map(overrun => "{overrun.cause.name} {overrun.seconds()}")
+  expect overruns(given, 10).map(overrun => "{overrun.cause.name} {overrun.seconds()}")
     == ["travel 712", "reshuffles 72", "trucks 40", "stoppages 10", "unknown -737"]
 }
 
 fn allowances(sketch: Str, boxes_booked: Size) -> List<Int> {
-  overruns(Shift(log_of(sketch)), boxes_booked)
+  overruns(unexplained(sketch), boxes_booked)
     .sorted_by(overrun => Int(overrun.cause))
     .map(overrun => overrun.planned)
 }
@@ -38,10 +44,10 @@ test "crane travel is allowed for the complete loads and unloads, up to the numb
 }
 
 test "a card's click finds a swing that's on that card, and not one that's on another" {
-  shift = shift_of([("q", 9), ("Q", 4), ("s", 2000), ("S", 20), ("s", 5), ("S", 12), ("q", 1)])
-  expect worst_leg(shift, :reshuffles, shift.whole()) == 2
-  expect worst_leg(shift, :travel, shift.whole()) == 5
-  expect worst_half_hour(shift, :reshuffles) == Span { from: 123, to: 1923 }
+  given = account_of([("q", 9), ("Q", 4), ("s", 2000), ("S", 20), ("s", 5), ("S", 12), ("q", 1)])
+  expect worst_leg(given, :reshuffles, given.shift.whole()) == 2
+  expect worst_leg(given, :travel, given.shift.whole()) == 5
+  expect worst_half_hour(given, :reshuffles) == Span { from: 123, to: 1923 }
 }
 
 test "a short loss is in the middle of its worst stretch" {
@@ -60,14 +66,25 @@ test "no stretch lost more than the worst" (seconds: List<Charge>, cause: Cause,
 }
 
 test "the worst leg is judged by its seconds inside the stretch" {
-  shift = Shift(log_of("wwwwwwwwwwwwwwQSsSWWWWWWWWWWq"))
-  expect worst_leg(shift, :trucks, shift.whole()) == 0
-  expect worst_leg(shift, :trucks, Span { from: 5, to: 29 }) == 3
-  expect worst_leg(shift, :stoppages, Span { from: 12, to: 18 }) == 1
+  given = unexplained("wwwwwwwwwwwwwwQSsSWWWWWWWWWWq")
+  expect worst_leg(given, :trucks, given.shift.whole()) == 0
+  expect worst_leg(given, :trucks, Span { from: 5, to: 29 }) == 3
+  expect worst_leg(given, :stoppages, Span { from: 12, to: 18 }) == 1
 }
 
 test "a swing's travel goes with the next move across a gap, and its wait and its gap don't" {
-  shift = shift_of([("q", 20), (".", 30), ("q", 10), ("w", 15), ("s", 5), ("S", 40), ("s", 8)])
-  expect overruns(shift, 0).map(overrun => "{overrun.cause.name} {overrun.actual}")
+  given = account_of([("q", 20), (".", 30), ("q", 10), ("w", 15), ("s", 5), ("S", 40), ("s", 8)])
+  expect overruns(given, 0).map(overrun => "{overrun.cause.name} {overrun.actual}")
     == ["reshuffles 75", "unknown 30", "trucks 15", "travel 8", "stoppages 0"]
+}
+
+test "a reason takes its stop to another card, and the allowances stay" {
+  shift = account_of([("w", 100), ("Q", 2000), ("s", 1), ("p", 30)]).shift
+  given = Account(shift, [:crane_fault, :late_truck])
+  cards = overruns(given, 1)
+  expect cards.has(Overrun { cause: :trucks, planned: 6, actual: 30 })
+  expect cards.has(Overrun { cause: :stoppages, planned: 1200, actual: 100 })
+  expect worst_half_hour(given, :stoppages).from == 0 and worst_half_hour(given, :trucks).to == 2131
+  expect worst_leg(given, :stoppages, shift.whole()) == 0
+  expect worst_leg(given, :trucks, shift.whole()) == 2
 }
