@@ -51,3 +51,15 @@ pub fn extent_in(tab: BrowserTab, outer: Str, inner: Str) -> (F64, F64) {
 
 // These are within about a pixel of each other.
 pub fn is_near(fraction: F64, expected: F64) -> Bool { (fraction - expected).abs() < 0.001 }
+
+pub fn give(tab: BrowserTab, began: Str, reason: Str) { tab.type("Reason for {began}", reason) }
+
+// These are ship 3's three gusts.
+pub fn give_wind(tab: BrowserTab) {
+  for began in ["02:10:09", "02:28:28", "02:47:09"] { give(tab, began, "High wind") }
+}
+
+pub fn give_wind_and_break(tab: BrowserTab) {
+  give_wind(tab)
+  give(tab, "00:29:08", "Meal break")
+}

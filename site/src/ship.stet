@@ -1,16 +1,28 @@
-// The ship that's being studied. Its number is in the address, so a link leads to the same shift.
+// The ship that's being studied. Its number and its stops' reasons are in the address, so a link
+// gives the same answers.
 import router
+import ./address
 import ./invent/voyage { ShipNumber }
-import ./rules/account { Account, first_reasons }
+import ./rules/account { Account }
+import ./rules/causes { Reason }
 import ./rules/delay
 import ./rules/shift { Shift }
 
 pub live number = number_in(router.query("ship")) else 1
 pub live call = voyage.invent(@number)
 pub live worked = Shift(@call.log)
-pub live explained = Account(@worked, first_reasons(@worked))
+pub live given = address.read_reasons(@worked, router.query("reasons") else "")
+pub live explained = Account(@worked, @given.reasons)
 pub live due = delay.due(@call.boxes_booked)
 pub live boxes = delay.count_boxes(@worked, @call.boxes_booked)
 pub live overruns = delay.overruns(@explained, @call.boxes_booked)
+
+// `stop` is a position in the shift's stops.
+pub fn give_reason(stop: Size, reason: Reason) {
+  var reasons = copy @given.reasons
+  reasons[stop] = reason
+  text = address.write_reasons(@worked, reasons)
+  router.replace(if text.is_empty() { "?ship={@number}" } else { "?ship={@number}&reasons={text}" })
+}
 
 fn number_in(text: Str?) -> ShipNumber? { ShipNumber.of(try (try text).to_int()) }

@@ -1,6 +1,6 @@
 // How the page writes times, and what it calls things.
 import ./rules/activities { Activity }
-import ./rules/causes { Cause }
+import ./rules/causes { Cause, Reason }
 import ./rules/delay { Boxes }
 import ./rules/legs { Kind, Leg }
 
@@ -81,6 +81,15 @@ pub table cause_meaning(cause: Cause) -> Str {
   :stoppages  => "Stops for a crane fault, a meal break, ship's gear or high wind, or with no reason."
   :travel     => "Complete loads and unloads, the swings to them, and any after the last move."
   :unknown    => "Lost seconds, the travel in incomplete moves, and the swings to those moves."
+}
+
+pub table reason_label(reason: Reason) -> Str {
+  :late_truck  => "Late truck"
+  :crane_fault => "Crane fault"
+  :meal_break  => "Meal break"
+  :ships_gear  => "Ship's gear"
+  :high_wind   => "High wind"
+  :none_given  => "None given"
 }
 
 // Which boxes a cause's allowance is for, in words that follow "planned".

@@ -1,7 +1,8 @@
 // A slow, plain model of what the page should find. It works from the lifts that the made-up crane
 // really made, and calls none of the rules, so that it can't share their mistakes.
+import random
 import ../rules/activities { Activity }
-import ../rules/causes { Cause }
+import ../rules/causes { Cause, Reason }
 import ../rules/legs { Kind }
 import ./bay
 import ./crane { Lift }
@@ -77,6 +78,13 @@ pub fn true_stops(call: Voyage) -> List<List<Int>> {
   stays(call)
     .map(stay => stay.heard.filter(second => doing[second] is :waiting_for_truck | :standing_still))
     .filter(seconds => not seconds.is_empty())
+}
+
+// Some seeds use only one or two of the reasons, so that the break's allowance is used up or left.
+pub fn reasons_from(seed: u32, count: Size) -> List<Reason> {
+  var rng = random.new(seed)
+  used = List.filled_by(1 + rng.below(8), _ => Reason.all[rng.below(Reason.all.size)])
+  List.filled_by(count, _ => used[rng.below(used.size)])
 }
 
 pub fn is_booked(lift: Lift) -> Bool { true_kind(lift) is :load | :unload }

@@ -1,7 +1,8 @@
-// Lists the whole shift's stops.
+// Lists the whole shift's stops, for the planner to give each its reason.
 import fields
 import extra/data_table
 import ../captions
+import ../rules/causes { Reason }
 import ../rules/stops
 import ../ship
 import ../viewing { study }
@@ -27,6 +28,7 @@ pub view StopList(desk: study) {
     data_table.column("began", "Began", sortable: false),
     data_table.column("time", "Time", sortable: false, numeric: true),
     data_table.column("place", "Place", sortable: false),
+    data_table.column("reason", "Reason", sortable: false, has_data: false),
   ]
   live rows = stops.longest_first(ship.worked.stops).map(index => row_for(index))
   live one_page = data_table.Query { page_size: max(@rows.size, 1) }
@@ -35,7 +37,7 @@ pub view StopList(desk: study) {
   <section class="panel stops" aria-label="The list of stops">
     <header>
       <h2>"Stops"</h2>
-      <p>"{@rows.size} in the whole shift, longest first"</p>
+      <p>"{@rows.size} in the whole shift, longest first. Click one to see it on the strip."</p>
     </header>
     <data_table.Table
       table={@table}
@@ -58,6 +60,15 @@ view Cell(desk: study, row: StopRow, field: Str) {
   match field {
     "began" => <button class="link row-link" on.click={open()}>{row.began}</button>
     "time" => "{row.time}"
-    else => "{row.place}"
+    "place" => "{row.place}"
+    else => <select
+      aria-label="Reason for {row.began}"
+      value={ship.explained.reasons[row.index]}
+      on.change={ship.give_reason(row.index, value)}
+    >
+      for reason in Reason.all {
+        <option value={reason.name}>{words.reason_label(reason)}</option>
+      }
+    </select>
   }
 }

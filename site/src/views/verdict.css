@@ -43,3 +43,5 @@ li { margin: 0 }
 .cause strong { color: var(--foreground); font-size: 1.15rem }
 .bar { min-width: 4px; height: 4px; margin-top: 3px; border-radius: 2px; background: var(--tone) }
 .cause:hover { border-color: var(--tone) }
+
+.ignored { flex: 1 1 100%; margin: 0; color: var(--foreground); overflow-wrap: anywhere }

@@ -1,4 +1,5 @@
 // Says how late the ship left, and what the delay was made of.
+import ../address
 import ../rules/causes { Cause }
 import ../rules/delay { Overrun }
 import ../ship
@@ -29,6 +30,9 @@ pub view Verdict(on.choose: Cause) {
         }
       </ol>
     </div>
+    if not ship.given.ignored.is_empty() {
+      <p class="alert warning ignored" role="alert">{address.notice(ship.given.ignored)}</p>
+    }
   </section>
 }
 
