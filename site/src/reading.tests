@@ -1,5 +1,9 @@
 // Helpers with which page tests read the page back.
 import test_tabs { BrowserTab, css, open_tab, wait }
+import ./invent/truth { true_stops }
+import ./invent/voyage { ShipNumber }
+import ./rules/causes { Reason }
+import ./words
 
 pub fn text_of(tab: BrowserTab, selector: Str) -> Text { tab.texts(css(selector)).join(" | ") }
 
@@ -63,3 +67,15 @@ pub fn give_wind_and_break(tab: BrowserTab) {
   give_wind(tab)
   give(tab, "00:29:08", "Meal break")
 }
+
+// `reasons` has an entry for each of the ship's stops.
+pub fn address_with(number: ShipNumber, reasons: [Reason]) -> Text {
+  var address = "/?ship={number}&reasons="
+  for index, seconds in true_stops(voyage.invent(number)) {
+    address.add("{words.clock(seconds[0]).replace(":", "")}-{reasons[index].name}.")
+  }
+
+  address
+}
+
+pub fn four_figures(tab: BrowserTab) -> Text { text_of(tab, ".answers dd") }

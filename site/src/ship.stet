@@ -4,6 +4,7 @@ import router
 import ./address
 import ./invent/voyage { ShipNumber }
 import ./rules/account { Account }
+import ./rules/answers
 import ./rules/causes { Reason }
 import ./rules/delay
 import ./rules/shift { Shift }
@@ -16,6 +17,7 @@ pub live explained = Account(@worked, @given.reasons)
 pub live due = delay.due(@call.boxes_booked)
 pub live boxes = delay.count_boxes(@worked, @call.boxes_booked)
 pub live overruns = delay.overruns(@explained, @call.boxes_booked)
+pub live who_answers = answers.for_delay(@explained, @call.boxes_booked)
 
 // `stop` is a position in the shift's stops.
 pub fn give_reason(stop: Size, reason: Reason) {

@@ -1,6 +1,6 @@
 // How the page writes times, and what it calls things.
 import ./rules/activities { Activity }
-import ./rules/causes { Cause, Reason }
+import ./rules/causes { Cause, Party, Reason }
 import ./rules/delay { Boxes }
 import ./rules/legs { Kind, Leg }
 
@@ -90,6 +90,13 @@ pub table reason_label(reason: Reason) -> Str {
   :ships_gear  => "Ship's gear"
   :high_wind   => "High wind"
   :none_given  => "None given"
+}
+
+pub table party_label(party: Party) -> Str {
+  :terminal    => "Terminal"
+  :ship        => "Ship"
+  :weather     => "Weather"
+  :not_settled => "Not settled"
 }
 
 // Which boxes a cause's allowance is for, in words that follow "planned".

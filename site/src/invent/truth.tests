@@ -87,6 +87,52 @@ pub fn reasons_from(seed: u32, count: Size) -> List<Reason> {
   List.filled_by(count, _ => used[rng.below(used.size)])
 }
 
+// The seconds of the stops that were given one of the `wanted` reasons.
+pub fn seconds_stopped(call: Voyage, reasons: [Reason], wanted: [Reason]) -> List<Int> {
+  var found = List<Int>()
+  for index, seconds in true_stops(call) {
+    if wanted.has(reasons[index]) { found.extend(seconds) }
+  }
+
+  found
+}
+
+// The seconds of travel in reshuffles aboard, and in the swings to them.
+pub fn seconds_restowing(call: Voyage) -> List<Int> {
+  causes = true_causes(call)
+  var found = List<Int>(), last_release = 0
+  for lift in call.lifts {
+    if call.log[lift.span.from..lift.span.to].all(entry => entry is none) { continue }
+    for second in last_release..lift.span.to {
+      if causes[second] == :reshuffles and true_kind(lift) == :reshuffle { found.push(second) }
+    }
+
+    last_release = lift.span.to
+  }
+
+  found
+}
+
+// The time over the plan for Terminal, Ship, Weather and Not settled.
+pub fn true_answers(call: Voyage, reasons: [Reason]) -> List<Int> {
+  causes = true_causes(call)
+  heard = call.lifts.count(lift => is_booked(lift) and was_heard_whole(call, lift))
+  restowing = seconds_restowing(call).size
+  meals = seconds_stopped(call, reasons, [:meal_break]).size
+  unexplained = seconds_stopped(call, reasons, [:none_given]).size
+  covered = (1200 - meals).clamp(0, unexplained)
+  terminal = seconds_stopped(call, reasons, [:late_truck, :crane_fault, :meal_break]).size
+    + causes.count(cause => cause is :travel | :reshuffles)
+    - restowing
+  unsettled = unexplained + causes.count(cause => cause == :unknown)
+  [
+    terminal - 93 * heard - 6 * call.boxes_booked - (1200 - covered),
+    seconds_stopped(call, reasons, [:ships_gear]).size + restowing,
+    seconds_stopped(call, reasons, [:high_wind]).size,
+    unsettled - 93 * (call.boxes_booked - heard) - covered,
+  ]
+}
+
 pub fn is_booked(lift: Lift) -> Bool { true_kind(lift) is :load | :unload }
 
 // The seconds at which the hook was heard in one place, with no more than 12 lost between any two.

@@ -45,3 +45,27 @@ li { margin: 0 }
 .cause:hover { border-color: var(--tone) }
 
 .ignored { flex: 1 1 100%; margin: 0; color: var(--foreground); overflow-wrap: anywhere }
+
+.answers { flex: 1 1 100% }
+dl { display: grid; grid-template-columns: repeat(2, 1fr); gap: 6px; margin: 0 }
+dt { color: var(--muted-foreground); font-size: 0.9rem; font-weight: 400 }
+dd { margin: 0; font-size: 1.15rem; font-weight: 650 }
+
+dl div {
+  display: grid;
+  align-items: baseline;
+  gap: 0 8px;
+  padding: 5px 10px;
+  border-radius: var(--radius);
+  background: var(--muted);
+  line-height: 1.2;
+  white-space: nowrap;
+}
+
+@media (width >= 540px) { dl { grid-template-columns: repeat(4, 1fr) } }
+
+@media (width >= 1080px) {
+  .answers { display: grid; grid-template-columns: auto 1fr; align-items: center; gap: 12px }
+  .answers h3 { margin: 0 }
+  dl div { grid-template-columns: auto 1fr }
+}

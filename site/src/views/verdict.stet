@@ -1,4 +1,4 @@
-// Says how late the ship left, and what the delay was made of.
+// Says how late the ship left, what the delay was made of, and who answers for it.
 import ../address
 import ../rules/causes { Cause }
 import ../rules/delay { Overrun }
@@ -30,10 +30,25 @@ pub view Verdict(on.choose: Cause) {
         }
       </ol>
     </div>
+    <Answers/>
     if not ship.given.ignored.is_empty() {
       <p class="alert warning ignored" role="alert">{address.notice(ship.given.ignored)}</p>
     }
   </section>
+}
+
+view Answers() {
+  <div class="answers">
+    <h3>"Who answers for it"</h3>
+    <dl>
+      for answer in ship.who_answers key answer.party {
+        <div>
+          <dt>{words.party_label(answer.party)}</dt>
+          <dd>{words.signed_duration(answer.over_plan)}</dd>
+        </div>
+      }
+    </dl>
+  </div>
 }
 
 view CauseCard(overrun: Overrun, largest: Int, ...button) {
