@@ -1,7 +1,7 @@
 /* The names and the lanes share these classes, which keeps them level with each other. */
 .ruler { height: 20px }
 .legs { height: 22px; margin-bottom: 3px }
-.activities { height: 12px; margin-bottom: 5px }
+.activities { height: 16px; margin-bottom: 5px }
 .signal { height: clamp(50px, 100dvh / 8 - 48px, 84px); margin-bottom: 4px }
 .lock { height: 10px }
 
@@ -20,10 +20,10 @@
 .names small { color: var(--muted-foreground); font-size: 0.7rem; font-weight: 400 }
 
 svg { display: block; width: 100%; max-width: none }
-div.ruler, div.legs, div.signal { position: relative; overflow: hidden; isolation: isolate }
+div.ruler, div.legs, div.activities, div.signal { position: relative; overflow: hidden; isolation: isolate }
 div.ruler { mask-image: linear-gradient(to left, transparent, black 28px) }
 div.signal, svg.lock { background: var(--well) }
-.signal svg { position: absolute; height: 100% }
+.activities svg, .signal svg { position: absolute; height: 100% }
 
 path[data-tone] { fill: var(--tone) }
 .shading { opacity: 0.17 }
@@ -42,7 +42,7 @@ path[data-tone] { fill: var(--tone) }
   line-height: 1.2;
 }
 
-.leg {
+.leg, .reason {
   position: absolute;
   height: 100%;
   overflow: hidden;
@@ -66,10 +66,13 @@ path[data-tone] { fill: var(--tone) }
   background-image: repeating-linear-gradient(135deg, #0003 0 3px, transparent 3px 7px);
 }
 
+.reason { background: none; line-height: 16px }
+
 .leg.chosen { z-index: 1; outline: 2px solid var(--foreground); outline-offset: -2px }
 
 /* A label is left out if it would be cut off. */
-.leg:has(span) { container-type: inline-size }
+.leg:has(span), .reason { container-type: inline-size }
+@container (width < 6em) { .reason span { display: none } }
 @container (width < 42px) { .leg span { display: none } }
 @container (width < 104px) {
   .leg:not([data-tone$="load"], [data-tone="reshuffle"]) span { display: none }

@@ -26,9 +26,12 @@ pub view LaneNames() {
 pub view Lanes(viewport: Viewport, chosen: Size) {
   <Ruler viewport={viewport}/>
   <Legs viewport={viewport} chosen={chosen}/>
-  <Plot class="activities" viewport={viewport}>
-    for activity in Activity.all { <Blocks activity={activity}/> }
-  </Plot>
+  <div class="activities">
+    <Plot viewport={viewport}>
+      for activity in Activity.all { <Blocks activity={activity}/> }
+    </Plot>
+    <Reasons viewport={viewport}/>
+  </div>
   <div class="signal hoist">
     <Shading viewport={viewport}/>
     <Plot viewport={viewport} top={-2450} height={3100}>
@@ -81,6 +84,17 @@ view Ruler(viewport: Viewport) {
       </span>
     }
   </div>
+}
+
+view Reasons(viewport: Viewport) {
+  for index, stop in ship.worked.stops key index {
+    left = max(viewport.position_of(stop.span.from), 0.0)
+    right = min(viewport.position_of(stop.span.to), 1.0)
+    if right - left <= 0.02 { continue }
+    <div class="reason" style.left="{100.0 * left}%" style.width="{100.0 * (right - left)}%">
+      <span>{words.reason_label(ship.explained.reasons[index])}</span>
+    </div>
+  }
 }
 
 view Legs(viewport: Viewport, chosen: Size) {

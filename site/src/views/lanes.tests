@@ -1,5 +1,5 @@
 import test_tabs { css, open_tab, wait }
-import ../reading { attribute_of, extent_in, is_near }
+import ../reading { attribute_of, extent_in, give, is_near, text_of }
 
 with test_tabs
 
@@ -44,4 +44,29 @@ test "just what's outside the cursors is dimmed" {
   expect is_near((left.x - paper.x) / paper.width, 0.0)
   expect is_near((right.x - paper.x) / paper.width, 1950.0 / 2100.0)
   expect [left, right].all(veil => is_near(veil.width / paper.width, 150.0 / 2100.0))
+}
+
+// The strip has 2,100 seconds from 02:09:17, and the first gust takes 897 from 02:10:09.
+test "the strip names each stop's own reason, over its seconds" {
+  tab = open_tab("/?ship=3")
+  give(tab, "02:10:09", "High wind")
+  (left, right) = extent_in(tab, ".paper", css(".reason", text: "High wind"))
+  expect is_near(left, 52.0 / 2100.0) and is_near(right, 949.0 / 2100.0)
+  expect text_of(tab, ".reason span") == "High wind | None given"
+}
+
+test "a reason is left out where it would be cut off" {
+  tab = open_tab("/?ship=3&reasons=021009-meal_break.022828-crane_fault")
+  tab.resize(360, 740)
+  expect text_of(tab, ".reason span") == "Meal break | Crane fault"
+  tab.click("Zoom out")
+  expect text_of(tab, ".reason span") == ""
+  for width in 360..520 by 10 {
+    tab.resize(width, 740)
+    if not tab.is_visible(css(".reason span")) { continue }
+    room = tab.bounding_boxes(css(".reason"))[0].width
+    expect tab.bounding_boxes(css(".reason span")).all(label => label.width <= room)
+  }
+
+  expect text_of(tab, ".reason span").starts_with("Meal break | Crane fault")
 }

@@ -36,7 +36,7 @@
 }
 
 /* The labels are at different heights, so that they can't cover each other. */
-.cursor.first span { top: 45px }
+.cursor.first span { top: 49px }
 .cursor.last span { bottom: 15px }
 .cursor.near-left span { right: auto; left: 6px }
 
