@@ -25,6 +25,8 @@ pub fn signed_duration(seconds: Int) -> Text {
   if seconds < 0 { "−{duration(-seconds)}" } else { "+{duration(seconds)}" }
 }
 
+pub fn rate(an_hour: F64?) -> Text { an_hour.map(it => it.to_fixed(1)) else "–" }
+
 // An incomplete leg may have begun before it was heard, or gone on afterward.
 pub fn leg_duration(leg: Leg) -> Text {
   time = duration(leg.span.seconds())

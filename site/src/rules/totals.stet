@@ -170,7 +170,9 @@ pub fn moves_an_hour(shift: Shift, cursors: Span) -> F64? {
     (pace * F64(seconds_known(shift, cursors)) / 3600.0 - moves).abs() <= moves * 1e-12
   }
 
-  known = cursors.seconds() - seconds_left_out(shift, cursors)
-  if known == 0 { return none }
-  F64(complete_moves(shift, cursors)) * 3600.0 / F64(known)
+  an_hour(complete_moves(shift, cursors), cursors.seconds() - seconds_left_out(shift, cursors))
+}
+
+pub fn an_hour(count: Int, seconds: Int) -> F64? {
+  if seconds == 0 { none } else { F64(count) * 3600.0 / F64(seconds) }
 }

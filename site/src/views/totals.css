@@ -1,9 +1,9 @@
 .totals { container-type: inline-size; display: flex; flex-direction: column; gap: 6px }
 
-.figures { display: flex; flex-wrap: wrap; gap: 0 clamp(12px, 4cqw, 28px); margin: 0 }
-.figures div { display: flex; flex-direction: column-reverse }
-.figures dt { color: var(--muted-foreground); font-size: 0.8rem; font-weight: 400 }
-.figures dd { margin: 0; font-size: 1.35rem; font-weight: 650; line-height: 1.15 }
+.headlines, dl { display: flex; flex-wrap: wrap; gap: 4px clamp(12px, 4cqw, 28px); margin: 0 }
+dl div { display: flex; flex-direction: column-reverse }
+dt { color: var(--muted-foreground); font-size: 0.8rem; font-weight: 400 }
+dd { margin: 0; font-size: 1.35rem; font-weight: 650; line-height: 1.15 }
 
 .halves { display: grid; flex: 1; gap: 10px 16px }
 @container (width >= 540px) { .halves { grid-template-columns: minmax(0, 3fr) minmax(0, 4fr) } }

@@ -2,6 +2,7 @@
 import fields
 import extra/data_table
 import ../rules/legs { Kind }
+import ../rules/rates
 import ../rules/span { Span }
 import ../rules/totals
 import ../ship
@@ -14,12 +15,21 @@ pub view Totals(cursors: Span) {
       <p>"{words.clock(cursors.from)} to {words.clock(cursors.to)}"</p>
     </header>
     if cursors.seconds() > 0 {
-      pace = totals.moves_an_hour(ship.worked, cursors).map(it => it.to_fixed(1)) else "–"
-      <dl class="figures">
-        <div><dt>"Time"</dt><dd>{words.duration(cursors.seconds())}</dd></div>
-        <div><dt>"Complete moves"</dt><dd>"{totals.complete_moves(ship.worked, cursors)}"</dd></div>
-        <div><dt>"Complete moves an hour"</dt><dd>{pace}</dd></div>
-      </dl>
+      pace = words.rate(totals.moves_an_hour(ship.worked, cursors))
+      boxes = rates.between(ship.explained, cursors)
+      <div class="headlines">
+        <dl class="figures">
+          <div><dt>"Time"</dt><dd>{words.duration(cursors.seconds())}</dd></div>
+          <div>
+            <dt>"Complete moves"</dt><dd>"{totals.complete_moves(ship.worked, cursors)}"</dd>
+          </div>
+          <div><dt>"Complete moves an hour"</dt><dd>{pace}</dd></div>
+        </dl>
+        <dl class="rates">
+          <div><dt>"Gross boxes an hour"</dt><dd>{words.rate(boxes.gross)}</dd></div>
+          <div><dt>"Net boxes an hour"</dt><dd>{words.rate(boxes.net)}</dd></div>
+        </dl>
+      </div>
       <div class="halves">
         <TimeSpent cursors={cursors}/>
         <Averages cursors={cursors}/>

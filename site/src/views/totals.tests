@@ -3,7 +3,10 @@ import ../invent/crane { Lift }
 import ../invent/truth { true_activities, true_causes, true_kind, was_heard_whole }
 import ../invent/voyage { ShipNumber }
 import ../rules/activities { Activity }
-import ../reading { extent_in, is_near, open_with_whole_shift_between_cursors, seconds_in, text_of }
+import ../reading {
+  address_with, extent_in, give, give_wind_and_break, is_near,
+  open_with_whole_shift_between_cursors, seconds_in, text_of,
+}
 
 with test_tabs
 
@@ -71,16 +74,26 @@ fn expected_tally(label: Str, lifts: [Lift], seconds: [Activity]) -> Text {
   expected_row(label, lifts) + words.duration(mean.round().to_int_clamped(0, 9999))
 }
 
+fn put_cursors(tab: BrowserTab, from: Int, to: Int) {
+  tab.type("First cursor", "0")
+  tab.type("Last cursor", "{to}")
+  tab.type("First cursor", "{from}")
+}
+
 fn open_with_cursors(number: ShipNumber, from: Int, to: Int) -> BrowserTab {
   tab = open_tab("/?ship={number}")
-  tab.click("Total the whole shift")
-  tab.type("First cursor", "{from}")
-  tab.type("Last cursor", "{to}")
+  put_cursors(tab, from, to)
   tab
 }
 
-fn expect_true_totals(number: ShipNumber, start: Int, length: Int) {
+fn expected_rate(count: Int, seconds: Int) -> Text {
+  if seconds == 0 { "–" } else { (F64(count * 3600) / F64(seconds)).to_fixed(1) }
+}
+
+// `seed` picks the stops' reasons, and only the net rate is expected to depend on them.
+fn expect_true_totals(number: ShipNumber, start: Int, length: Int, seed: u32 = 0) {
   call = voyage.invent(number)
+  reasons = truth.reasons_from(seed, truth.true_stops(call).size)
   seconds = true_activities(call)
   from = start % seconds.size
   to = min(from + 1 + length, seconds.size)
@@ -90,9 +103,15 @@ fn expect_true_totals(number: ShipNumber, start: Int, length: Int) {
 
   left_out = true_causes(call)[from..to].count(cause => cause == :unknown)
   known = to - from - left_out
-  pace = if known == 0 { "–" } else { (F64(heard.size * 3600) / F64(known)).to_fixed(1) }
+  pace = expected_rate(heard.size, known)
+  boxes = heard.count(truth.is_booked)
+  excused = truth.seconds_restowing(call)
+    + truth.seconds_stopped(call, reasons, [:ships_gear, :high_wind, :meal_break])
+  net = expected_rate(boxes, known - excused.count(second => from <= second < to))
 
-  tab = open_with_cursors(number, from, to)
+  tab = open_tab(address_with(number, reasons))
+  put_cursors(tab, from, to)
+  expect tab.texts(css(".rates dd")) == [expected_rate(boxes, known), net]
   expect tab.texts(css(".figures dd")) == [words.duration(to - from), "{heard.size}", pace]
   expect if left_out > 0 {
     tab.has_text(css(".footnote"), "The moves an hour leave out {words.duration(left_out)} ")
@@ -121,9 +140,10 @@ test "wherever the cursors are, the totals are what the crane really did" (
   number: ShipNumber,
   start: u16,
   length: u16,
+  seed: u32,
 ) {
   set_time_limit(3m)
-  expect_true_totals(number, start, length)
+  expect_true_totals(number, start, length, seed)
 }
 
 // Move 127 runs from second 15,563 to 15,615.
@@ -227,4 +247,30 @@ test "no activity's bar touches any text, from a phone's width to a desk's" {
       expect bar.height >= 3.0 and not texts.any(text => text.overlaps(bar))
     }
   }
+}
+
+test "wind and a break raise ship 3's net boxes an hour, but not its gross or its moves" {
+  tab = open_tab("/?ship=3")
+  tab.click("Total the whole shift")
+  expect text_of(tab, ".rates dt") == "Gross boxes an hour | Net boxes an hour"
+  expect text_of(tab, ".rates dd") == "27.2 | 28.0"
+  unchanged = ".verdict hgroup, .figures, .shares, .averages, .footnote, .ledger tbody"
+  before = text_of(tab, unchanged)
+  give_wind_and_break(tab)
+  expect text_of(tab, ".rates dd") == "27.2 | 34.3"
+  expect text_of(tab, unchanged) == before and tab.texts(css(".figures dd"))[2] == "28.5"
+
+  put_cursors(tab, 15107, 16907)
+  expect text_of(tab, ".totals header p, .rates dd") == "02:11:47 to 02:41:47 | 4.0 | 35.6"
+  put_cursors(tab, 15107, 15707)
+  expect text_of(tab, ".totals header p, .rates dd") == "02:11:47 to 02:21:47 | 0.0 | –"
+}
+
+test "ship 2's net boxes an hour leave out its reshuffles, and then its gear and its break" {
+  tab = open_tab("/?ship=2")
+  tab.click("Total the whole shift")
+  expect text_of(tab, ".rates dd") == "22.7 | 30.1"
+  give(tab, "23:30:37", "Ship's gear")
+  give(tab, "23:43:25", "Meal break")
+  expect text_of(tab, ".rates dd") == "22.7 | 35.0"
 }
