@@ -1,10 +1,13 @@
 // Lists the whole shift's stops, for the planner to give each its reason.
+import browser
 import fields
+import icons { Icon }
 import extra/data_table
 import ../captions
 import ../rules/causes { Reason }
 import ../rules/stops
 import ../ship
+import ../statement
 import ../viewing { study }
 import ../words
 
@@ -34,10 +37,18 @@ pub view StopList(desk: study) {
   live one_page = data_table.Query { page_size: max(@rows.size, 1) }
   live table = data_table.table(@rows, row => row.began, @columns, @one_page)
 
+  fn download() {
+    text = statement.as_csv(ship.number, ship.call, ship.explained)
+    Files.download(File([text], "ship-{ship.number}-statement.csv"))
+  }
+
   <section class="panel stops" aria-label="The list of stops">
     <header>
       <h2>"Stops"</h2>
       <p>"{@rows.size} in the whole shift, longest first. Click one to see it on the strip."</p>
+      <button class="small" on.click={download()}>
+        <Icon name={icons.download}/>"Download statement"
+      </button>
     </header>
     <data_table.Table
       table={@table}

@@ -1,7 +1,7 @@
 import test_tabs { css, open_tab, wait }
 import ../invent/truth { true_stops }
 import ../invent/voyage
-import ../reading { text_of }
+import ../reading { give, give_wind, give_wind_and_break, text_of }
 
 with test_tabs
 
@@ -39,4 +39,46 @@ test "clicking a stop shows it on the strip, and opens the move with most of its
   expect text_of(tab, ".totals header p") == cursors
   paper = tab.bounding_box(css(".paper"))
   expect 0.0 <= paper.y and paper.y + paper.height <= 800.0
+}
+
+test "the statement has the ship, its delay, the four figures and every stop in time order" {
+  tab = open_tab("/?ship=3")
+  give_wind_and_break(tab)
+  tab.click("Download statement")
+  file = tab.downloads()[0]
+  lines = file.text().lines()
+  expect file.name == "ship-3-statement.csv"
+  expect lines[..11] == [
+    "Ship name,Sebou Heron",
+    "Ship number,3",
+    "Delay in seconds,4428",
+    ",",
+    "Who answers,Seconds over the plan",
+    "Terminal,1026",
+    "Ship,673",
+    "Weather,2684",
+    "Not settled,45",
+    ",",
+    "Stop began,Seconds,Reason,Who answers",
+  ]
+
+  rows = lines[11..]
+  expect rows.size == 49
+  for index, seconds in true_stops(voyage.invent(3)) {
+    expect rows[index].starts_with("{words.clock(seconds[0])},{seconds.size},")
+  }
+
+  expect rows.has("00:29:08,1258,Meal break,Terminal")
+    and rows.has("02:47:09,890,High wind,Weather")
+  expect rows.has("03:30:02,186,Late truck,Terminal")
+}
+
+// The writer may put a cell in quotes, which a reader takes off.
+test "a negative figure is a plain number in the statement" {
+  tab = open_tab("/?ship=3")
+  give_wind(tab)
+  give(tab, "00:29:08", "Ship's gear")
+  tab.click("Download statement")
+  lines = tab.downloads()[0].text().replace(`"`, "").lines()
+  expect lines.has("Terminal,-232") and lines.has("00:29:08,1258,Ship's gear,Ship")
 }

@@ -1,0 +1,34 @@
+// The file that tells the shipping line whose delay it was.
+import csv
+import ./invent/voyage { ShipNumber, Voyage }
+import ./rules/account { Account }
+import ./rules/answers
+import ./rules/delay
+import ./words
+
+pub fn as_csv(number: ShipNumber, call: Voyage, account: Account) -> Text {
+  var out = csv.Writer.for_people(',')
+  out.write_row(["Ship name", call.name])
+  out.write_row(["Ship number", "{number}"])
+  out.write_row(["Delay in seconds", "{call.log.size - delay.due(call.boxes_booked)}"])
+
+  out.write_row(["", ""])
+  out.write_row(["Who answers", "Seconds over the plan"])
+  for answer in answers.for_delay(account, call.boxes_booked) {
+    out.write_row([words.party_label(answer.party), "{answer.over_plan}"])
+  }
+
+  out.write_row(["", ""])
+  out.write_row(["Stop began", "Seconds", "Reason", "Who answers"])
+  for index, stop in account.shift.stops {
+    reason = account.reasons[index]
+    out.write_row([
+      words.clock(stop.span.from),
+      "{stop.seconds}",
+      words.reason_label(reason),
+      words.party_label(reason.party),
+    ])
+  }
+
+  out.take_text()
+}
