@@ -1,7 +1,7 @@
-import test_tabs { css, open_tab, wait }
+import test_tabs { css, open_blank_tab, open_tab, wait }
 import ../invent/truth { true_stops }
 import ../invent/voyage
-import ../reading { give, give_wind, give_wind_and_break, text_of }
+import ../reading { give, give_wind, give_wind_and_break, point_across, text_of }
 
 with test_tabs
 
@@ -81,4 +81,34 @@ test "a negative figure is a plain number in the statement" {
   tab.click("Download statement")
   lines = tab.downloads()[0].text().replace(`"`, "").lines()
   expect lines.has("Terminal,-232") and lines.has("00:29:08,1258,Ship's gear,Ship")
+}
+
+test "a stop's four cells are in view together and clear of each other, even on a small phone" {
+  // The text is larger on a touch screen.
+  tab = open_blank_tab()
+  tab.add_touch_screen()
+  tab.visit("/?ship=3")
+  row = ".stops tbody tr:first-child"
+  for width in [320, 390, 539, 540, 1280] {
+    tab.resize(width, 740)
+    expect not tab.overflows_horizontally(css(".stop-rows"))
+    for n in 1..=4 {
+      expect not tab.overflows_horizontally(css("{row} > :nth-child({n})"))
+    }
+
+    cells = tab.bounding_boxes(css("{row} > *"))
+    for index, cell in cells { expect not cells[..index].any(other => other.overlaps(cell)) }
+  }
+}
+
+test "the pointer opens a stop anywhere in its row, except on its reason" {
+  tab = open_tab("/?ship=3")
+  tab.resize(each(360, 1280), 740)
+  for (part, opens) in [("select", false), ("", true)] {
+    point_across(tab, ".stops tbody tr:first-child {part}", 0.4)
+    tab.pointer_down()
+    tab.pointer_up()
+    expect (text_of(tab, ".closeup h2") != "Swing 133") == opens
+    tab.press("escape")
+  }
 }
