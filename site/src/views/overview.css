@@ -7,7 +7,8 @@
 
 b { padding-right: 8px; font-size: 0.8rem; font-weight: 500; line-height: 1; text-align: right }
 
-.columns-of-shift { position: relative; cursor: pointer; touch-action: pan-y; user-select: none }
+/* The slider's thumbs point at the cursors with their inner edges, so this is narrower by a thumb on each side. */
+.columns-of-shift { position: relative; margin-inline: 16px; cursor: pointer; touch-action: pan-y; user-select: none }
 svg { display: block; width: 100%; height: 40px }
 path { fill: var(--tone) }
 
@@ -33,12 +34,11 @@ path { fill: var(--tone) }
 
 @media (width < 700px) { .hours > span:nth-of-type(even) { display: none } }
 
-/* The thumbs' inner edges point at the cursors, so the slider overhangs by a thumb on each side. */
 .cursor-slider {
   --primary: var(--foreground);
   --ring: var(--foreground);
   width: auto;
-  margin: 2px -16px -6px;
+  margin: 2px 0 -6px;
   accent-color: var(--foreground);
 }
-b:last-of-type { margin: 4px 0 -4px -12px; padding-right: 20px }
+b:last-of-type { margin-block: 4px -4px }

@@ -40,3 +40,21 @@ test "a column that's all one activity is all that activity's color" {
   expect attribute_of(tab, ".overview [data-tone=standing_still]", "d").contains(column)
   expect not attribute_of(tab, ".overview [data-tone=unloading]", "d").contains("M9600 ")
 }
+
+test "the slider is clear of its label and the panel's edge, and still lines up with the shift" {
+  tab = open_tab("/")
+  for width in [320, 390, 800, 1600] {
+    tab.resize(width, 800)
+    [slider, label, panel, shift] = [
+      ".cursor-slider",
+      ".overview b:last-of-type",
+      ".strip",
+      ".columns-of-shift",
+    ].map(selector => tab.bounding_box(css(selector))) else panic("there should be four boxes")
+    expect label.x + label.width <= slider.x and label.x - panel.x >= 12.0
+    expect panel.x + panel.width - (slider.x + slider.width) >= 12.0
+
+    // A thumb is 16 pixels wide, and its inner edge points at its cursor.
+    expect (shift.x - slider.x, slider.width - shift.width) == (16.0, 32.0)
+  }
+}
