@@ -1,9 +1,14 @@
 // Says how the page reads the signals, and how to work it.
+import fields
+import extra/data_table
 import widgets/dialog
 import widgets/shortcuts
 import ../commands
 import ../rules/activities
+import ../rules/causes { Reason }
 import ../rules/delay
+import ../rules/legs
+import ../words
 
 pub view Help(on.close) {
   <dialog.Dialog class="help" aria-label="How it works" on.close={on.close()}>
@@ -47,8 +52,8 @@ view Rules() {
     <p>
       "A swing's travel goes on the card of the next move, even across a gap. That's Crane travel for "
       "a load or an unload, Reshuffles for a reshuffle or truck to truck, and Not known for an "
-      "incomplete move. With no move after it, it's Crane travel. Truck waits and standing still stay "
-      "on their own cards, and lost seconds are Not known."
+      "incomplete move. With no move after it, it's Crane travel. A stop is on its reason's card, "
+      "and lost seconds are Not known."
     </p>
     <h3>"The plan"</h3>
     <p>
@@ -62,5 +67,66 @@ view Rules() {
       "That's the complete moves between the cursors, over the time between them less the seconds that "
       "are on the Not known card."
     </p>
+    <RulesForStops/>
   </section>
+}
+
+view RulesForStops() {
+  <h3>"Stops and their reasons"</h3>
+  <p>
+    "A stop is one stay in one place. It begins at its first second of truck wait or standing still, "
+    "and its time is the count of those seconds. A grip, a release or a gap of up to "
+    "{legs.longest_bridged_gap} seconds doesn't part it."
+  </p>
+  <p>
+    "A truck wait starts as Late truck, and any other stop as None given. You can give any stop any "
+    "reason. The cards follow the reasons, and keep their allowances. A reason never changes the "
+    "delay, a move, an activity, an average or the moves an hour."
+  </p>
+  <ReasonTable/>
+  <h3>"Who answers"</h3>
+  <p>
+    "Besides their stops, Ship has the travel in reshuffles aboard, and in the swings to them. "
+    "Terminal has the rest of the Reshuffles card, and Crane travel. Not settled has the Not known "
+    "card, with its allowance, so Ship and Weather never answer for a lost second."
+  </p>
+  <p>
+    "The break's {delay.break_each_shift / 60} minutes cover Meal break stops first. What's left covers "
+    "None given stops, up to their time, and that part is allowed to Not settled. Every other "
+    "allowance is the Terminal's. A figure may be negative, and the four add up to the delay."
+  </p>
+  <h3>"Boxes an hour"</h3>
+  <p>
+    "Both rates count only the complete loads and unloads between the cursors. Gross divides by the "
+    "same time as the moves an hour. Net also leaves out the Ship's seconds, the Weather's and meal "
+    "breaks. A rate shows as – if no time is left."
+  </p>
+  <h3>"Keeping the reasons"</h3>
+  <p>
+    "They're in the page's address, so a reload or a link gives the same answers. Another ship starts "
+    "afresh, and Back returns to this one's reasons. One that's unknown, or is for no stop, is "
+    "ignored, and the page says so. Download statement gives the ship, the delay, the four figures "
+    "and every stop, with times in whole seconds."
+  </p>
+}
+
+data ReasonRow { reason: Text, card: Text, party: Text }
+
+ReasonRow is fields.Fields
+
+view ReasonTable() {
+  live columns = [
+    data_table.column("reason", "Reason", sortable: false),
+    data_table.column("card", "Card", sortable: false),
+    data_table.column("party", "Who answers", sortable: false),
+  ]
+  live rows = Reason.all.map(reason => ReasonRow {
+    reason: words.reason_label(reason),
+    card: words.cause_label(reason.cause),
+    party: words.party_label(reason.party),
+  })
+
+  live table = data_table.table(@rows, row => row.reason, @columns)
+
+  <data_table.Table table={@table} label="Reasons" cards={false} class="reasons"/>
 }
