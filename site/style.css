@@ -77,4 +77,5 @@
   h1 svg { color: var(--primary-text) }
   p { flex: 1 1 16rem; margin: 0; color: var(--muted-foreground) }
   nav { display: flex; gap: 4px }
+  @media (width < 360px) { nav > * { padding-inline: 5px } }
 }

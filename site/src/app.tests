@@ -1,4 +1,4 @@
-import test_tabs { css, open_tab, role, wait }
+import test_tabs { css, open_blank_tab, open_tab, role, wait }
 import ./invent/truth { is_booked, true_causes, was_heard_whole }
 import ./invent/voyage { ShipNumber }
 import ./reading { attribute_of, text_of }
@@ -93,6 +93,16 @@ test "the page fits a phone" {
   tab = open_tab("/?ship=2")
   tab.resize(360, 740)
   expect not tab.overflows_horizontally(css("html"))
+}
+
+test "the page fits the smallest touch screen, where Due doesn't cover the hour before it" {
+  tab = open_blank_tab()
+  tab.add_touch_screen()
+  tab.resize(320, 568)
+  tab.visit("/?ship=3&reasons={"x".repeat(200)}")
+  expect not tab.overflows_horizontally(css("html"))
+  due = tab.bounding_box(css(".overtime"))
+  expect not tab.bounding_boxes(css(".hours > span")).any(hour => hour.overlaps(due))
 }
 
 test "nothing that someone does at random makes the page panic" {

@@ -33,6 +33,7 @@ path { fill: var(--tone) }
 }
 
 @media (width < 700px) { .hours > span:nth-of-type(even) { display: none } }
+@media (width < 360px) { .hours > span:last-of-type { display: none } }
 
 .cursor-slider {
   --primary: var(--foreground);
