@@ -1,5 +1,5 @@
 // A shift, together with the reason for each of its stops.
-import ./activities { is_truck_wait }
+import ./activities { is_stoppage, is_truck_wait }
 import ./causes { Charge, Reason }
 import ./shift { Shift }
 
@@ -33,6 +33,30 @@ pub fn Account.new(take shift: Shift, take reasons: List<Reason>) -> Account {
   }
 
   Account { shift, reasons, charges }
+}
+
+// The ship and the weather never answer for a lost second, or for a stop that the planner didn't
+// put down to them. The weather answers for nothing but stops.
+pub proof fn is_fair_to_ship_and_weather(account: Account, second: Size) {
+  spec shift = account.shift
+
+  require second < shift.log.size and account.charges[second].party() is :ship | :weather
+
+  spec is_weather = account.charges[second].party() == :weather
+  claim shift.log[second] is not none
+  claim if is_weather or is_truck_wait(shift.log, second) or is_stoppage(shift.log, second) {
+    any index, stop in shift.stops {
+      stop.span.has(second)
+        and account.reasons[index] == if is_weather { :high_wind } else { :ships_gear }
+    }
+  }
+}
+
+// The moves an hour are worked out from the shift alone. No reason takes a second on to the "Not
+// known" card or off it, so the time that they leave out is still that card's.
+pub proof fn keeps_what_is_not_known(account: Account, second: Size) {
+  require second < account.shift.log.size
+  claim (account.charges[second].cause() == :unknown) == (account.shift.charges[second] == :unknown)
 }
 
 // The reason that each stop has until the planner gives it another.

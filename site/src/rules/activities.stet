@@ -92,6 +92,8 @@ fn is_in_standstill(log: [Reading?], second: Size) -> Bool {
 // The crane has no signal from the trucks, so a hook that stands over their lanes is taken to be
 // waiting for one.
 fn activity_at(log: [Reading?], second: Size, kind: Kind) -> Activity {
+  claim result.is_standstill() == is_at_standstill(log, second)
+
   reading = reading_at(log, second) else return :no_signal
   if not is_in_standstill(log, second) { return travel_in(kind) }
   if lanes_from <= reading.trolley <= lanes_to { :waiting_for_truck } else { :standing_still }
@@ -208,6 +210,11 @@ pub fn of_each_second(log: [Reading?], legs: [Leg]) -> List<Activity> {
   var activities = List.filled(log.size, Activity.no_signal)
   for done, leg in legs {
     invariant are_filled_in(activities, log, legs[..done])
+    invariant every earlier in legs[..done] {
+      every second in earlier.span.from..earlier.span.to {
+        activities[second].is_standstill() == is_at_standstill(log, second)
+      }
+    }
 
     for second in leg.span.from..leg.span.to {
       activities[second] = activity_at(log, second, leg.kind)

@@ -6,9 +6,25 @@ import ./delay { break_each_shift, count_boxes, due, travel_each_box }
 // `over_plan` is in seconds, and is negative if the party took less time than it was allowed.
 pub data Answer { party: Party, over_plan: Int }
 
+// This gives the README's allowances apart from the code's, so that a slip there is caught.
+spec fn allowed_to(party: Party, account: Account, boxes_booked: Size) -> Int {
+  boxes = count_boxes(account.shift, boxes_booked)
+  for_meals = min(20 * 60, account.charges.count(it => it == :stop(:meal_break)))
+  for_unexplained = min(20 * 60 - for_meals, account.charges.count(it => it == :stop(:none_given)))
+  match party {
+    :terminal => 93 * boxes.heard + 6 * boxes_booked + 20 * 60 - for_unexplained
+    :ship | :weather => 0
+    :not_settled => 93 * boxes.others + for_unexplained
+  }
+}
+
 // The result has Terminal, Ship, Weather and Not settled, in that order.
 pub fn for_delay(account: Account, boxes_booked: Size) -> List<Answer> {
   claim result.map(answer => answer.party) == [:terminal, :ship, :weather, :not_settled]
+  claim every answer in result {
+    answer.over_plan + allowed_to(answer.party, account, boxes_booked)
+      == account.charges.count(charge => charge.party() == answer.party)
+  }
 
   // Together they explain the whole delay, to the second.
   claim result.sum(answer => answer.over_plan) == account.shift.log.size - due(boxes_booked)

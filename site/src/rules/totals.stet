@@ -147,7 +147,7 @@ pub fn complete_moves(shift: Shift, cursors: Span) -> Int {
   shift.legs.count(leg => cursors.contains(leg.span) and leg.kind.is_move and leg.kind.is_complete)
 }
 
-spec fn seconds_known(shift: Shift, cursors: Span) -> Int {
+pub spec fn seconds_known(shift: Shift, cursors: Span) -> Int {
   range_list(cursors.from, cursors.to).count(second => shift.charges.get(second) != Charge.unknown)
 }
 
@@ -173,6 +173,15 @@ pub fn moves_an_hour(shift: Shift, cursors: Span) -> F64? {
   an_hour(complete_moves(shift, cursors), cursors.seconds() - seconds_left_out(shift, cursors))
 }
 
+// Keeping this rate for `seconds` makes just `count`, and there's no rate if there's no time.
+pub spec fn is_rate(rate: F64?, count: Int, seconds: Int) -> Bool {
+  pace = rate else return seconds == 0
+  seconds > 0 and (pace * F64(seconds) / 3600.0 - F64(count)).abs() <= F64(count) * 1e-12
+}
+
 pub fn an_hour(count: Int, seconds: Int) -> F64? {
+  proved require count >= 0 and seconds >= 0
+  claim is_rate(result, count, seconds)
+
   if seconds == 0 { none } else { F64(count) * 3600.0 / F64(seconds) }
 }
