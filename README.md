@@ -12,12 +12,16 @@ one has only been tried in Chromium.
 ## Using it
 
 - **The five cards** split the delay by cause. Click one to go to the half hour with the most of it.
+- **The four figures** under them say who answers for it: Terminal, Ship, Weather or Not settled.
+- **Give each stop its reason** in the list of stops, and the cards and those figures follow. Click a
+  stop to see it on the strip. "Download statement" gives the figures and the stops as a CSV.
 - **Click a move** on the strip to replay its arc over the ship. Zooming in on a move draws it too.
   Drag to pan, and pinch or Ctrl+scroll to zoom. The columns under the strip show the whole shift.
 - **Drag the two cursors,** on the strip or on the slider, to total the time and the moves between
   them. The list at the bottom has those moves, to sort, filter or download.
-- **Next ship** makes up another shift. Its number is in the address, so a link gives the same one.
-  Press `?` for the keys. `i` and `o`, or `[` and `]`, put the cursors on the chosen move's ends.
+- **Next ship** makes up another shift. Its number and its reasons are in the address, so a link gives
+  the same answers. Press `?` for the keys. `i` and `o`, or `[` and `]`, put the cursors on the chosen
+  move's ends.
 
 ## The rules
 
@@ -107,8 +111,9 @@ give any stop any reason.
 
 ## What's proved
 
-`stet prove` proves these for every log and every pair of cursors, of the code in site/src/rules and
-site/src/listing.stet. The first three groups are claims of the `Shift` type, which is what the page reads.
+`stet prove` proves these for every log, every choice of reasons and every pair of cursors, of the code
+in site/src/rules and site/src/listing.stet. Most of the first four groups are claims of the two types
+that the page reads: a `Shift`, which comes from the signals alone, and an `Account`, which adds the reasons.
 
 **Moves and swings**
 
@@ -129,14 +134,31 @@ site/src/listing.stet. The first three groups are claims of the `Shift` type, wh
 - A truck is never blamed while the hook is on its way somewhere, or is over the ship. An empty hook is
   never said to be carrying a box, nor a full one to be swinging empty.
 
+**Stops**
+
+- Each second of truck wait or standing still is in exactly one stop. A stop begins with such a second,
+  and its time is their count. The hook is in one place throughout a stop, and one stay is never two stops.
+- A stop starts as Late truck if it begins with a truck wait, and otherwise as None given.
+- The order for the list has each stop once, longest first and then earliest. No move or swing has more
+  of a stop's seconds than the one that's picked for it, and no earlier one has as many.
+
 **Causes**
 
-- Each second is on exactly one card. Truck waits, standing still and lost seconds are on their own. A
-  move's travel is on its kind's card, and a swing's is on that of the next move, or on Crane travel if
-  none follows.
+- Each second is on exactly one card. A stop's seconds are on its reason's card, and lost seconds are on
+  "Not known". A move's travel is on its kind's card, and a swing's is on that of the next move, or on
+  Crane travel if none follows.
+- A reason reaches only its own stop's seconds, and takes none on to "Not known" or off it. It leaves
+  the `Shift` as it was, and the moves, activities, averages and moves an hour come from that alone.
 - Crane travel has no second that was lost or spent standing. Each of its seconds is in a complete load
   or unload, or is followed by one before any other move, or has no move after it.
 - "Not known" has all of an incomplete move but its standstills, and none of a complete one.
+
+**Who answers**
+
+- Exactly one of the four answers for each second, as the rules above give it. Each figure is that one's
+  seconds less its allowance, with the break going to meals first. The four add up to the delay.
+- Ship and Weather never answer for a lost second. Ship answers for a stop only if its reason is Ship's
+  gear, and Weather for nothing but stops whose reason is High wind.
 
 **Between the cursors**
 
@@ -146,6 +168,9 @@ site/src/listing.stet. The first three groups are claims of the `Shift` type, wh
 - The count of complete moves leaves out the incomplete ones, and the moves an hour are that count over
   the seconds between the cursors that aren't on the "Not known" card. There's no pace just if there are
   no such seconds, and the time that's given as left out is the rest.
+- The gross boxes an hour are the complete loads and unloads over that same time. The net are over what's
+  left of it without the Ship's seconds, the Weather's and meal breaks. There's no rate just if there's
+  no time.
 - Each move or swing that reaches between the cursors is either wholly between them or reported as cut,
   and never both.
 - The rows that are picked for the list are just those wholly between the cursors, in order. A row's
@@ -166,8 +191,9 @@ site/src/listing.stet. The first three groups are claims of the `Shift` type, wh
 ### Where the proofs stop
 
 - They're about calls that return, and don't rule out a panic. It's checked at run time that the
-  cursors are in order and inside the shift, and that something was heard before a move is chosen.
-- No claim covers a view, or the page's state.
+  cursors are in order and inside the shift, that each stop has a reason, and that something was heard
+  before a move is chosen.
+- No claim covers a view, the page's state, which reasons an address gives, or the statement.
 
 ## What's only tested
 
@@ -180,6 +206,12 @@ site/src/listing.stet. The first three groups are claims of the `Shift` type, wh
   activities' times, the moves an hour and the moves' counts and averages are read back and compared
   with that model, for generated ships and cursors. The rest is read back on examples: the tips, where a
   card leads, the list, the traces and the arc.
+- That any reasons are read from the address as they were written, on generated ships. The stops are
+  compared with that model too, as are the four figures and the two rates on the page, with generated reasons.
+- On examples: the list of stops and their places, the strip's labels, the statement, the history, reasons
+  that are ignored, and that giving a reason moves nothing.
+- That the four figures, the stops and the help fit a phone, and that the slider is clear of its label
+  and the panel's edge, at a few widths from 320 pixels up.
 - That the activities' bars are clear of their text, at six widths, and that nothing is drawn across a
   standstill's label, which site/test/labels.mjs checks in pictures of a few ships.
 - The names, routes, labels and clock times, and the list's sorting, searching and download.
@@ -193,9 +225,10 @@ site/src/listing.stet. The first three groups are claims of the `Shift` type, wh
 
 | In site/src | What's there |
 |-|-|
-| rules/ | Cutting a log into legs, which are moves and swings. Activities, causes, totals, the delay and the viewport |
+| rules/ | Cutting a log into legs, which are moves and swings. Activities, stops, each second's charge and card, totals, rates, the delay, who answers for it, and the viewport |
 | invent/ | The made-up ship, crane and troubles |
 | listing.stet | The list's rows, and its download |
+| address.stet, statement.stet | The reasons in the address, and the statement |
 | shapes/ | SVG paths for the traces, the overview and the arc |
 | views/ | The parts of the page, each with its styles |
 | app.stet, ship.stet, viewing.stet, replaying.stet | The page and its state |
@@ -203,4 +236,5 @@ site/src/listing.stet. The first three groups are claims of the `Shift` type, wh
 The page uses Stet's look, data_table, gestures, range_slider, dialog, shortcuts, tooltips and icons.
 It leaves out extra/zoomable, which scales a picture both ways, where the strip zooms only in time and
 has to keep its lanes and labels at their size. It leaves out extra/panes too, since the picture has a
-fixed shape, and the panels have to stack on a phone.
+fixed shape, and the panels have to stack on a phone. A reason is picked with a plain select, since its
+six options need neither the markup of widgets/menus nor the search of widgets/combobox.
