@@ -13,6 +13,7 @@ one has only been tried in Chromium.
 
 - **The five cards** split the delay by cause. Click one to go to the half hour with the most of it.
 - **The four figures** under them say who answers for it: Terminal, Ship, Weather or Not settled.
+- **Tick "Whole minutes"** to have the delay, the cards and the four figures as a shipping line takes them.
 - **Give each stop its reason** in the list of stops, and the cards and those figures follow. Click a
   stop to see it on the strip. "Download statement" gives the figures and the stops as a CSV.
 - **Click a move** on the strip to replay its arc over the ship. Zooming in on a move draws it too.
@@ -37,6 +38,9 @@ one has only been tried in Chromium.
 5. **Ship and Weather never answer for a lost second,** or for a stop that the planner didn't put down
    to them.
 6. **A reason never changes the delay,** a move, an activity, an average or the moves an hour.
+7. **A time in whole minutes is less than a minute from the exact time,** and the cards and the four
+   figures still add up to the delay.
+8. **Ticking "Whole minutes" changes nothing but how those times are shown.**
 
 These fill in what the brief leaves out. The shares are of the first 20,000 ships.
 
@@ -101,13 +105,31 @@ give any stop any reason.
   with most of the stop's seconds, the earlier on a tie, and leaves the cursors where they are.
 - A stop's place is its row or its lane, or else "Behind the lanes" or "Quay's edge".
 - Giving a reason doesn't move the strip, the cursors, the chosen move or the focus, and adds no step to
-  the history. The activities keep their names, so the picture of a truck wait still says that it waited
-  for a truck, whatever its reason.
+  the history.
+- Where a stop's reason isn't the one it started with, the picture names it, as in "Crane fault, 3m 09s".
+  The time is still the stop's seconds in that move or swing, and the color is still its activity's. The
+  activities keep their names elsewhere.
 - The address has each reason that isn't the one its stop started with, by when the stop began, as in
   `?ship=3&reasons=002908-meal_break.021009-high_wind`. An unknown reason, one for no stop, or a second
   one for the same stop is ignored. The page says so until a reason is next given, which drops it from
   the address.
-- The statement gives lengths of time in seconds, and a stop's start as a time of day, to the second.
+- The statement gives lengths of time in seconds, and a stop's start as a time of day, to the second. It
+  has the delay and the four figures in whole minutes too, whether or not "Whole minutes" is ticked.
+
+### Whole minutes
+
+- The checkbox starts unticked, stays as set when the ship changes, and isn't in the address. It rounds
+  the headline's delay, the five cards and the four figures. The cards keep their order and their bars.
+  Their tips, and every other time, keep their seconds.
+- The delay goes to the nearest minute, and half a minute goes up. A ship that's under half a minute late
+  would be "0m late", and not "on time".
+- Rounding each card or figure by itself could gain or lose a minute or two, against rule 4. So each is
+  rounded down, and the minutes that the delay still needs go to those with the most seconds left over.
+  On a tie, the one that's shown first gets the minute, so the Terminal does before the Ship.
+- That gives each its nearest minute whenever those add up. On ship 1 they'd come to 76 minutes of a delay
+  of 75, so the Terminal's +59m 32s reads +59m. An exact number of minutes, such as zero, never changes.
+- The cards and the figures are rounded separately, so the same time can be a minute more on a card than
+  in a figure. A reason can also move a minute to or from one whose seconds didn't change.
 
 ## What's proved
 
