@@ -133,6 +133,21 @@ pub fn true_answers(call: Voyage, reasons: [Reason]) -> List<Int> {
   ]
 }
 
+// Tries every way of rounding each time up or down, and keeps the closest of those that add up to the
+// whole's nearest minute. Ways that round an earlier time up come first, and so win a tie.
+pub fn true_minutes(times: [Int]) -> List<Int> {
+  var ways: List<List<Int>> = [[]]
+  for seconds in times {
+    ways = ways.flat_map(way => [way + [seconds.ceil_div(60)], way + [seconds.floor_div(60)]])
+  }
+
+  whole = times.sum().floor_div(60) + Int(times.sum().floor_mod(60) >= 30)
+  ways
+    .filter(way => way.sum() == whole)
+    .min_by(way => List.filled_by(way.size, i => (60 * way[i] - times[i]).abs()).sum())
+    else panic("no way adds up")
+}
+
 pub fn is_booked(lift: Lift) -> Bool { true_kind(lift) is :load | :unload }
 
 // The seconds at which the hook was heard in one place, with no more than 12 lost between any two.
