@@ -184,10 +184,16 @@ test "on any ship, the cards are what the crane really did, against the plan" (n
     (:travel, "Crane travel", 93 * heard),
     (:unknown, "Not known", 93 * (call.boxes_booked - heard)),
   ]
-  cards = plan.map(((cause, name, planned)) => (seconds.count(it => it == cause) - planned, name))
-  expect open_tab("/?ship={number}").texts(css(".cause")) == cards
+  cards = plan
+    .map(((cause, name, planned)) => (seconds.count(it => it == cause) - planned, name))
     .sorted_by(card => -card.0)
-    .map(((over, name)) => "{name} {words.signed_duration(over)}")
+  tab = open_tab("/?ship={number}")
+  expect tab.texts(css(".cause"))
+    == cards.map(((over, name)) => "{name} {words.signed_duration(over)}")
+
+  tab.click("Whole minutes")
+  expect tab.texts(css(".cause strong"))
+    == truth.true_minutes(cards.map(card => card.0)).map(words.signed_minutes)
 }
 
 // The page opens on Swing 133, which runs from 02:09:28 to 02:25:36.

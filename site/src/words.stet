@@ -3,6 +3,7 @@ import ./rules/activities { Activity }
 import ./rules/causes { Cause, Party, Reason }
 import ./rules/delay { Boxes }
 import ./rules/legs { Kind, Leg }
+import ./rules/minutes { nearest }
 
 const shift_starts_at = 22 * 3600
 
@@ -25,6 +26,14 @@ pub fn signed_duration(seconds: Int) -> Text {
   if seconds < 0 { "−{duration(-seconds)}" } else { "+{duration(seconds)}" }
 }
 
+fn whole_minutes(minutes: Int) -> Text {
+  if minutes < 60 { "{minutes}m" } else { "{minutes / 60}h {(minutes % 60).zero_pad(2)}m" }
+}
+
+pub fn signed_minutes(minutes: Int) -> Text {
+  if minutes < 0 { "−{whole_minutes(-minutes)}" } else { "+{whole_minutes(minutes)}" }
+}
+
 pub fn rate(an_hour: F64?) -> Text { an_hour.map(it => it.to_fixed(1)) else "–" }
 
 // An incomplete leg may have begun before it was heard, or gone on afterward.
@@ -33,8 +42,9 @@ pub fn leg_duration(leg: Leg) -> Text {
   if leg.kind.is_complete { time } else { "at least {time}" }
 }
 
-pub fn lateness(seconds: Int) -> Text {
-  if seconds > 0 { "{duration(seconds)} late" } else { "on time" }
+pub fn lateness(seconds: Int, in_minutes: Bool = false) -> Text {
+  if seconds <= 0 { return "on time" }
+  "{if in_minutes { whole_minutes(nearest(seconds)) } else { duration(seconds) }} late"
 }
 
 // As in "1 move and 1 swing".
@@ -117,5 +127,7 @@ expect clock(0) == "22:00:00" and clock(7199) == "23:59:59" and clock(7265) == "
 expect [0, 59, 60, 3599, 3605].map(duration) == ["0s", "59s", "1m 00s", "59m 59s", "1h 00m 05s"]
 expect signed_duration(-61) == "−1m 01s" and signed_duration(0) == "+0s"
 expect lateness(1) == "1s late" and lateness(0) == "on time" and lateness(-9) == "on time"
+expect [0, -4, 59, 60, -66].map(signed_minutes) == ["+0m", "−4m", "+59m", "+1h 00m", "−1h 06m"]
+expect [-90, 29, 30].map(it => lateness(it, in_minutes: true)) == ["on time", "0m late", "1m late"]
 expect legs_counted([:load, :empty_swing]) == "1 move and 1 swing"
 expect legs_counted([:load, :incomplete_move]) == "2 moves"

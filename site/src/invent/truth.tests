@@ -133,8 +133,8 @@ pub fn true_answers(call: Voyage, reasons: [Reason]) -> List<Int> {
   ]
 }
 
-// Tries every way of rounding each time up or down, and keeps the closest of those that add up to the
-// whole's nearest minute. Ways that round an earlier time up come first, and so win a tie.
+// Tries every way of rounding each time up or down, and keeps the closest of those that add up to
+// the whole's nearest minute. Ways that round an earlier time up come first, and so win a tie.
 pub fn true_minutes(times: [Int]) -> List<Int> {
   var ways: List<List<Int>> = [[]]
   for seconds in times {
@@ -143,8 +143,8 @@ pub fn true_minutes(times: [Int]) -> List<Int> {
 
   whole = times.sum().floor_div(60) + Int(times.sum().floor_mod(60) >= 30)
   ways
-    .filter(way => way.sum() == whole)
-    .min_by(way => List.filled_by(way.size, i => (60 * way[i] - times[i]).abs()).sum())
+      .filter(way => way.sum() == whole)
+      .min_by(way => List.filled_by(way.size, i => (60 * way[i] - times[i]).abs()).sum())
     else panic("no way adds up")
 }
 

@@ -8,6 +8,11 @@
 hgroup { flex: 1 1 auto; margin: 0 }
 h2 { margin: 0; font-size: clamp(1.35rem, 2.1vw, 2rem); line-height: 1.15; letter-spacing: -0.02em }
 h2 em { color: var(--primary-text); font-style: normal; white-space: nowrap }
+
+/* The delay keeps the width of its exact time, so that ticking Whole minutes moves nothing. */
+h2 em { display: inline-grid }
+h2 em::after { content: attr(data-exact); height: 0; overflow: hidden; visibility: hidden }
+
 p { margin: 4px 0 0; color: var(--muted-foreground) }
 
 .causes { flex: 1 1 44rem }
@@ -46,8 +51,9 @@ li { margin: 0 }
 
 .ignored { flex: 1 1 100%; margin: 0; color: var(--foreground); overflow-wrap: anywhere }
 
-.answers { flex: 1 1 100% }
-dl { display: grid; grid-template-columns: repeat(2, 1fr); gap: 6px; margin: 0 }
+.answers { display: grid; flex: 1 1 100%; grid-template-columns: 1fr auto; align-items: center; gap: 3px 12px }
+.answers h3 { margin: 0 }
+dl { display: grid; grid-column: 1 / -1; grid-template-columns: repeat(2, 1fr); gap: 6px; margin: 0 }
 dt { color: var(--muted-foreground); font-size: 0.9rem; font-weight: 400 }
 dd { margin: 0; font-size: 1.15rem; font-weight: 650 }
 
@@ -62,10 +68,13 @@ dl div {
   white-space: nowrap;
 }
 
+/* The padding gives a finger more to hit, and the margin keeps it from pushing the figures down. */
+label { grid-area: 1 / -2; margin: -10px 0; padding: 10px 0; font-size: 0.9rem; font-weight: 400; white-space: nowrap }
+
 @media (width >= 540px) { dl { grid-template-columns: repeat(4, 1fr) } }
 
 @media (width >= 1080px) {
-  .answers { display: grid; grid-template-columns: auto 1fr; align-items: center; gap: 12px }
-  .answers h3 { margin: 0 }
+  .answers { grid-template-columns: auto 1fr auto }
+  dl { grid-column: auto }
   dl div { grid-template-columns: auto 1fr }
 }

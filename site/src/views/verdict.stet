@@ -2,15 +2,33 @@
 import ../address
 import ../rules/causes { Cause }
 import ../rules/delay { Overrun }
+import ../rules/minutes
 import ../ship
 import ../words
 
+// This is outside the views, since they start over for each ship.
+var in_minutes = false
+
+// How the parts of the delay read. They're rounded together, so that they still add up to it.
+fn as_shown(parts: [Int], is_rounded: Bool) -> List<Text> {
+  if is_rounded {
+    minutes.share_out(parts).map(words.signed_minutes)
+  } else {
+    parts.map(words.signed_duration)
+  }
+}
+
 pub view Verdict(on.choose: Cause) {
   live finished = ship.worked.log.size
+  live late = @finished - ship.due
+  live times = as_shown(ship.overruns.map(overrun => overrun.seconds()), @in_minutes)
 
   <section class="verdict" aria-label="The delay">
     <hgroup>
-      <h2>"{ship.call.name} left " <em>{words.lateness(@finished - ship.due)}</em></h2>
+      <h2>
+        "{ship.call.name} left "
+        <em data-exact={words.lateness(@late)}>{words.lateness(@late, in_minutes: @in_minutes)}</em>
+      </h2>
       <p>
         "{ship.call.boxes_booked} boxes from {words.clock_minute(0)}, "
         "due at {words.clock(ship.due)}, done at {words.clock(@finished)}"
@@ -19,10 +37,11 @@ pub view Verdict(on.choose: Cause) {
     <div class="causes">
       <h3 id="causes">"Time over the plan, by cause"</h3>
       <ol aria-labelledby="causes">
-        for overrun in ship.overruns key overrun.cause {
+        for index, overrun in ship.overruns key overrun.cause {
           <li>
             <CauseCard
               overrun={overrun}
+              time={@times[index]}
               largest={ship.overruns[0].seconds()}
               on.click={on.choose(overrun.cause)}
             />
@@ -38,20 +57,23 @@ pub view Verdict(on.choose: Cause) {
 }
 
 view Answers() {
+  live times = as_shown(ship.who_answers.map(answer => answer.over_plan), @in_minutes)
+
   <div class="answers">
     <h3>"Who answers for it"</h3>
     <dl>
-      for answer in ship.who_answers key answer.party {
+      for index, answer in ship.who_answers key answer.party {
         <div>
           <dt>{words.party_label(answer.party)}</dt>
-          <dd>{words.signed_duration(answer.over_plan)}</dd>
+          <dd>{@times[index]}</dd>
         </div>
       }
     </dl>
+    <label><input type="checkbox" checked={edit @in_minutes}/>"Whole minutes"</label>
   </div>
 }
 
-view CauseCard(overrun: Overrun, largest: Int, ...button) {
+view CauseCard(overrun: Overrun, time: Str, largest: Int, ...button) {
   live cause = overrun.cause
   live percent = 100 * max(overrun.seconds(), 0) / max(largest, 1)
   live against_plan =
@@ -66,7 +88,7 @@ view CauseCard(overrun: Overrun, largest: Int, ...button) {
     ...
   >
     <span>{words.cause_label(@cause)}</span>
-    <strong>{words.signed_duration(overrun.seconds())}</strong>
+    <strong>{time}</strong>
     <span class="bar" style.width="{@percent}%"></span>
   </button>
 }

@@ -70,13 +70,17 @@ test "on any ship, with any reasons, the cards and the four figures are the plai
   call = voyage.invent(number)
   reasons = reasons_from(seed, true_stops(call).size)
   tab = open_tab(address_with(number, reasons))
-  expect tab.texts(css(".answers dd")) == true_answers(call, reasons).map(words.signed_duration)
+  figures = true_answers(call, reasons)
+  expect tab.texts(css(".answers dd")) == figures.map(words.signed_duration)
 
   late = truth.seconds_stopped(call, reasons, [:late_truck]).size
   other = truth.seconds_stopped(call, reasons, causes.Reason.all).size - late
   expect text_of(tab, "[data-tone=trucks] strong")
     == words.signed_duration(late - 6 * call.boxes_booked)
   expect text_of(tab, "[data-tone=stoppages] strong") == words.signed_duration(other - 1200)
+
+  tab.click("Whole minutes")
+  expect tab.texts(css(".answers dd")) == truth.true_minutes(figures).map(words.signed_minutes)
 }
 
 test "the four figures are on the first screen and clear of each other, even on a small phone" {
