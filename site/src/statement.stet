@@ -4,18 +4,24 @@ import ./invent/voyage { ShipNumber, Voyage }
 import ./rules/account { Account }
 import ./rules/answers
 import ./rules/delay
+import ./rules/minutes
 import ./words
 
 pub fn as_csv(number: ShipNumber, call: Voyage, account: Account) -> Text {
+  late = call.log.size - delay.due(call.boxes_booked)
+  figures = answers.for_delay(account, call.boxes_booked)
+  rounded = minutes.share_out(figures.map(answer => answer.over_plan))
+
   var out = csv.Writer.for_people(',')
   out.write_row(["Ship name", call.name])
   out.write_row(["Ship number", "{number}"])
-  out.write_row(["Delay in seconds", "{call.log.size - delay.due(call.boxes_booked)}"])
+  out.write_row(["Delay in seconds", "{late}"])
+  out.write_row(["Delay in minutes", "{minutes.nearest(late)}"])
 
   out.write_row(["", ""])
-  out.write_row(["Who answers", "Seconds over the plan"])
-  for answer in answers.for_delay(account, call.boxes_booked) {
-    out.write_row([words.party_label(answer.party), "{answer.over_plan}"])
+  out.write_row(["Who answers", "Seconds over the plan", "Minutes over the plan"])
+  for index, answer in figures {
+    out.write_row([words.party_label(answer.party), "{answer.over_plan}", "{rounded[index]}"])
   }
 
   out.write_row(["", ""])

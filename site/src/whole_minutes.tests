@@ -12,6 +12,13 @@ fn open_ticked(address: Str) -> BrowserTab {
 
 fn delay_and_figures(tab: BrowserTab) -> Text { text_of(tab, ".verdict em, .answers dd") }
 
+// The statement's delay and four figures. The writer may put a cell in quotes.
+fn minutes_in_statement(tab: BrowserTab) -> List<Text> {
+  tab.click("Download statement")
+  lines = tab.downloads()[0].text().replace(`"`, "").lines()
+  [3, 6, 7, 8, 9].map(row => Text(lines[row].cut_last(',').1 else panic("a row has one cell")))
+}
+
 test "ship 3 is in whole minutes while the box is ticked, and the figures follow a reason" {
   tab = open_tab("/?ship=3")
   give_wind_and_break(tab)
@@ -29,6 +36,7 @@ test "ship 3 is in whole minutes while the box is ticked, and the figures follow
   tab.click("Whole minutes")
   give(tab, "00:29:08", "High wind")
   expect four_figures(tab) == "−4m | +11m | +1h 06m | +1m"
+  expect minutes_in_statement(tab) == ["74", "-4", "11", "66", "1"]
 }
 
 test "the box stays ticked for the next ship, but not after a reload" {
@@ -63,6 +71,12 @@ test "half a minute of delay goes up" {
 test "the figures add up to the delay, where their nearest minutes would be one over or one short" {
   expect delay_and_figures(open_ticked("/?ship=1")) == "1h 15m late | +59m | +12m | +0m | +4m"
   expect delay_and_figures(open_ticked("/?ship=41")) == "1h 06m late | +8m | +52m | +0m | +6m"
+}
+
+test "so do the statement's, even with the box unticked" {
+  expect minutes_in_statement(open_tab("/?ship=1")) == ["75", "59", "12", "0", "4"]
+  expect minutes_in_statement(open_tab("/?ship=41", browser: "another"))
+    == ["66", "8", "52", "0", "6"]
 }
 
 // Ship 7's are +38m 31s, +18m 05s, +2m 31s, +1m 16s and −5m 58s.

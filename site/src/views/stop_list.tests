@@ -44,25 +44,27 @@ test "clicking a stop shows it on the strip, and opens the move with most of its
 test "the statement has the ship, its delay, the four figures and every stop in time order" {
   tab = open_tab("/?ship=3")
   give_wind_and_break(tab)
+  if each(false, true) { tab.click("Whole minutes") }
   tab.click("Download statement")
   file = tab.downloads()[0]
   lines = file.text().lines()
   expect file.name == "ship-3-statement.csv"
-  expect lines[..11] == [
+  expect lines[..12] == [
     "Ship name,Sebou Heron",
     "Ship number,3",
     "Delay in seconds,4428",
+    "Delay in minutes,74",
     ",",
-    "Who answers,Seconds over the plan",
-    "Terminal,1026",
-    "Ship,673",
-    "Weather,2684",
-    "Not settled,45",
+    "Who answers,Seconds over the plan,Minutes over the plan",
+    "Terminal,1026,17",
+    "Ship,673,11",
+    "Weather,2684,45",
+    "Not settled,45,1",
     ",",
     "Stop began,Seconds,Reason,Who answers",
   ]
 
-  rows = lines[11..]
+  rows = lines[12..]
   expect rows.size == 49
   for index, seconds in true_stops(voyage.invent(3)) {
     expect rows[index].starts_with("{words.clock(seconds[0])},{seconds.size},")
@@ -80,7 +82,7 @@ test "a negative figure is a plain number in the statement" {
   give(tab, "00:29:08", "Ship's gear")
   tab.click("Download statement")
   lines = tab.downloads()[0].text().replace(`"`, "").lines()
-  expect lines.has("Terminal,-232") and lines.has("00:29:08,1258,Ship's gear,Ship")
+  expect lines.has("Terminal,-232,-4") and lines.has("00:29:08,1258,Ship's gear,Ship")
 }
 
 test "a stop's four cells are in view together and clear of each other, even on a small phone" {
