@@ -135,3 +135,11 @@ test "the box is beside the figures and easy to tap, and ticking it moves nothin
     tab.tap("Whole minutes")
   }
 }
+
+test "the help says how the times are rounded" {
+  tab = open_tab("/")
+  tab.click("How it works")
+  expect tab.has_text(css(".help"), "goes to the nearest minute, and half a minute goes up")
+  expect tab.has_text(css(".help"), "The cards still add up to the delay, and so do the figures.")
+  expect tab.has_text(css(".help"), "in both seconds and minutes, ticked or not")
+}

@@ -68,6 +68,7 @@ view Rules() {
       "are on the Not known card."
     </p>
     <RulesForStops/>
+    <RulesForMinutes/>
   </section>
 }
 
@@ -108,6 +109,20 @@ view RulesForStops() {
     "ignored, and the page says so. Download statement gives the ship, the delay, the four figures "
     "and every stop, with times in whole seconds."
   </p>
+}
+
+view RulesForMinutes() {
+  <h3>"Whole minutes"</h3>
+  <p>
+    "Tick Whole minutes to round the delay, the five cards and the four figures. The delay goes to the "
+    "nearest minute, and half a minute goes up. Every other time keeps its seconds."
+  </p>
+  <p>
+    "The cards still add up to the delay, and so do the figures. Each is rounded down, and the minutes "
+    "that are still needed go to those with the most seconds left over, or on a tie to the first. So "
+    "one may miss its nearest minute, but it's always less than a minute from its exact time."
+  </p>
+  <p>"The statement has the delay and the figures in both seconds and minutes, ticked or not."</p>
 }
 
 data ReasonRow { reason: Text, card: Text, party: Text }
