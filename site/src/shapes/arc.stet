@@ -4,7 +4,8 @@ import ../rules/shift { Shift }
 import ../rules/signals { Reading, reading_at }
 import ../rules/span { Span }
 
-pub data Standstill { place: Reading, activity: Activity, seconds: Int }
+// The part of a stop that's in one leg. `stop` is its position in the shift's stops.
+pub data Standstill { stop: Size, place: Reading, activity: Activity, seconds: Int }
 
 // `heard` is the line through the readings, and `dots` has one for each, so they bunch up where the
 // hook was slow. `guessed` has a straight line over each gap.
@@ -33,15 +34,12 @@ fn point(reading: Reading) -> Text { "{reading.trolley} {-reading.hoist}" }
 // A standstill that a gap has cut in two is given once, with the seconds of both parts.
 pub fn standstills(shift: Shift, span: Span) -> List<Standstill> {
   var found = List<Standstill>()
-  for second in span.from..span.to {
-    activity = shift.activities[second]
-    if not activity.is_standstill() { continue }
-    place = shift.log[second] else panic("a standstill was never heard")
-    if found.find_where(other => other.place == place) is some(i) {
-      found[i].seconds += 1
-    } else {
-      found.push(Standstill { place, activity, seconds: 1 })
-    }
+  for index, stop in shift.stops {
+    if not stop.span.overlaps(span) { continue }
+    inside = shift.activities[max(stop.span.from, span.from)..min(stop.span.to, span.to)]
+    activity = inside.first_where(it => it.is_standstill()) else continue
+    seconds = inside.count(it => it.is_standstill())
+    found.push(Standstill { stop: index, place: stop.place, activity, seconds })
   }
 
   found

@@ -18,3 +18,9 @@ test "each place where the hook stood is given once" {
   expect found.map(it => "{it.activity.name} {it.seconds} at {it.place.trolley}")
     == ["standing_still 11 at 2000", "waiting_for_truck 20 at -1400"]
 }
+
+test "two stops in one place are kept apart, since each has its own reason" {
+  shift = Shift(log_of("hhhhhhhhhhHHHQWWWWWWWWWWQWWWWWWWWWWWq"))
+  expect standstills(shift, shift.legs[1].span).map(it => (it.stop, it.seconds))
+    == [(0, 3), (1, 10), (2, 11)]
+}

@@ -1,6 +1,6 @@
 import test_tabs { BoundingBox, BrowserTab, css, open_tab, wait }
 import ../invent/voyage
-import ../reading { attribute_of, corners_of, point_across, text_of }
+import ../reading { attribute_of, corners_of, give, point_across, text_of }
 
 with test_tabs
 
@@ -109,6 +109,29 @@ test "a cause's card opens its worst leg, and a break isn't called a wait for a 
   tab.click(css(".cause[data-tone=stoppages]"))
   expect heading(tab) == "Swing 95 | Empty swing · Lane 2 → Row 14 · 24m 22s"
   expect text_of(tab, ".pause") == "Stood still for 22m 59s"
+}
+
+test "the picture names a stop's reason while it isn't the one that it started with" {
+  tab = open_tab("/")
+  tab.click("02:55:32")
+  expect text_of(tab, ".pause") == "Waited 3m 09s for a truck"
+  give(tab, "00:35:49", "Meal break")
+  expect text_of(tab, ".pause") == "Waited 3m 09s for a truck"
+  give(tab, "02:55:32", "Crane fault")
+  expect text_of(tab, ".pause") == "Crane fault, 3m 09s"
+  give(tab, "02:55:32", "None given")
+  expect text_of(tab, ".pause") == "None given, 3m 09s"
+  give(tab, "02:55:32", "Late truck")
+  expect text_of(tab, ".pause") == "Waited 3m 09s for a truck"
+}
+
+// A box is gripped 4 seconds into this stop of 2m 58s.
+test "a stop's reason is named on both sides of its grip, each with its own seconds" {
+  tab = open_tab("/?ship=2&reasons=233037-ships_gear")
+  tab.click("23:30:37")
+  expect text_of(tab, ".pause") == "Ship's gear, 2m 54s"
+  tab.click("Earlier")
+  expect text_of(tab, ".pause") == "Ship's gear, 4s"
 }
 
 // The picture is 8,400 centimeters wide, and its top left corner is at -3700, -3050.

@@ -1,4 +1,5 @@
 // One leg's arc over the ship, with the crane and the boxes as they were at one moment of it.
+import ../rules/account { first_reasons }
 import ../rules/legs { Leg }
 import ../rules/signals { Reading, reading_at }
 import ../shapes/arc { Standstill }
@@ -73,6 +74,7 @@ view Marks(leg: Leg) {
 view Pause(standstill: Standstill, is_crowded: Bool) {
   live place = standstill.place
   live time = words.duration(standstill.seconds)
+  live reason = ship.explained.reasons[standstill.stop]
 
   <g
     class="pause"
@@ -86,7 +88,9 @@ view Pause(standstill: Standstill, is_crowded: Bool) {
       y={if is_crowded { 480 } else { -310 }}
       filter="url(#backing)"
     >
-      if standstill.activity == :waiting_for_truck {
+      if @reason != first_reasons(ship.worked)[standstill.stop] {
+        "{words.reason_label(@reason)}, {@time}"
+      } else if standstill.activity == :waiting_for_truck {
         "Waited {@time} for a truck"
       } else {
         "Stood still for {@time}"
