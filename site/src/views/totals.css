@@ -1,6 +1,7 @@
 .totals { container-type: inline-size; display: flex; flex-direction: column; gap: 6px }
 
-.headlines, dl { display: flex; flex-wrap: wrap; gap: 4px clamp(12px, 4cqw, 28px); margin: 0 }
+.headlines, dl { display: flex; flex-wrap: wrap; gap: 14px clamp(12px, 4cqw, 28px); margin: 0 }
+.headlines { margin-bottom: 6px }
 dl div { display: flex; flex-direction: column-reverse }
 dt { color: var(--muted-foreground); font-size: 0.8rem; font-weight: 400 }
 dd { margin: 0; font-size: 1.35rem; font-weight: 650; line-height: 1.15 }

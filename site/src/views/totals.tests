@@ -274,3 +274,19 @@ test "ship 2's net boxes an hour leave out its reshuffles, and then its gear and
   give(tab, "23:43:25", "Meal break")
   expect text_of(tab, ".rates dd") == "22.7 | 35.0"
 }
+
+// The big numbers wrap to two rows on a desk, and to three on a phone.
+test "each lower row of big numbers has room under the labels above it" {
+  tab = open_tab("/?ship=3")
+  for width in [320, 390, 600, 1280] {
+    tab.resize(width, 800)
+    var gaps = List<F64>()
+    numbers = tab.bounding_boxes(css(".headlines dd"))
+    for label in tab.bounding_boxes(css(".headlines dt")) {
+      below = numbers.filter(number => number.y > label.y)
+      gaps.extend(below.map(number => number.y - label.y - label.height))
+    }
+
+    expect not gaps.is_empty() and gaps.all(gap => gap >= 12.0)
+  }
+}
