@@ -1,4 +1,7 @@
 // Rounds the delay and its parts to whole minutes, so that they still add up.
+import ./account { Account }
+import ./answers
+import ./delay
 
 // Half a minute goes up.
 pub fn nearest(seconds: Int) -> Int {
@@ -25,6 +28,13 @@ pub fn share_out(parts: [Int]) -> List<Int> {
     }
   }
 
+  // A part that took longer never reads as less.
+  claim every longer in 0..parts.size {
+    every shorter in 0..parts.size {
+      if parts[longer] > parts[shorter] { result[longer] >= result[shorter] }
+    }
+  }
+
   var minutes = parts.map(seconds => seconds.floor_div(60))
   positions = List.filled_by(parts.size, index => index)
   whole = nearest(parts.sum())
@@ -34,4 +44,15 @@ pub fn share_out(parts: [Int]) -> List<Int> {
   }
 
   minutes
+}
+
+// Whatever the reasons, the rounded cards add up to the rounded delay, and so do the four figures.
+pub proof fn add_up_to_delay(account: Account, boxes_booked: Size, parts: List<Int>) {
+  require parts == delay.overruns(account, boxes_booked).map(overrun => overrun.seconds())
+    or parts == answers.for_delay(account, boxes_booked).map(answer => answer.over_plan)
+
+  spec late = account.shift.log.size - delay.due(boxes_booked)
+  claim -30 < 60 * share_out(parts).sum() - late <= 30
+
+  prove parts.sum() == late
 }
