@@ -182,6 +182,13 @@ that the page reads: a `Shift`, which comes from the signals alone, and an `Acco
 - Ship and Weather never answer for a lost second. Ship answers for a stop only if its reason is Ship's
   gear, and Weather for nothing but stops whose reason is High wind.
 
+**Whole minutes**
+
+- The delay goes to the nearest minute, and half a minute goes up. The rounded cards add up to that, and
+  so do the rounded figures. Each is less than a minute from its exact time.
+- Passing a minute from one card or figure to another would bring them no closer, and on a tie the earlier
+  one has it. One that took longer never reads as less.
+
 **Between the cursors**
 
 - The activities' totals count each second between the cursors once, and no other second.
@@ -230,10 +237,14 @@ that the page reads: a `Shift`, which comes from the signals alone, and an `Acco
   card leads, the list, the traces and the arc.
 - That any reasons are read from the address as they were written, on generated ships. The stops are
   compared with that model too, as are the four figures and the two rates on the page, with generated reasons.
-- On examples: the list of stops and their places, the strip's labels, the statement, the history, reasons
-  that are ignored, and that giving a reason moves nothing.
-- That the four figures, the stops and the help fit a phone, and that the slider is clear of its label
-  and the panel's edge, at a few widths from 320 pixels up.
+- That the page shows the rounded cards and figures. On generated ships, they're compared with a model
+  that tries every way of rounding. The headline and the statement's minutes are read back on examples.
+- On examples: the list of stops and their places, the reasons on the strip and in the picture, the
+  statement, the history, reasons that are ignored, that giving a reason moves nothing, and that ticking
+  "Whole minutes" changes nothing else.
+- That the four figures, their checkbox, the stops and the help fit a phone, that the slider is clear of
+  its label and the panel's edge, and that the rows of big numbers have room, at a few widths from 320
+  pixels up.
 - That the activities' bars are clear of their text, at six widths, and that nothing is drawn across a
   standstill's label, which site/test/labels.mjs checks in pictures of a few ships.
 - The names, routes, labels and clock times, and the list's sorting, searching and download.
@@ -247,7 +258,7 @@ that the page reads: a `Shift`, which comes from the signals alone, and an `Acco
 
 | In site/src | What's there |
 |-|-|
-| rules/ | Cutting a log into legs, which are moves and swings. Activities, stops, each second's charge and card, totals, rates, the delay, who answers for it, and the viewport |
+| rules/ | Cutting a log into legs, which are moves and swings. Activities, stops, each second's charge and card, totals, rates, the delay, who answers for it, whole minutes, and the viewport |
 | invent/ | The made-up ship, crane and troubles |
 | listing.stet | The list's rows, and its download |
 | address.stet, statement.stet | The reasons in the address, and the statement |
