@@ -66,8 +66,8 @@ test "half a minute of delay goes up" {
   expect delay_and_figures(tab) == "1h 06m late | +9m | +52m | +0m | +5m"
 }
 
-// Ship 1's are +59m 32s, +11m 37s, +0s and +3m 56s, and ship 41's +8m 19s, +51m 44s, +0s and +5m
-// 27s.
+// Ship 1's are +59m 32s, +11m 37s, +0s and +3m 56s. Ship 41's are +8m 19s, +51m 44s,
+// +0s and +5m 27s.
 test "the figures add up to the delay, where their nearest minutes would be one over or one short" {
   expect delay_and_figures(open_ticked("/?ship=1")) == "1h 15m late | +59m | +12m | +0m | +4m"
   expect delay_and_figures(open_ticked("/?ship=41")) == "1h 06m late | +8m | +52m | +0m | +6m"
