@@ -133,46 +133,50 @@ give any stop any reason.
 
 ## What's proved
 
-`stet prove` proves these for every log, every choice of reasons and every pair of cursors, of the code
-in site/src/rules and site/src/listing.stet. Most of the first four groups are claims of the two types
-that the page reads: a `Shift`, which comes from the signals alone, and an `Account`, which adds the reasons.
+`stet prove` proves these for any signals, any reasons and any pair of cursors. They're about the code
+that works out the answers, in site/src/rules and site/src/listing.stet. That the page and the statement
+show those answers is only tested. Below, a second was "heard" if its signals arrived, and a "gap" is a
+run of seconds that were lost.
 
 **Moves and swings**
 
 - A grip and release that were heard throughout make one move, with just that start and end, and with
   the kind that its two ends give it. Any grip that was heard begins a move, and any release ends one.
-- Each second that was heard is in exactly one move or swing, and it's a move just if the lock was closed.
-- A move or swing is complete just if both of its ends, and every second between, were heard.
-- A gap of up to 12 seconds never splits one in two, and none runs across a longer gap. Each was heard
-  in its first second and its last.
+- Each second that was heard is in exactly one move if the lock was closed, or one swing if it was open.
+- A move or swing is complete if both of its ends, and every second between, were heard. Otherwise it's
+  incomplete.
+- A gap of up to 12 seconds never splits a move or swing in two, and none runs across a longer gap. Each
+  was heard in its first second and its last.
 
 **Activities**
 
-- Each second has one activity. It's "no signal" just if nothing was heard. It's a truck wait just if
-  the hook was heard not to move, during a stay of 10 seconds or more in one place over the lanes,
-  which lie from 6 to 22 meters behind the quay's edge. It's standing still if that was anywhere else.
-  A stay is known from what was heard, across gaps of up to 12 seconds. Any other second is the sort of
-  travel that goes with its move or swing.
-- A truck is never blamed while the hook is on its way somewhere, or is over the ship. An empty hook is
-  never said to be carrying a box, nor a full one to be swinging empty.
+- Each second has one activity. The lost seconds, and no others, are "no signal".
+- The hook is at a standstill when it's heard not to move, during a stay of 10 seconds or more in one
+  place. A stay goes on through a gap of up to 12 seconds. A standstill is a truck wait over the lanes,
+  6 to 22 meters behind the quay's edge, and is standing still anywhere else.
+- Any other second is the sort of travel that goes with its move or swing. An empty hook is never said
+  to be carrying a box, nor a full one to be swinging empty.
+- The activity is never a truck wait while the hook is on its way somewhere, or is over the ship. The
+  planner can still give a stop over the ship Late truck, which puts it on the Truck waits card.
 
 **Stops**
 
 - Each second of truck wait or standing still is in exactly one stop. A stop begins with such a second,
-  and its time is their count. The hook is in one place throughout a stop, and one stay is never two stops.
+  and its time is their count. The hook is in one place throughout a stop, and one stay is never two
+  stops, unless a gap of over 12 seconds parts it.
 - A stop starts as Late truck if it begins with a truck wait, and otherwise as None given.
-- The order for the list has each stop once, longest first and then earliest. No move or swing has more
-  of a stop's seconds than the one that's picked for it, and no earlier one has as many.
+- The order for the list has each stop once, longest first and then earliest. The move or swing that's
+  picked for a stop is the one with most of its seconds, or the earlier on a tie.
 
 **Causes**
 
 - Each second is on exactly one card. A stop's seconds are on its reason's card, and lost seconds are on
   "Not known". A move's travel is on its kind's card, and a swing's is on that of the next move, or on
   Crane travel if none follows.
-- A reason reaches only its own stop's seconds, and takes none on to "Not known" or off it. It leaves
-  the `Shift` as it was, and the moves, activities, averages and moves an hour come from that alone.
-- Crane travel has no second that was lost or spent standing. Each of its seconds is in a complete load
-  or unload, or is followed by one before any other move, or has no move after it.
+- A reason affects only its own stop's seconds, and moves none on to "Not known" or off it. It changes
+  no move, activity or average, nor the moves an hour.
+- Crane travel has no second that was lost or spent at a standstill. It has only complete loads and
+  unloads, the swings to them, and any swing after the last move.
 - "Not known" has all of an incomplete move but its standstills, and none of a complete one.
 
 **Who answers**
@@ -186,43 +190,48 @@ that the page reads: a `Shift`, which comes from the signals alone, and an `Acco
 
 - The delay goes to the nearest minute, and half a minute goes up. The rounded cards add up to that, and
   so do the rounded figures. Each is less than a minute from its exact time.
-- Passing a minute from one card or figure to another would bring them no closer, and on a tie the earlier
-  one has it. One that took longer never reads as less.
+- Passing a minute from one card to another would bring them no closer to their exact times, and on a tie
+  the earlier card gets it. Of two cards, the one that's further over the plan never reads as less.
+- The same holds among the four figures. It doesn't hold between a card and a figure, which can differ by
+  a minute for the same time.
 
 **Between the cursors**
 
 - The activities' totals count each second between the cursors once, and no other second.
 - An average is the mean, to the nearest second, of just the complete moves or swings of its kind that
   lie between the cursors. So is the average wait, and the count beside them is of the same ones.
-- The count of complete moves leaves out the incomplete ones, and the moves an hour are that count over
-  the seconds between the cursors that aren't on the "Not known" card. There's no pace just if there are
-  no such seconds, and the time that's given as left out is the rest.
-- The gross boxes an hour are the complete loads and unloads over that same time. The net are over what's
-  left of it without the Ship's seconds, the Weather's and meal breaks. There's no rate just if there's
-  no time.
+- The count of complete moves leaves out the incomplete ones. The moves an hour are that count, over the
+  time between the cursors less its "Not known" seconds. Those are the time that's given as left out.
+- The gross boxes an hour are the complete loads and unloads over that same time. The net also leave out
+  the Ship's seconds, the Weather's and meal breaks. Each of the three rates is missing only when it has
+  no time to divide by.
 - Each move or swing that reaches between the cursors is either wholly between them or reported as cut,
   and never both.
 - The rows that are picked for the list are just those wholly between the cursors, in order. A row's
   waiting, standing and lost seconds are what the signals give, and with its travel they add up to its
-  length. Its kind says "Incomplete" just if some of its signals are missing.
+  length. It says "Incomplete" if some of its signals are missing, and never otherwise.
 
 **The delay, and the strip**
 
 - Each card has its own seconds and the plan's allowance. Crane travel's is for the complete loads and
   unloads, up to the number booked, and that of "Not known" is for the other booked boxes. No allowance
   is negative. The times over the plan add up to the delay, to the second, and the largest comes first.
-- No half hour has more of a cause's seconds than the one that's picked, and no move or swing has more
-  of them within that half hour than the one that's opened. That counts planned seconds too.
-- A second is traced to the move or swing that has it, or in a gap to the nearest one.
-- However the viewport is dragged or zoomed, it stays inside the shift that it was made for, and so do
-  the seconds that it gives the cursors. That's for a shift of at least 30 seconds.
+- The half hour that's picked for a card has the most of that card's seconds, planned or not. The move or
+  swing that's picked has the most of them within that half hour.
+- The move or swing that's picked for a second is the one that has it, or in a gap the nearest one.
+- However the strip is dragged or zoomed, it stays inside the shift, and so does a cursor that's dragged
+  on it. That's for a shift of at least 30 seconds.
 
 ### Where the proofs stop
 
-- They're about calls that return, and don't rule out a panic. It's checked at run time that the
-  cursors are in order and inside the shift, that each stop has a reason, and that something was heard
-  before a move is chosen.
-- No claim covers a view, the page's state, which reasons an address gives, or the statement.
+- They're about what was heard, and not what the crane really did. A gap of over 12 seconds can hide a
+  move or list one twice. The swing to a hidden move is counted with the next move that was heard, so the
+  Ship can answer for the swing to an unload.
+- They don't rule out the page stopping with an error. It's checked as it runs that the cursors are in
+  order and inside the shift, that each stop has a reason, and that something was heard before a move is
+  chosen.
+- They don't cover what the page draws or remembers, how a time is written, which reasons an address
+  gives, or the statement.
 
 ## What's only tested
 
