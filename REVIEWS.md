@@ -45,3 +45,43 @@ None of these breaks a rule, and README.md allows all but the last. Each could s
    ship 1, but it says nothing of the address, as it would for a bad reason.
 
 The shares are of the first 20,000 ships.
+
+## 2027-01-09, of e5aa84f
+
+**No bug found.** The code is the same as above, so I looked where that review didn't.
+
+### What I tried
+
+- **All 999,999 ships,** built as a native program, against the holdups and lifts that were really made
+  up. None panicked, no stop was found where nothing held the crane up, no move joined two boxes, and no
+  swing had a lift inside it. Every ship is late, by between 30m 20s and 2h 05m 02s.
+- **The proved rules on the built page,** in Chromium, on 131 ships. They included the latest, the least
+  late, and two whose first second is lost. I read the three signals back from the drawn strip, and worked
+  out the rest by README.md's rules, with none of the project's code. The stops, cards, figures,
+  activities, averages and rates all matched, with random reasons, and cursors on and beside moves' ends.
+- **The picture of every move and swing** on 32 of those ships, nearly 11,000 in all, at widths of 320,
+  360 or 1280. Its heading, arc, hook and labels matched the signals. No label was cut off or on another.
+- **By hand:** Back in the middle of a drag, Back and Forward between two sets of reasons for one ship,
+  leaving the site and returning, letting go outside the strip, the slider's ends by mouse and keys,
+  shortcuts while the help is open, a card's tip as a reason changes, downloading twice or with a column
+  hidden, printing, and high contrast. I had no other browser, and no real screen reader.
+
+### For the owner to decide
+
+SPEC.md and README.md rule out none of these, and none changes a figure. The numbers go on from above.
+
+8. **A printout loses the picture and the traces.** Print ship 3 on A4. The totals cover all but the top
+   of the picture, so the arc is gone. Without background graphics, the hoist and trolley lines are nearly
+   white on white, the cursors' lines and the moves' blocks are missing, and the figures are pale gray.
+   Nothing promises printing, but a comment in site/style.css says that there are light colors for paper.
+9. **The list's search can't pick out a row of the ship, or a time.** On ship 3, total the whole shift and
+   search for `Row 3`. That lists and downloads 195 moves and swings, of which only 33 name Row 3. One of
+   the others is Move 2, from Row 2 to Lane 3. With quotes it finds nothing, and nor does `02:25:36`,
+   though the list says that Move 134 began then.
+10. **Zoom in can swap the chosen move for its neighbor, at the start of the shift.** On ship 1, open
+    Move 1 from the list and click Zoom in. The picture becomes Swing 2's, which is in the strip's middle.
+11. **On a small phone, a tap on a card seems to do nothing.** At 320 by 568, tap Truck waits on ship 3.
+    The strip moves, but it's below the screen, and the page doesn't scroll to it as it does for a stop.
+12. **The strip is hard to use in high contrast, and the cursors with a screen reader.** With forced
+    colors on white, the traces are nearly invisible, and the cursors' lines and the moves' blocks are
+    gone. On ship 3, the slider gives a screen reader "15107" for the cursor at 02:11:47.
