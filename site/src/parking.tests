@@ -1,0 +1,38 @@
+// Who answers for the crane's trip to a stop behind the lanes, and back.
+import test_tabs { BrowserTab, open_tab }
+import ./reading { four_figures, give, text_of }
+
+with test_tabs
+
+fn reshuffles_and_travel(tab: BrowserTab) -> Text {
+  text_of(tab, "[data-tone=reshuffles] strong") + " | " + text_of(tab, "[data-tone=travel] strong")
+}
+
+// Swing 72 has 112 seconds of travel, and leads to a reshuffle.
+test "ship 2's trip to its break is the terminal's, whatever the stop's reason" {
+  tab = open_tab("/?ship=2")
+  expect four_figures(tab) == "+7m 11s | +57m 06s | +0s | +7m 10s"
+  expect reshuffles_and_travel(tab) == "+57m 06s | −1m 31s"
+  expect text_of(tab, ".verdict h2 em") == "1h 11m 27s late"
+  tab.click("Total the whole shift")
+  expect text_of(tab, ".rates dd") == "22.7 | 29.8"
+
+  give(tab, "23:43:25", "Meal break")
+  expect four_figures(tab) == "+9m 18s | +57m 06s | +0s | +5m 03s"
+  tab.click("Download statement")
+  expect tab.downloads()[0].text().lines()[6..10]
+    == ["Terminal,558,9", "Ship,3426,57", "Weather,0,0", "Not settled,303,5"]
+}
+
+// Swing 71 has 70 seconds of travel, and Swing 72 has 12.
+test "a gap parts ship 17's way back from its break, and both swings are crane travel" {
+  tab = open_tab("/?ship=17")
+  expect text_of(tab, "[data-tone=travel] strong") == "−9m 29s"
+  expect four_figures(tab) == "+21s | +52m 16s | +0s | +7m 46s"
+}
+
+test "ship 24's trip to its break is crane travel, though it leads to a move from truck to truck" {
+  tab = open_tab("/?ship=24")
+  expect reshuffles_and_travel(tab) == "+8m 42s | +53s"
+  expect four_figures(tab) == "+33m 19s | +5m 43s | +0s | +45m 35s"
+}
