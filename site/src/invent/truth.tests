@@ -46,8 +46,10 @@ pub fn true_activities(call: Voyage) -> List<Activity> {
   seconds
 }
 
-// Each lift takes the travel since the one before, unless it fell wholly inside a gap.
+// Each lift takes the travel since the one before, unless it fell wholly inside a gap. A reshuffle
+// doesn't take it if the hook stopped behind the lanes on the way.
 pub fn true_causes(call: Voyage) -> List<Cause> {
+  doing = true_activities(call)
   var seconds = List.filled(call.log.size, Cause.travel), last_release = 0
   for lift in call.lifts {
     if call.log[lift.span.from..lift.span.to].all(entry => entry is none) { continue }
@@ -59,11 +61,19 @@ pub fn true_causes(call: Voyage) -> List<Cause> {
       :reshuffles
     }
 
-    for second in last_release..lift.span.to { seconds[second] = cause }
+    var first = last_release
+    for second in last_release..lift.span.from {
+      is_behind_lanes = call.log[second] is some(hook) and hook.trolley < -2200
+      if cause == :reshuffles and is_behind_lanes and doing[second] == :standing_still {
+        first = lift.span.from
+      }
+    }
+
+    for second in first..lift.span.to { seconds[second] = cause }
     last_release = lift.span.to
   }
 
-  for second, activity in true_activities(call) {
+  for second, activity in doing {
     if activity == :waiting_for_truck { seconds[second] = :trucks }
     if activity == :standing_still { seconds[second] = :stoppages }
     if activity == :no_signal { seconds[second] = :unknown }
@@ -97,7 +107,7 @@ pub fn seconds_stopped(call: Voyage, reasons: [Reason], wanted: [Reason]) -> Lis
   found
 }
 
-// The seconds of travel in reshuffles aboard, and in the swings to them.
+// The seconds of travel in reshuffles aboard, and in those swings to them that are on their card.
 pub fn seconds_restowing(call: Voyage) -> List<Int> {
   causes = true_causes(call)
   var found = List<Int>(), last_release = 0

@@ -2,6 +2,8 @@
 import ./activities { is_stoppage, is_truck_wait }
 import ./causes { Charge, Reason }
 import ./shift { Shift }
+import ./signals { lock_is }
+import ./stops { Stop }
 
 // `reasons` has an entry for each stop, and `charges` for each second.
 pub type Account {
@@ -50,6 +52,22 @@ pub proof fn is_fair_to_ship_and_weather(account: Account, second: Size) {
         and account.reasons[index] == if is_weather { :high_wind } else { :ships_gear }
     }
   }
+}
+
+// The ship never answers for empty travel to or from a stop behind the lanes, whatever its reason.
+// `stood` is any of that stop's seconds, and no box was heard on the hook from there to `second`.
+pub proof fn spares_ship_trips_to_park(account: Account, stop: Stop, stood: Size, second: Size) {
+  spec shift = account.shift
+
+  require shift.stops.has(stop) and stop.place.trolley < -2200
+  require stop.span.has(stood)
+    and shift.activities.get(stood) is some(:waiting_for_truck | :standing_still)
+  require shift.activities.get(second) is some(:swinging_empty)
+  require every between in min(stood, second)..=max(stood, second) {
+    not lock_is(shift.log, between, true)
+  }
+
+  claim account.charges[second].party() != :ship
 }
 
 // The moves an hour are worked out from the shift alone. No reason takes a second on to the "Not
