@@ -16,21 +16,21 @@ pub table Reason | cause: Cause | party: Party {
 }
 
 // What one second is put down to. `unknown` is for a lost second or an incomplete move.
-pub type Charge = stop(Reason) | load_or_unload | reshuffle | quay_shift | unknown
+pub type Charge = stop(Reason) | crane_travel | reshuffle | quay_shift | unknown
 
 // Other claims use these two methods, so each gives the README's table apart from the one above.
 pub fn Charge.cause(self) -> Cause {
   claim match result {
     :trucks => self == :stop(:late_truck)
     :stoppages => self is :stop(reason) and reason != :late_truck
-    :travel => self == :load_or_unload
+    :travel => self == :crane_travel
     :reshuffles => self is :reshuffle | :quay_shift
     :unknown => self == :unknown
   }
 
   match self {
     :stop(reason) => reason.cause
-    :load_or_unload => :travel
+    :crane_travel => :travel
     :reshuffle | :quay_shift => :reshuffles
     :unknown => :unknown
   }
@@ -39,7 +39,7 @@ pub fn Charge.cause(self) -> Cause {
 pub fn Charge.party(self) -> Party {
   claim match result {
     :terminal =>
-      self is :stop(:late_truck | :crane_fault | :meal_break) | :load_or_unload | :quay_shift
+      self is :stop(:late_truck | :crane_fault | :meal_break) | :crane_travel | :quay_shift
     :ship => self is :stop(:ships_gear) | :reshuffle
     :weather => self == :stop(:high_wind)
     :not_settled => self is :stop(:none_given) | :unknown
@@ -47,7 +47,7 @@ pub fn Charge.party(self) -> Party {
 
   match self {
     :stop(reason) => reason.party
-    :load_or_unload | :quay_shift => :terminal
+    :crane_travel | :quay_shift => :terminal
     :reshuffle => :ship
     :unknown => :not_settled
   }

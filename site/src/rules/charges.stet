@@ -7,7 +7,7 @@ import ./signals { Reading }
 // What the travel in a move, and on the way to it, is put down to. A swing has no charge of its
 // own.
 table charge_of_travel(kind: Kind) -> Charge? {
-  :load or :unload                  => :load_or_unload
+  :load or :unload                  => :crane_travel
   :reshuffle                        => :reshuffle
   :quay_shift                       => :quay_shift
   :incomplete_move                  => :unknown
@@ -34,7 +34,7 @@ spec fn is_next_move(legs: [Leg], second: Int, move: Leg) -> Bool {
 // it, it's crane travel.
 spec fn is_charge_of_swing(charge: Charge, legs: [Leg], second: Int) -> Bool {
   match charge {
-    :load_or_unload => (every leg in legs { not leg.kind.is_move or leg.span.to <= second })
+    :crane_travel => (every leg in legs { not leg.kind.is_move or leg.span.to <= second })
       or any move in legs {
         is_next_move(legs, second, move) and move.kind is :load | :unload
       }
@@ -54,7 +54,7 @@ spec fn is_charge_at(charge: Charge, legs: [Leg], second: Int, activity: Activit
   match activity {
     :waiting_for_truck => charge == :stop(:late_truck)
     :standing_still => charge == :stop(:none_given)
-    :loading | :unloading => charge == :load_or_unload
+    :loading | :unloading => charge == :crane_travel
     :reshuffling => charge == :reshuffle
     :shifting_on_quay => charge == :quay_shift
     :no_signal | :carrying_unclassified => charge == :unknown
@@ -77,7 +77,7 @@ pub fn of_each_second(log: [Reading?], legs: [Leg], activities: [Activity]) -> L
   claim follow_activities(legs, activities, result)
 
   // This goes backward, so that a swing comes after the move that it leads to.
-  var charges = List.filled(log.size, Charge.unknown), of_travel = Charge.load_or_unload
+  var charges = List.filled(log.size, Charge.unknown), of_travel = Charge.crane_travel
   for index, leg in reverse legs {
     // The seconds from `done_from` on have their charges, and a swing just before it gets
     // `of_travel`.

@@ -51,7 +51,7 @@ test "a card's click finds a swing that's on that card, and not one that's on an
 }
 
 test "a short loss is in the middle of its worst stretch" {
-  seconds = repeated([(:load_or_unload, 50), (:stop(:late_truck), 4), (:load_or_unload, 50)])
+  seconds = repeated([(:crane_travel, 50), (:stop(:late_truck), 4), (:crane_travel, 50)])
   expect worst_stretch(seconds, :trucks, 10) == Span { from: 47, to: 57 }
 }
 

@@ -11,7 +11,7 @@ pub data Rates { gross: F64?, net: F64? }
 spec fn net_seconds(account: Account, cursors: Span) -> Int {
   range_list(cursors.from, cursors.to).count(second => {
     account.charges.get(second)
-      is some(:load_or_unload | :quay_shift | :stop(:late_truck | :crane_fault | :none_given))
+      is some(:crane_travel | :quay_shift | :stop(:late_truck | :crane_fault | :none_given))
   })
 }
 
