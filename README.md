@@ -36,7 +36,7 @@ one has only been tried in Chromium.
 4. **Whatever the reasons, exactly one of Terminal, Ship, Weather and Not settled answers for each
    second,** and their figures add up to the delay, to the second, as the cards' do.
 5. **Ship and Weather never answer for a lost second,** or for a stop that the planner didn't put down
-   to them.
+   to them. The Ship never answers for empty travel to or from a stop behind the lanes.
 6. **A reason never changes the delay,** a move, an activity, an average or the moves an hour.
 7. **A time in whole minutes is less than a minute from the exact time,** and the cards and the four
    figures still add up to the delay.
@@ -65,6 +65,10 @@ These fill in what the brief leaves out. The shares are of the first 20,000 ship
 - Every second is on exactly one card, and the five add up to the delay. A swing's travel goes on the
   card of the next move, even across a gap, or on Crane travel if no move follows. A stop is on its
   reason's card, and lost seconds are on "Not known", in a move or in a swing.
+- A trip to park is all the empty travel between two moves, or before the first, if the empty hook has a
+  stop behind the lanes in that time. Before a reshuffle or a move from truck to truck it goes on Crane
+  travel, whatever the stop's reason, and even if a gap parts it. Before an incomplete move it's still
+  "Not known".
 - "Not known" has the lost seconds, the travel in incomplete moves, and the swings to those moves. Crane
   travel is allowed 93 seconds for each complete load or unload, up to the number of boxes booked. "Not
   known" is allowed 93 for each of the other booked boxes, and may be negative. A complete load or
@@ -93,8 +97,9 @@ give any stop any reason.
 | High wind | Stoppages | Weather |
 | None given | Stoppages | Not settled |
 
-- Besides their stops, Ship has the travel in reshuffles aboard and in the swings to them. Terminal has
-  the rest of the Reshuffles card, and Crane travel. Not settled has "Not known", with its allowance.
+- Besides their stops, Ship has the travel in reshuffles aboard and in the swings to them, except for a
+  trip to park. Terminal has the rest of the Reshuffles card, and Crane travel. Not settled has "Not
+  known", with its allowance.
 - The break's 20 minutes cover Meal break stops first. What's left covers None given stops, up to their
   time, and that part is allowed to Not settled. Every other allowance is the Terminal's, so a figure
   may be negative. The cards keep their allowances whatever the reasons.
@@ -172,11 +177,12 @@ run of seconds that were lost.
 
 - Each second is on exactly one card. A stop's seconds are on its reason's card, and lost seconds are on
   "Not known". A move's travel is on its kind's card, and a swing's is on that of the next move, or on
-  Crane travel if none follows.
+  Crane travel if none follows. A trip to park before a reshuffle or a move from truck to truck is on
+  Crane travel too.
 - A reason affects only its own stop's seconds, and moves none on to "Not known" or off it. It changes
   no move, activity or average, nor the moves an hour.
 - Crane travel has no second that was lost or spent at a standstill. It has only complete loads and
-  unloads, the swings to them, and any swing after the last move.
+  unloads, the swings to them, those trips to park, and any swing after the last move.
 - "Not known" has all of an incomplete move but its standstills, and none of a complete one.
 
 **Who answers**
@@ -185,6 +191,8 @@ run of seconds that were lost.
   seconds less its allowance, with the break going to meals first. The four add up to the delay.
 - Ship and Weather never answer for a lost second. Ship answers for a stop only if its reason is Ship's
   gear, and Weather for nothing but stops whose reason is High wind.
+- Ship never answers for the empty hook's travel to or from a stop that it makes behind the lanes, whatever
+  that stop's reason. That's all the way back to the last move that was heard, and on to the next.
 
 **Whole minutes**
 

@@ -121,7 +121,7 @@ test "a cause's tip gives its whole time and its allowance, which is 178 × 6 se
 }
 
 test "the swings to reshuffles are blamed on the stowage, and not on the driver" {
-  (number, first_card) = each((2, "Reshuffles +58m 58s"), (215, "Reshuffles +1h 01m 50s"))
+  (number, first_card) = each((2, "Reshuffles +57m 06s"), (215, "Reshuffles +1h 00m 08s"))
   expect open_tab("/?ship={number}").texts(css(".cause"))[0] == first_card
 }
 
@@ -131,19 +131,19 @@ test "the boxes that were moved in the gaps take their allowance to Not known" {
       2,
       "1h 11m 27s late",
       [
-        "Reshuffles +58m 58s",
+        "Reshuffles +57m 06s",
         "Truck waits +8m 42s",
         "Stoppages +5m 05s",
         "Not known +2m 05s",
-        "Crane travel −3m 23s",
+        "Crane travel −1m 31s",
       ],
     ),
     (
       215,
       "1h 41m 08s late",
       [
-        "Reshuffles +1h 01m 50s",
-        "Crane travel +22m 39s",
+        "Reshuffles +1h 00m 08s",
+        "Crane travel +24m 21s",
         "Stoppages +7m 53s",
         "Not known +5m 21s",
         "Truck waits +3m 25s",
@@ -168,6 +168,7 @@ test "the tip of Crane travel counts the other 171, and the help gives the rules
     .contains("against 4h 25m 03s planned for the 171 boxes booked with a complete load or unload")
   tab.press("?")
   expect tab.has_text(role(:dialog), "A swing's travel goes on the card of the next move")
+  expect tab.has_text(role(:dialog), "If the hook stops behind the lanes on its way to a reshuffle")
   expect tab.has_text(role(:dialog), "Not known has that of the others")
   expect tab.has_text(role(:dialog), "less the seconds that are on the Not known card")
 }

@@ -55,7 +55,7 @@ test "a delay that's nearly an hour becomes one" {
   tab = open_tab("/?ship=104")
   expect text_of(tab, ".verdict em") == "59m 49s late"
   tab.click("Whole minutes")
-  expect delay_and_figures(tab) == "1h 00m late | −7m | +1h 02m | +0m | +5m"
+  expect delay_and_figures(tab) == "1h 00m late | −5m | +1h 00m | +0m | +5m"
 }
 
 test "half a minute of delay goes up" {
@@ -63,20 +63,20 @@ test "half a minute of delay goes up" {
   expect text_of(tab, ".verdict em") == "1h 05m 30s late"
   give(tab, "23:28:42", "Meal break")
   tab.click("Whole minutes")
-  expect delay_and_figures(tab) == "1h 06m late | +9m | +52m | +0m | +5m"
+  expect delay_and_figures(tab) == "1h 06m late | +10m | +51m | +0m | +5m"
 }
 
-// Ship 1's are +59m 32s, +11m 37s, +0s and +3m 56s. Ship 41's are +8m 19s, +51m 44s,
-// +0s and +5m 27s.
+// Ship 1's are +59m 32s, +11m 37s, +0s and +3m 56s. Ship 10's are +1h 02m 08s, +16m 06s,
+// +0s and +5m 22s.
 test "the figures add up to the delay, where their nearest minutes would be one over or one short" {
   expect delay_and_figures(open_ticked("/?ship=1")) == "1h 15m late | +59m | +12m | +0m | +4m"
-  expect delay_and_figures(open_ticked("/?ship=41")) == "1h 06m late | +8m | +52m | +0m | +6m"
+  expect delay_and_figures(open_ticked("/?ship=10")) == "1h 24m late | +1h 02m | +16m | +0m | +6m"
 }
 
 test "so do the statement's, even with the box unticked" {
   expect minutes_in_statement(open_tab("/?ship=1")) == ["75", "59", "12", "0", "4"]
-  expect minutes_in_statement(open_tab("/?ship=41", browser: "another"))
-    == ["66", "8", "52", "0", "6"]
+  expect minutes_in_statement(open_tab("/?ship=10", browser: "another"))
+    == ["84", "62", "16", "0", "6"]
 }
 
 // Ship 7's are +38m 31s, +18m 05s, +2m 31s, +1m 16s and −5m 58s.

@@ -89,9 +89,9 @@ pub table cause_label(cause: Cause) -> Str {
 
 pub table cause_meaning(cause: Cause) -> Str {
   :trucks     => "Stops for a late truck. Any stop over the truck lanes starts with that reason."
-  :reshuffles => "Moving a box within the ship or from truck to truck, and the swing to it."
+  :reshuffles => "Moving a box within the ship or from truck to truck, and the swing to it, unless that stops behind the lanes."
   :stoppages  => "Stops for a crane fault, a meal break, ship's gear or high wind, or with no reason."
-  :travel     => "Complete loads and unloads, the swings to them, and any after the last move."
+  :travel     => "Complete loads and unloads, the swings to them, any after the last move, and a trip behind the lanes before a reshuffle."
   :unknown    => "Lost seconds, the travel in incomplete moves, and the swings to those moves."
 }
 

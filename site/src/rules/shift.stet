@@ -33,7 +33,7 @@ pub type Shift {
   claim stops.are_timed(@activities, @stops)
   claim stops.are_whole_stays(@log, @stops)
   // And those for charges.
-  claim charges.follow_activities(@legs, @activities, @charges)
+  claim charges.follow_activities(@log, @legs, @activities, @charges)
 
 pub fn Shift.new(take log: List<Reading?>) -> Shift {
   claim result.log == log
@@ -61,15 +61,20 @@ pub proof fn travel_agrees_with_lock(shift: Shift, second: Size) {
 }
 
 // The driver is never blamed for a second that was lost or spent standing, nor for one on the way
-// to or through any move but a complete load or unload.
+// to or through any move but a complete load or unload, unless it's on a trip to park before a
+// reshuffle or a move from truck to truck.
 pub proof fn travel_is_fair_to_driver(shift: Shift, second: Size) {
   require second < shift.log.size and shift.charges[second].cause() == :travel
   claim shift.log[second] is not none
   claim not is_truck_wait(shift.log, second) and not is_stoppage(shift.log, second)
   claim every move in shift.legs {
     if move.kind.is_move and second < move.span.to {
-      any booked in shift.legs {
-        booked.kind is :load | :unload and second < booked.span.to <= move.span.to
+      any next in shift.legs {
+        second < next.span.to <= move.span.to and match next.kind {
+          :load | :unload => true
+          :reshuffle | :quay_shift => charges.is_on_trip_to_park(shift.log, second)
+          else => false
+        }
       }
     }
   }

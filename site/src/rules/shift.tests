@@ -1,3 +1,4 @@
+import ./causes { Party }
 import ./sketch { log_of }
 
 table letter_of(activity: Activity) -> Str {
@@ -88,4 +89,35 @@ test "the ship answers for a reshuffle aboard and the swing to it, but not for t
 
 test "on the way to a reshuffle, a truck wait is the terminal's, and a gap or a jam is nobody's" {
   expect parties_of("swwwwwwwwwws..sHHHHHHHHHHSs") == "sttttttttttsnnsnnnnnnnnnnst"
+}
+
+// The first letter of each second's card, with "c" for Crane travel. A "p" in the sketch stands for
+// a stop of ten seconds, and so does a "z" in the result.
+fn cards_of(sketch: Str) -> Text {
+  charges = Shift(log_of(sketch.replace("p", "p".repeat(10)))).charges
+  letters = charges.map(charge => Text("trzcn"[Int(charge.cause())..Int(charge.cause()) + 1]))
+  letters.join("").replace("z".repeat(10), "z")
+}
+
+test "a trip to park before a reshuffle is crane travel, back to the last move or the start" {
+  expect cards_of("sqpqsSSssSSs") == "cczccrrrrrrc"
+  expect cards_of("ssSSsqpqQQq") == "rrrrcczcrrc"
+  expect parties_of("sq{"p".repeat(10)}qsSSs") == "tt{"n".repeat(10)}ttsst"
+}
+
+test "a trip to park takes in the swings on both sides of a long gap, but not the lost seconds" {
+  (gap, lost) = (".".repeat(13), "n".repeat(13))
+  expect cards_of("sSSss{gap}qpq{gap}ssSSs") == "rrrcc{lost}czc{lost}ccrrc"
+}
+
+test "a trip to park before an incomplete move is still not known" {
+  expect cards_of("sqpqsS.Ss") == "nnznnnnnc"
+}
+
+test "a pause of nine seconds behind the lanes is no trip to park, nor is a stop elsewhere" {
+  expect parties_of("s{"p".repeat(9)}sSs") == "s".repeat(12) + "t"
+  for (trolley, party) in [(-2201, Party.terminal), (-2200, :ship), (-599, :ship), (2000, :ship)] {
+    stop = List.filled(10, some(Reading { trolley, hoist: 900, is_locked: false }))
+    expect Shift(log_of("s") + stop + log_of("sSs")).charges[0].party() == party
+  }
 }

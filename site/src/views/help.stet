@@ -55,6 +55,10 @@ view Rules() {
       "incomplete move. With no move after it, it's Crane travel. A stop is on its reason's card, "
       "and lost seconds are Not known."
     </p>
+    <p>
+      "If the hook stops behind the lanes on its way to a reshuffle or truck to truck, all the empty "
+      "travel since the move before goes on Crane travel instead, whatever the stop's reason."
+    </p>
     <h3>"The plan"</h3>
     <p>
       "The plan allows {delay.travel_each_box} seconds of travel and {delay.wait_each_box} of waiting "
@@ -87,9 +91,10 @@ view RulesForStops() {
   <ReasonTable/>
   <h3>"Who answers"</h3>
   <p>
-    "Besides their stops, Ship has the travel in reshuffles aboard, and in the swings to them. "
-    "Terminal has the rest of the Reshuffles card, and Crane travel. Not settled has the Not known "
-    "card, with its allowance, so Ship and Weather never answer for a lost second."
+    "Besides their stops, Ship has the travel in reshuffles aboard, and in the swings to them, "
+    "but never a trip to or from a stop behind the lanes. Terminal has the rest of the Reshuffles "
+    "card, and Crane travel. Not settled has the Not known card, with its allowance, so Ship and "
+    "Weather never answer for a lost second."
   </p>
   <p>
     "The break's {delay.break_each_shift / 60} minutes cover Meal break stops first. What's left covers "

@@ -269,10 +269,10 @@ test "wind and a break raise ship 3's net boxes an hour, but not its gross or it
 test "ship 2's net boxes an hour leave out its reshuffles, and then its gear and its break" {
   tab = open_tab("/?ship=2")
   tab.click("Total the whole shift")
-  expect text_of(tab, ".rates dd") == "22.7 | 30.1"
+  expect text_of(tab, ".rates dd") == "22.7 | 29.8"
   give(tab, "23:30:37", "Ship's gear")
   give(tab, "23:43:25", "Meal break")
-  expect text_of(tab, ".rates dd") == "22.7 | 35.0"
+  expect text_of(tab, ".rates dd") == "22.7 | 34.6"
 }
 
 // The big numbers wrap to two rows on a desk, and to three on a phone.

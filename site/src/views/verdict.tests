@@ -34,10 +34,10 @@ test "if nothing uses the break's allowance, the terminal keeps it" {
 
 test "a stop for ship's gear goes to the ship, on both sides of its grip" {
   tab = open_tab("/?ship=2")
-  expect four_figures(tab) == "+5m 19s | +58m 58s | +0s | +7m 10s"
+  expect four_figures(tab) == "+7m 11s | +57m 06s | +0s | +7m 10s"
   give(tab, "23:30:37", "Ship's gear")
   give(tab, "23:43:25", "Meal break")
-  expect four_figures(tab) == "+7m 26s | +1h 01m 56s | +0s | +2m 05s"
+  expect four_figures(tab) == "+9m 18s | +1h 00m 04s | +0s | +2m 05s"
 }
 
 test "moves from truck to truck are the terminal's, as are crane faults and late trucks" {
