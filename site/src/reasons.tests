@@ -1,6 +1,6 @@
 // Giving reasons on the page, and keeping them in its address.
 import test_tabs { BrowserTab, css, open_tab, wait }
-import ./reading { attribute_of, give, give_wind_and_break, text_of }
+import ./reading { attribute_of, four_figures, give, give_wind_and_break, text_of }
 
 with test_tabs
 
@@ -30,6 +30,35 @@ test "another ship starts afresh, Back returns to the reasons, and they added no
   expect longest_reasons(tab) == wind_and_break
   tab.back()
   expect tab.address() == "/?ship=2"
+}
+
+test "Next ship and Previous ship bring a ship back with its reasons, or with none again" {
+  tab = open_tab("/?ship=3")
+  give(tab, "00:29:08", "Meal break")
+  give(tab, "02:10:09", "High wind")
+  tab.click("Next ship")
+  expect tab.address() == "/?ship=4" and four_figures(tab) == "+35m 39s | +13m 30s | +0s | +4m 00s"
+  tab.click("Previous ship")
+  expect tab.address() == "/?ship=3&reasons=002908-meal_break.021009-high_wind"
+  expect four_figures(tab) == "+17m 06s | +11m 13s | +14m 57s | +30m 32s"
+
+  for began in ["00:29:08", "02:10:09"] { give(tab, began, "None given") }
+  tab.click("Next ship")
+  tab.click("Previous ship")
+  expect tab.address() == "/?ship=3"
+  expect four_figures(tab) == "+16m 08s | +11m 13s | +0s | +46m 27s"
+}
+
+test "a link's reasons come back too, less any that were ignored, until the page is reloaded" {
+  tab = open_tab("/?ship=3&reasons=021009-high_wind.002908-tea")
+  tab.click("Previous ship")
+  tab.click("Next ship")
+  expect tab.address() == "/?ship=3&reasons=021009-high_wind"
+    and not tab.is_visible(css(".ignored"))
+  tab.click("Previous ship")
+  tab.reload()
+  tab.click("Next ship")
+  expect tab.address() == "/?ship=3"
 }
 
 test "an unknown reason in the address is ignored, and the page says so until the next is given" {
