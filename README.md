@@ -41,6 +41,7 @@ one has only been tried in Chromium.
 7. **A time in whole minutes is less than a minute from the exact time,** and the cards and the four
    figures still add up to the delay.
 8. **Ticking "Whole minutes" changes nothing but how those times are shown.**
+9. **An address gives the same answers whatever was looked at before it.**
 
 These fill in what the brief leaves out. The shares are of the first 20,000 ships.
 
@@ -118,6 +119,10 @@ give any stop any reason.
   `?ship=3&reasons=002908-meal_break.021009-high_wind`. An unknown reason, one for no stop, or a second
   one for the same stop is ignored. The page says so until a reason is next given, which drops it from
   the address.
+- Next ship and Previous ship bring a ship back with the reasons that it had when it was last shown, and
+  put them in the address. **They're only remembered until the page is reloaded or closed,** so keep a
+  ship's link to keep its reasons. A link, Back and Forward give exactly the reasons in their address,
+  and those are then the ones that the ship was last shown with.
 - The statement gives lengths of time in seconds, and a stop's start as a time of day, to the second. It
   has the delay and the four figures in whole minutes too, whether or not "Whole minutes" is ticked.
 
@@ -254,6 +259,8 @@ run of seconds that were lost.
   card leads, the list, the traces and the arc.
 - That any reasons are read from the address as they were written, on generated ships. The stops are
   compared with that model too, as are the four figures and the two rates on the page, with generated reasons.
+- That the two buttons bring back a ship's last reasons, and that an address gives the same answers
+  whatever came before. Random walks among three ships are compared with a model of the history.
 - That the page shows the rounded cards and figures. On generated ships, they're compared with a model
   that tries every way of rounding. The headline and the statement's minutes are read back on examples.
 - On examples: the list of stops and their places, the reasons on the strip and in the picture, the

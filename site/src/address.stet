@@ -1,5 +1,6 @@
 // How the reasons are kept in the address, as in "002908-meal_break.021009-high_wind". Each entry
 // names its stop by when it began. None of these characters needs an escape.
+import ./invent/voyage { ShipNumber }
 import ./rules/account { first_reasons }
 import ./rules/causes { Reason }
 import ./rules/shift { Shift }
@@ -15,6 +16,11 @@ pub table Flaw   | wording: Str {
 pub data Ignored { entry: Text, flaw: Flaw }
 
 pub data Given { reasons: List<Reason>, ignored: List<Ignored> }
+
+// `reasons` is what `write_reasons` gave.
+pub fn of(number: ShipNumber, reasons: Str) -> Href {
+  if reasons.is_empty() { "?ship={number}" } else { "?ship={number}&reasons={reasons}" }
+}
 
 fn name_of(stop: Stop) -> Text { words.clock(stop.span.from).replace(":", "") }
 

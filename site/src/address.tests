@@ -1,5 +1,4 @@
 import ./invent/truth { reasons_from }
-import ./invent/voyage { ShipNumber }
 import ./rules/sketch { log_of }
 
 // The hook is parked from 22:00:00, and waits for a truck from 22:00:10.

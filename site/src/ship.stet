@@ -19,12 +19,23 @@ pub live boxes = delay.count_boxes(@worked, @call.boxes_booked)
 pub live overruns = delay.overruns(@explained, @call.boxes_booked)
 pub live who_answers = answers.for_delay(@explained, @call.boxes_booked)
 
+// Each ship's reasons when it was last shown, as an address has them. These only go into links, so
+// the answers still come from the address alone.
+var last_shown = Map<ShipNumber, Text>()
+
+task remember_reasons {
+  restart on @number, @given
+
+  @last_shown[@number] = address.write_reasons(@worked, @given.reasons)
+}
+
+pub fn link_to(other: ShipNumber) -> Href { address.of(other, @last_shown.get(other) else "") }
+
 // `stop` is a position in the shift's stops.
 pub fn give_reason(stop: Size, reason: Reason) {
   var reasons = copy @given.reasons
   reasons[stop] = reason
-  text = address.write_reasons(@worked, reasons)
-  router.replace(if text.is_empty() { "?ship={@number}" } else { "?ship={@number}&reasons={text}" })
+  router.replace(address.of(@number, address.write_reasons(@worked, reasons)))
 }
 
 fn number_in(text: Str?) -> ShipNumber? { ShipNumber.of(try (try text).to_int()) }

@@ -109,10 +109,11 @@ view RulesForStops() {
   </p>
   <h3>"Keeping the reasons"</h3>
   <p>
-    "They're in the page's address, so a reload or a link gives the same answers. Another ship starts "
-    "afresh, and Back returns to this one's reasons. One that's unknown, or is for no stop, is "
-    "ignored, and the page says so. Download statement gives the ship, the delay, the four figures "
-    "and every stop, with times in whole seconds."
+    "They're in the page's address, so a reload or a link gives the same answers. So do Back and "
+    "Forward. Next ship and Previous ship bring a ship back with the reasons that it last had, until "
+    "the page is reloaded or closed. A reason that's unknown, or is for no stop, is ignored, and the "
+    "page says so. Download statement gives the ship, the delay, the four figures and every stop, "
+    "with times in whole seconds."
   </p>
 }
 

@@ -9,10 +9,10 @@ pub view Masthead(on.help) {
     <nav aria-label="Ships and help">
       <button class="ghost small" on.click={on.help()}>"How it works"</button>
       if ShipNumber.of(ship.number - 1) is some(previous) {
-        <a class="button small" href="?ship={previous}">"Previous ship"</a>
+        <a class="button small" href={ship.link_to(previous)}>"Previous ship"</a>
       }
       if ShipNumber.of(ship.number + 1) is some(next) {
-        <a class="button small" href="?ship={next}"><Icon name={icons.ship}/>"Next ship"</a>
+        <a class="button small" href={ship.link_to(next)}><Icon name={icons.ship}/>"Next ship"</a>
       }
     </nav>
   </header>
