@@ -34,3 +34,31 @@ test "an address with reasons and no ship gives them to ship 1" {
   tab = open_tab("/?reasons=003549-meal_break")
   expect tab.value("Reason for 00:35:49") == "meal_break" and not tab.is_visible(role(:alert))
 }
+
+// The reason fits a stop of ship 1, and none of ship 3.
+test "however a link's ship is damaged, the page quotes it and applies no reason" {
+  (written, said) = each(
+    ("", ""),
+    ("0", "0"),
+    ("-3", "-3"),
+    ("1000000", "1000000"),
+    ("9".repeat(40), "9".repeat(30)),
+    ("1.", "1."),
+    ("1,000", "1,000"),
+    ("3.0", "3.0"),
+    ("3e0", "3e0"),
+    ("0x3", "0x3"),
+    ("(3)", "(3)"),
+    ("3%20", "3 "),
+    ("3%", "3%"),
+    ("3%E2%80", "3"),
+    ("%D9%A3", "٣"),
+    ("%3Cb%3E3", "<b>3"),
+    ("3%26reasons%3D", "3&reasons="),
+    ("3?ship=3", "3?ship=3"),
+  )
+  tab = open_tab("/?ship={written}&reasons=003549-high_wind.b")
+  expect tab.count(role(:alert)) == 1 and tab.has_text(role(:alert), "ship “{said}")
+  expect text_of(tab, ".masthead p").ends_with(" ship 1.")
+  expect four_figures(tab) == "+59m 32s | +11m 37s | +0s | +3m 56s"
+}
