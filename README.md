@@ -41,7 +41,8 @@ one has only been tried in Chromium.
 7. **A time in whole minutes is less than a minute from the exact time,** and the cards and the four
    figures still add up to the delay.
 8. **Ticking "Whole minutes" changes nothing but how those times are shown.**
-9. **An address gives the same answers whatever was looked at before it.**
+9. **An address gives the same answers whatever was looked at before it,** and the page says so when it
+   can't read the address's ship or reasons.
 
 These fill in what the brief leaves out. The shares are of the first 20,000 ships.
 
@@ -119,6 +120,9 @@ give any stop any reason.
   `?ship=3&reasons=002908-meal_break.021009-high_wind`. An unknown reason, one for no stop, or a second
   one for the same stop is ignored. The page says so until a reason is next given, which drops it from
   the address.
+- If the address has a ship that isn't a number from 1 to 999999, even an empty one, the page shows ship 1
+  with none of the address's reasons. A notice above the headline quotes up to 30 bytes of what it said,
+  until a reason is given or the ship changes. An address with no ship is ship 1's, and so are its reasons.
 - Next ship and Previous ship bring a ship back with the reasons that it had when it was last shown, and
   put them in the address. **They're only remembered until the page is reloaded or closed,** so keep a
   ship's link to keep its reasons. A link, Back and Forward give exactly the reasons in their address,
@@ -144,9 +148,9 @@ give any stop any reason.
 ## What's proved
 
 `stet prove` proves these for any signals, any reasons and any pair of cursors. They're about the code
-that works out the answers, in site/src/rules and site/src/listing.stet. That the page and the statement
-show those answers is only tested. Below, a second was "heard" if its signals arrived, and a "gap" is a
-run of seconds that were lost.
+that works out the answers, in site/src/rules, listing.stet and address.stet. That the page and the
+statement show those answers is only tested. Below, a second was "heard" if its signals arrived, and a
+"gap" is a run of seconds that were lost.
 
 **Moves and swings**
 
@@ -235,6 +239,11 @@ run of seconds that were lost.
 - However the strip is dragged or zoomed, it stays inside the shift, and so does a cursor that's dragged
   on it. That's for a shift of at least 30 seconds.
 
+**The address**
+
+- If an address's ship is a number from 1 to 999999, that ship is picked. If it's anything else, ship 1 is
+  picked, the reasons are dropped, and what it said is kept for the notice. With no ship, it's ship 1.
+
 ### Where the proofs stop
 
 - They're about what was heard, and not what the crane really did. A gap of over 12 seconds can hide a
@@ -264,8 +273,8 @@ run of seconds that were lost.
 - That the page shows the rounded cards and figures. On generated ships, they're compared with a model
   that tries every way of rounding. The headline and the statement's minutes are read back on examples.
 - On examples: the list of stops and their places, the reasons on the strip and in the picture, the
-  statement, the history, reasons that are ignored, that giving a reason moves nothing, and that ticking
-  "Whole minutes" changes nothing else.
+  statement, the history, reasons that are ignored, the notice of a ship that can't be read, that giving a
+  reason moves nothing, and that ticking "Whole minutes" changes nothing else.
 - That the four figures, their checkbox, the stops and the help fit a phone, that the slider is clear of
   its label and the panel's edge, and that the rows of big numbers have room, at a few widths from 320
   pixels up.

@@ -1,5 +1,6 @@
-// How the reasons are kept in the address, as in "002908-meal_break.021009-high_wind". Each entry
-// names its stop by when it began. None of these characters needs an escape.
+// How a ship and its reasons are kept in the address. The reasons are written as in
+// "002908-meal_break.021009-high_wind", where each entry names its stop by when it began. None of
+// these characters needs an escape.
 import ./invent/voyage { ShipNumber }
 import ./rules/account { first_reasons }
 import ./rules/causes { Reason }
@@ -16,6 +17,23 @@ pub table Flaw   | wording: Str {
 pub data Ignored { entry: Text, flaw: Flaw }
 
 pub data Given { reasons: List<Reason>, ignored: List<Ignored> }
+
+// What an address asks for. `unread_ship` is what it has for a ship, if that's no ship's number.
+pub data Request { number: ShipNumber, reasons: Text, unread_ship: Text? = none }
+
+pub fn read(ship: Str?, reasons: Str) -> Request {
+  // No other ship is shown in place of the one that's named, unless the page is told to say so.
+  claim result.unread_ship == ship or (result.unread_ship is none and ship?.to_int() == result.number)
+  claim if ship is some(said) and said.to_int() is some(1..=999_999) { result.unread_ship is none }
+  claim if ship is none or result.unread_ship is not none { result.number == 1 }
+  claim result.reasons == if result.unread_ship is none { reasons } else { "" }
+
+  said = ship else return Request { number: 1, reasons }
+  number = number_in(said) else return Request { number: 1, reasons: "", unread_ship: said }
+  Request { number, reasons }
+}
+
+fn number_in(text: Str) -> ShipNumber? { ShipNumber.of(try text.to_int()) }
 
 // `reasons` is what `write_reasons` gave.
 pub fn of(number: ShipNumber, reasons: Str) -> Href {
@@ -60,9 +78,16 @@ pub fn read_reasons(shift: Shift, text: Str) -> Given {
 }
 
 // This quotes only a little, since an address can hold anything.
-pub fn notice(ignored: [Ignored]) -> Text {
+fn quoted(text: Str) -> Text { "“{text.first_bytes(30)}”" }
+
+pub fn ship_notice(unread_ship: Str) -> Text {
+  "The address asks for ship {quoted(unread_ship)}, which isn't a number from 1 to 999999. "
+    + "This is ship 1, with none of the address's reasons."
+}
+
+pub fn reasons_notice(ignored: [Ignored]) -> Text {
   var parts =
-    ignored[..min(ignored.size, 3)].map(it => "“{it.entry.first_bytes(30)}” {it.flaw.wording}")
+    ignored[..min(ignored.size, 3)].map(it => "{quoted(it.entry)} {it.flaw.wording}")
   if ignored.size > parts.size { parts.push("and {ignored.size - parts.size} more") }
   counted = ignored.size.with_noun("reason in the address was", "reasons in the address were")
   "{counted} ignored: {parts.join(", ")}."

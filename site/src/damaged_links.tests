@@ -62,3 +62,13 @@ test "however a link's ship is damaged, the page quotes it and applies no reason
   expect text_of(tab, ".masthead p").ends_with(" ship 1.")
   expect four_figures(tab) == "+59m 32s | +11m 37s | +0s | +3m 56s"
 }
+
+test "the notice is next to the headline, and on the first screen of a small phone" {
+  tab = open_tab("/?ship={"W".repeat(200)}")
+  for (width, height) in [(320, 568), (1280, 720)] {
+    tab.resize(width, height)
+    (notice, headline) = (tab.bounding_box(role(:alert)), tab.bounding_box(css(".verdict h2")))
+    expect 0.0 <= headline.y - (notice.y + notice.height) < 40.0 and headline.y < F64(height)
+    expect not tab.overflows_horizontally(css("html"))
+  }
+}

@@ -9,10 +9,11 @@ import ./rules/causes { Reason }
 import ./rules/delay
 import ./rules/shift { Shift }
 
-pub live number = number_in(router.query("ship")) else 1
+pub live asked = address.read(router.query("ship"), router.query("reasons") else "")
+pub live number = @asked.number
 pub live call = voyage.invent(@number)
 pub live worked = Shift(@call.log)
-pub live given = address.read_reasons(@worked, router.query("reasons") else "")
+pub live given = address.read_reasons(@worked, @asked.reasons)
 pub live explained = Account(@worked, @given.reasons)
 pub live due = delay.due(@call.boxes_booked)
 pub live boxes = delay.count_boxes(@worked, @call.boxes_booked)
@@ -37,5 +38,3 @@ pub fn give_reason(stop: Size, reason: Reason) {
   reasons[stop] = reason
   router.replace(address.of(@number, address.write_reasons(@worked, reasons)))
 }
-
-fn number_in(text: Str?) -> ShipNumber? { ShipNumber.of(try (try text).to_int()) }

@@ -112,8 +112,9 @@ view RulesForStops() {
     "They're in the page's address, so a reload or a link gives the same answers. So do Back and "
     "Forward. Next ship and Previous ship bring a ship back with the reasons that it last had, until "
     "the page is reloaded or closed. A reason that's unknown, or is for no stop, is ignored, and the "
-    "page says so. Download statement gives the ship, the delay, the four figures and every stop, "
-    "with times in whole seconds."
+    "page says so. If the address's ship can't be read, the page says that too, and shows ship 1 with "
+    "none of its reasons. Download statement gives the ship, the delay, the four figures and every "
+    "stop, with times in whole seconds."
   </p>
 }
 

@@ -24,6 +24,9 @@ pub view Verdict(on.choose: Cause) {
   live times = as_shown(ship.overruns.map(overrun => overrun.seconds()), @in_minutes)
 
   <section class="verdict" aria-label="The delay">
+    if ship.asked.unread_ship is some(said) {
+      <p class="alert warning ignored" role="alert">{address.ship_notice(said)}</p>
+    }
     <hgroup>
       <h2>
         "{ship.call.name} left "
@@ -51,7 +54,7 @@ pub view Verdict(on.choose: Cause) {
     </div>
     <Answers/>
     if not ship.given.ignored.is_empty() {
-      <p class="alert warning ignored" role="alert">{address.notice(ship.given.ignored)}</p>
+      <p class="alert warning ignored" role="alert">{address.reasons_notice(ship.given.ignored)}</p>
     }
   </section>
 }
