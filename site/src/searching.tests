@@ -1,4 +1,5 @@
 // Searching the list of moves on the page.
+import random
 import test_tabs { BrowserTab, css, open_tab, role, wait }
 import ./reading { text_of }
 
@@ -43,5 +44,48 @@ test "a move's number, a time, or a row and another word find just those moves" 
   ] {
     search_for(tab, typed)
     expect text_of(tab, ".ledger .row-link") == names
+  }
+}
+
+// A slow model, which works from a line of the download. A term is a name and its number, a time
+// or any other word.
+fn has_term(line: Str, term: Str) -> Bool {
+  cells =
+    line.lower_ascii().replace(" to lane", " → lane").replace(" to row", " → row").split(',').list()
+  text = " {cells[0]} / {cells[1]} / {cells[2].replace(")", "")} "
+  wanted = term.lower_ascii()
+  if wanted.has(':') { return cells[3].starts_with(wanted) }
+  text.contains(if wanted.has(' ') { " {wanted} " } else { wanted })
+}
+
+// Most terms are taken from one line, so that they often find something together.
+fn term_from(line: Str, edit rng: random.Rng) -> Text {
+  cells = line.split(',').list()
+  others = ["load", "SWING", "row", "ane", "3", "25", "missing", "to", "→", "same"]
+  match rng.below(6) {
+    0 => cells[0]
+    1 => cells[3]
+    2 => cells[3][..5]
+    3 => "{["Row", "lane", "MOVE", "swing"][rng.below(4)]} {1 + rng.below(14)}"
+    4 if cells[2].cut_text(" to ") is (_, some(place)) => place
+    else => others[rng.below(others.size)]
+  }
+}
+
+test "any search finds just the entries that have all of its terms" {
+  set_time_limit(2m)
+  number = each(1, 2, 4)
+  var rng = random.new(number)
+  tab = open_whole_shift(number)
+  lines = downloaded(tab)
+  for _ in 0..60 {
+    source = lines[rng.below(lines.size)]
+    terms = List.filled_by(1 + rng.below(3), _ => term_from(source, edit rng))
+
+    // A number goes first, since after "row" or "swing" the two would be one term.
+    typed = terms.sorted_by(term => term.to_int() is none).join(" ")
+    search_for(tab, typed)
+    expect (typed, downloaded(tab))
+      == (typed, lines.filter(line => terms.all(term => has_term(line, term))))
   }
 }
