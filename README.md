@@ -19,7 +19,7 @@ one has only been tried in Chromium.
 - **Click a move** on the strip to replay its arc over the ship. Zooming in on a move draws it too.
   Drag to pan, and pinch or Ctrl+scroll to zoom. The columns under the strip show the whole shift.
 - **Drag the two cursors,** on the strip or on the slider, to total the time and the moves between
-  them. The list at the bottom has those moves, to sort, filter or download.
+  them. The list at the bottom has those moves, to sort, search, filter or download.
 - **Next ship** makes up another shift. Its number and its reasons are in the address, so a link gives
   the same answers. Press `?` for the keys. `i` and `o`, or `[` and `]`, put the cursors on the chosen
   move's ends.
@@ -144,6 +144,14 @@ give any stop any reason.
   of 75, so the Terminal's +59m 32s reads +59m. An exact number of minutes, such as zero, never changes.
 - The cards and the figures are rounded separately, so the same time can be a minute more on a card than
   in a figure. A reason can also move a minute to or from one whose seconds didn't change.
+
+### Searching the list
+
+- An entry has to match all that's typed, in either case. The download has the same entries as the list.
+- Row, Lane, Move or Swing and then a number finds the entries that have just those two words together, so
+  `Row 1` finds neither Row 14 nor Lane 1. `Move 61` also finds one that "may be the same as Move 61".
+- A time such as `02:25:36` or `02:25` finds what began in that second or minute. `2:25` will do too.
+- Any other word can be anywhere in an entry's name, kind or route.
 
 ## What's proved
 
@@ -280,7 +288,8 @@ statement show those answers is only tested. Below, a second was "heard" if its 
   pixels up.
 - That the activities' bars are clear of their text, at six widths, and that nothing is drawn across a
   standstill's label, which site/test/labels.mjs checks in pictures of a few ships.
-- The names, routes, labels and clock times, and the list's sorting, searching and download.
+- The names, routes, labels and clock times, and the list's sorting, filter and download.
+- The list's search, on examples, and with random terms on three ships against a slow model.
 - Where a drag or a zoom takes the viewport or a cursor, which second is under a click, and which half
   hour is shown when several tie.
 - The mouse, fingers and keys. A page test's wheel doesn't carry Ctrl, so site/test/ctrl_scroll.mjs
@@ -293,14 +302,15 @@ statement show those answers is only tested. Below, a second was "heard" if its 
 |-|-|
 | rules/ | Cutting a log into legs, which are moves and swings. Activities, stops, each second's charge and card, totals, rates, the delay, who answers for it, whole minutes, and the viewport |
 | invent/ | The made-up ship, crane and troubles |
-| listing.stet | The list's rows, and its download |
-| address.stet, statement.stet | The reasons in the address, and the statement |
+| listing.stet, search.stet | The list's rows, its download, and its search |
+| address.stet, statement.stet | The ship and its reasons in the address, and the statement |
 | shapes/ | SVG paths for the traces, the overview and the arc |
 | views/ | The parts of the page, each with its styles |
 | app.stet, ship.stet, viewing.stet, replaying.stet | The page and its state |
 
 The page uses Stet's look, data_table, gestures, range_slider, dialog, shortcuts, tooltips and icons.
-It leaves out extra/zoomable, which scales a picture both ways, where the strip zooms only in time and
+The list's rows are searched before data_table gets them, since it can't look for two words together.
+The page leaves out extra/zoomable, which scales a picture both ways, where the strip zooms only in time and
 has to keep its lanes and labels at their size. It leaves out extra/panes too, since the picture has a
 fixed shape, and the panels have to stack on a phone. A reason is picked with a plain select, since its
 six options need neither the markup of widgets/menus nor the search of widgets/combobox.

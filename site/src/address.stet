@@ -23,7 +23,8 @@ pub data Request { number: ShipNumber, reasons: Text, unread_ship: Text? = none 
 
 pub fn read(ship: Str?, reasons: Str) -> Request {
   // No other ship is shown in place of the one that's named, unless the page is told to say so.
-  claim result.unread_ship == ship or (result.unread_ship is none and ship?.to_int() == result.number)
+  claim result.unread_ship == ship
+    or (result.unread_ship is none and ship?.to_int() == result.number)
   claim if ship is some(said) and said.to_int() is some(1..=999_999) { result.unread_ship is none }
   claim if ship is none or result.unread_ship is not none { result.number == 1 }
   claim result.reasons == if result.unread_ship is none { reasons } else { "" }
@@ -86,8 +87,7 @@ pub fn ship_notice(unread_ship: Str) -> Text {
 }
 
 pub fn reasons_notice(ignored: [Ignored]) -> Text {
-  var parts =
-    ignored[..min(ignored.size, 3)].map(it => "{quoted(it.entry)} {it.flaw.wording}")
+  var parts = ignored[..min(ignored.size, 3)].map(it => "{quoted(it.entry)} {it.flaw.wording}")
   if ignored.size > parts.size { parts.push("and {ignored.size - parts.size} more") }
   counted = ignored.size.with_noun("reason in the address was", "reasons in the address were")
   "{counted} ignored: {parts.join(", ")}."

@@ -8,13 +8,14 @@ import ./rules/shift { Shift }
 import ./rules/span { Span }
 import ./words
 
-// `index` is the leg's position in its shift.
+// `index` is the leg's position in its shift, and `clock` is when it began, as a time of day.
 pub data Entry {
   index: Size,
   name: Text,
   kind: Text,
   route: Text,
   began: Int,
+  clock: Text,
   seconds: Int,
   travel: Int,
   waiting: Int,
@@ -68,6 +69,7 @@ fn entry(shift: Shift, index: Size) -> Entry {
     kind: words.kind_label(leg.kind),
     route: captions.route(shift.log, shift.legs, index),
     began: leg.span.from,
+    clock: words.clock(leg.span.from),
     seconds: seconds.size,
     travel: seconds.count(it => not it.is_standstill() and it != :no_signal),
     waiting: seconds.count(it => it == :waiting_for_truck),
@@ -83,9 +85,7 @@ pub fn as_csv(entries: [Entry]) -> Text {
   ])
   for row in entries {
     times = [row.seconds, row.travel, row.waiting, row.standing, row.unheard].map(n => "{n}")
-    out.write_row(
-      [row.name, row.kind, row.route.replace("→", "to"), words.clock(row.began)] + times
-    )
+    out.write_row([row.name, row.kind, row.route.replace("→", "to"), row.clock] + times)
   }
 
   out.take_text()

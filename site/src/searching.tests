@@ -89,3 +89,31 @@ test "any search finds just the entries that have all of its terms" {
       == (typed, lines.filter(line => terms.all(term => has_term(line, term))))
   }
 }
+
+// Move 60 says that it may be the same as Move 61.
+test "a move's number also finds an entry that names it, and a stray number finds no time" {
+  tab = open_whole_shift(1)
+  for (typed, names) in [
+    ("MOVE  61", "Move 60 | Move 61"),
+    ("23:27 60", "Swing 60 | Move 60"),
+    ("23:27 51", ""),
+    ("27:51", ""),
+    ("2:19:23", "Move 127"),
+  ] {
+    search_for(tab, typed)
+    expect text_of(tab, ".ledger .row-link") == names
+  }
+}
+
+test "a search leaves the filter of kinds as it was, and both can be cleared when nothing matches" {
+  tab = open_whole_shift(3)
+  tab.click("Filter by Kind")
+  tab.click(css(".table-choices label", text: "Reshuffle 8"))
+  search_for(tab, "Move 2")
+  expect text_of(tab, ".table-choices")
+    == "Empty swing 0 Incomplete move 0 Incomplete swing 0 Load 0 Reshuffle 0 Unload 1"
+  expect downloaded(tab).is_empty()
+  search_for(tab, "Row 99")
+  tab.click("Clear filters")
+  expect tab.value(role(:field, "Search")) == "" and downloaded(tab).size == 361
+}

@@ -5,6 +5,7 @@ import extra/data_table { DataTable }
 import ../listing { Entry }
 import ../rules/span { Span }
 import ../rules/totals
+import ../search
 import ../ship
 import ../viewing { study }
 import ../words
@@ -15,10 +16,24 @@ fn time_column(field: Str, label: Str) -> data_table.Column {
   data_table.column(field, label, numeric: true, searchable: false)
 }
 
+// A search takes no kind out of the filter, and one that's checked stays wherever the cursors go.
+fn kind_options(rows: [Entry], query: data_table.Query) -> List<data_table.FilterOption> {
+  var kinds = Set.of(query.filter_values("kind"))
+  for row in rows { kinds.add(row.kind) }
+  kinds.keys().sorted().map(kind => data_table.FilterOption { value: kind, label: kind })
+}
+
 pub view Ledger(desk: study, cursors: Span, on.widen) {
+  var query = data_table.Query {}
+  live rows = totals.positions_between(ship.worked, cursors).map(index => @entries[index])
+
+  // The table's own search takes each word by itself, so it's only given the rows that ours finds.
+  // It has to see their clock times too, or it would drop those that were found by a time.
+  live terms = search.terms_in(@query.search)
+  live found = @rows.filter(entry => search.finds(@terms, entry))
   live columns = [
-    data_table.column("name", "Name"),
-    data_table.column("kind", "Kind", filter: true),
+    data_table.column("name", "Name", also_shows: ["clock"]),
+    data_table.column("kind", "Kind", options: kind_options(@rows, @query)),
     data_table.column("route", "Route"),
     time_column("began", "Began"),
     time_column("seconds", "Time"),
@@ -27,8 +42,14 @@ pub view Ledger(desk: study, cursors: Span, on.widen) {
     time_column("standing", "Standing"),
     time_column("unheard", "No signal"),
   ]
-  live rows = totals.positions_between(ship.worked, cursors).map(index => @entries[index])
-  live table = data_table.table(@rows, entry => entry.name, @columns, default_sort: "began")
+  live table = data_table.table(
+    @found,
+    entry => entry.name,
+    @columns,
+    @query,
+    default_sort: "began",
+    on.query: @query = value,
+  )
 
   fn download() {
     text = listing.as_csv(@table.matching_rows())
@@ -78,7 +99,7 @@ view Cell(desk: study, entry: Entry, field: Str) {
     </button>
     "kind" => <span data-tone={@leg.kind.name}><i class="swatch"></i>{entry.kind}</span>
     "route" => "{entry.route}"
-    "began" => "{words.clock(entry.began)}"
+    "began" => "{entry.clock}"
     "seconds" => "{words.leg_duration(@leg)}"
     "travel" => <Time seconds={entry.travel}/>
     "waiting" => <Time seconds={entry.waiting} class="waiting"/>
