@@ -1,0 +1,63 @@
+#!/usr/bin/env node
+// Prints the built page, and reads the sheets back. A page test has the print styles, but isn't
+// parted into sheets, and always has background graphics.
+import assert from "node:assert/strict";
+import { twoFrames, withChromium } from "./support/chromium.mjs";
+import { contains, overlap, print, sizeOf } from "./support/pdf.mjs";
+
+const isDark = ({ color }) => color !== null && 0.3 * color[0] + 0.6 * color[1] + 0.1 * color[2] < 0.35;
+const isWhite = ({ color }) => color !== null && color.every(part => part === 1);
+const wordsOn = marks => marks.filter(mark => mark.kind === "text").map(mark => mark.words).join(" ");
+
+// The picture is drawn whole on one sheet, and nothing that's drawn after it lies on it.
+function findPicture(sheets) {
+  const holding = sheets.filter(marks => wordsOn(marks).includes("Truck lanes"));
+  assert.equal(holding.length, 1, "the picture's quay isn't on exactly one sheet");
+  const [marks] = holding;
+  const frame = marks.find(mark => mark.words?.startsWith("Truck")  && mark.words.endsWith("lanes")).clip;
+  const { width, height } = sizeOf(frame);
+  assert.ok(width > 400 && Math.abs(width - 2 * height) < 3, "the picture is cut");
+  const own = marks.filter(mark => contains(frame, mark.clip));
+  const later = marks.slice(marks.indexOf(own.at(-1)) + 1);
+  assert.ok(!later.some(mark => overlap(mark.box, frame)), "something covers the picture");
+  return new Set(own);
+}
+
+async function checkShip3(open) {
+  const page = await open("/?ship=3&reasons=002908-meal_break");
+  const sheets = await print(page, false);
+  const [first] = sheets;
+  const dark = wordsOn(sheets.flat().filter(isDark));
+  for (const words of [
+    "Stoppages +45m 42s Truck waits +15m 39s Reshuffles +11m 13s Not known +45s Crane travel +29s",
+    "Terminal +17m 06s Ship +11m 13s Weather +0s Not settled +45m 29s",
+    "Swing 133",
+    "30m 00s", "Standing still 26m 38s",
+  ]) assert.ok(dark.includes(words), `"${words}" isn't printed dark`);
+
+  const picture = findPicture(sheets);
+  const strip = first.filter(mark => !picture.has(mark));
+  const traces = strip.filter(mark => mark.kind === "stroke" && mark.points > 1000 && isDark(mark));
+  assert.equal(traces.length, 2, "the traces aren't both dark");
+  const crossesTraces = ({ box }) => traces.every(trace => overlap(box, trace.clip));
+  const cursors = strip.filter(mark => mark.kind === "fill" && sizeOf(mark.box).width < 3 && crossesTraces(mark));
+  assert.equal(cursors.filter(isDark).length, 2, "the cursors' lines aren't both dark");
+
+  // Moves 134 and 135 are loads, which are green.
+  const row = strip.find(mark => mark.words === "Move").box;
+  const blocks = strip.filter(mark => mark.kind === "fill" && overlap(mark.box, [row[2], row[1], 595, row[3]]));
+  assert.ok(blocks.filter(({ color }) => color?.[0] < 0.3 && color[1] > 0.7).length >= 2, "the moves have no blocks");
+  assert.ok([...picture].some(mark => mark.kind === "stroke" && mark.points > 50 && !isDark(mark)), "there's no arc");
+
+  // A reason is on the same line as when its stop began.
+  const stops = await page.ask(`[...document.querySelectorAll(".stops select")]
+    .map(select => [select.ariaLabel.slice(-8), select.selectedOptions[0].textContent])`);
+  assert.equal(stops.length, 49);
+  for (const [began, reason] of stops) {
+    const lines = sheets.flatMap(marks => marks.filter(mark => mark.words === began)
+      .map(({ box }) => wordsOn(marks.filter(mark => isDark(mark) && overlap(mark.box, [0, box[1], 595, box[3]])))));
+    assert.ok(lines.some(line => line.includes(reason)), `the stop at ${began} isn't printed with ${reason}`);
+  }
+}
+
+await withChromium(checkShip3);
