@@ -14,7 +14,7 @@ function findPicture(sheets) {
   const holding = sheets.filter(marks => wordsOn(marks).includes("Truck lanes"));
   assert.equal(holding.length, 1, "the picture's quay isn't on exactly one sheet");
   const [marks] = holding;
-  const frame = marks.find(mark => mark.words?.startsWith("Truck")  && mark.words.endsWith("lanes")).clip;
+  const frame = marks.find(mark => mark.words?.startsWith("Truck") && mark.words.endsWith("lanes")).clip;
   const { width, height } = sizeOf(frame);
   assert.ok(width > 400 && Math.abs(width - 2 * height) < 3, "the picture is cut");
   const own = marks.filter(mark => contains(frame, mark.clip));
@@ -60,4 +60,63 @@ async function checkShip3(open) {
   }
 }
 
-await withChromium(checkShip3);
+// Outside the picture, all text is dark on white, and none is cut, covered, crossed or on other text.
+function checkSheets(sheets) {
+  const picture = findPicture(sheets);
+  for (const marks of sheets.map(all => all.filter(mark => !picture.has(mark)))) {
+    for (const [index, text] of marks.entries()) {
+      if (!text.words) continue;
+      const meets = mark => mark.parts === 1 && mark.kind === "fill" && overlap(mark.box, text.box) && overlap(mark.clip, text.box);
+      const under = marks.slice(0, index).findLast(meets);
+      const over = marks.slice(index + 1).find(mark => meets(mark) || (mark.words && overlap(mark.box, text.box)));
+      assert.ok(isDark(text), `"${text.words}" isn't dark`);
+      assert.ok(under === undefined || (isWhite(under) && contains(under.box, text.box)), `"${text.words}" isn't on white`);
+      assert.ok(over === undefined, `something is drawn on "${text.words}"`);
+      assert.ok(contains(text.clip, text.box), `"${text.words}" is cut`);
+    }
+  }
+}
+
+// Each step is a button's name, or a script.
+async function checkView(open, address, steps) {
+  const page = await open(address);
+  const features = [{ name: "prefers-reduced-motion", value: "reduce" }];
+  await page.tell("Emulation.setEmulatedMedia", { features });
+  for (const step of steps) {
+    await page.ask(step.script ?? `[...document.querySelectorAll("button")]
+      .find(it => (it.ariaLabel ?? it.textContent).startsWith("${step}")).click()`);
+    await page.ask(`new Promise(done => setTimeout(done, ${step.script ? 700 : 0})).then(() => ${twoFrames})`);
+  }
+
+  // The hook has to be in the same place in both printouts.
+  await page.ask(`document.querySelector("[aria-label=Pause]")?.click(), ${twoFrames}`);
+  const [plain, withGraphics] = [await print(page, false), await print(page, true)];
+  try {
+    for (const sheets of [plain, withGraphics]) checkSheets(sheets);
+    const inked = sheets => JSON.stringify(sheets.map(marks => marks.filter(mark => !isWhite(mark))));
+    assert.ok(inked(plain) === inked(withGraphics), "background graphics change what's printed");
+    assert.match(wordsOn(plain.flat()), /Name Kind Route Began Time Travel Truck wait Standing No signal/);
+  } catch (error) {
+    assert.fail(`At ${address}, after ${JSON.stringify(steps)}: ${error.message}`);
+  }
+}
+
+const search = typed => ({
+  script: `document.querySelector("[type=search]").focus(), document.execCommand("insertText", false, "${typed}")`,
+});
+
+// These have the list's widest rows, a notice, an open filter, and the cursors at the strip's ends.
+const views = [
+  ["/?ship=3", []],
+  ["/?ship=1", ["Move 127", "Bring cursors here"]],
+  ["/?ship=2&reasons=234325-ships_gear.b", ["Stoppages", "Filter by Kind"]],
+  ["/?ship=3.", ["Whole shift", "Total the whole shift", search("missing")]],
+  ["/?ship=4", ["Not known", "Zoom in", "Zoom in", "Zoom in"]],
+  ["/?ship=215", ["Total the whole shift", "Standing", "Standing", "Zoom out"]],
+  ["/?ship=999999", ["Truck waits", "Zoom in"]],
+];
+
+await withChromium(async open => {
+  for (const [address, steps] of views) await checkView(open, address, steps);
+  await checkShip3(open);
+});
