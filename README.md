@@ -23,6 +23,7 @@ one has only been tried in Chromium.
 - **Next ship** makes up another shift. Its number and its reasons are in the address, so a link gives
   the same answers. Press `?` for the keys. `i` and `o`, or `[` and `]`, put the cursors on the chosen
   move's ends.
+- **Print the page** on upright A4 to show it to the line. It's the same with or without background graphics.
 
 ## The rules
 
@@ -152,6 +153,13 @@ give any stop any reason.
   `Row 1` finds neither Row 14 nor Lane 1. `Move 61` also finds one that "may be the same as Move 61".
 - A time such as `02:25:36` or `02:25` finds what began in that second or minute. `2:25` will do too.
 - Any other word can be anywhere in an entry's name, kind or route.
+
+### On paper
+
+- Outside the picture, text is dark on white. The strip, the picture and the totals each stay on one sheet.
+- A printout has the strip and the move that are showing, every stop with its reason, and the page of the
+  list that's showing, with any search that was typed. It leaves out the buttons, the playhead and the
+  dimming outside the cursors. The cursors' times are under the strip, and "No signal" is black.
 
 ## What's proved
 
@@ -292,8 +300,9 @@ statement show those answers is only tested. Below, a second was "heard" if its 
 - The list's search, on examples, and with random terms on three ships against a slow model.
 - Where a drag or a zoom takes the viewport or a cursor, which second is under a click, and which half
   hour is shown when several tie.
+- The printout. site/test/printout.mjs reads back Chromium's PDFs of a few ships and views, on upright A4.
 - The mouse, fingers and keys. A page test's wheel doesn't carry Ctrl, so site/test/ctrl_scroll.mjs
-  tries Ctrl+scroll on the built page. Both scripts are run by `stet test --scripts`, and are skipped if
+  tries Ctrl+scroll on the built page. The scripts are run by `stet test --scripts`, and are skipped if
   there's no Chromium.
 
 ## The code

@@ -79,3 +79,26 @@
   nav { display: flex; gap: 4px }
   @media (width < 360px) { nav > * { padding-inline: 5px } }
 }
+
+/* Paper is white, and gets the strip's colors whether or not background graphics are asked for. */
+@media print {
+  :root {
+    --muted-foreground: #3d4553;
+    --primary-text: #6b4300;
+    --border: #aab1bd;
+    color-scheme: light;
+    print-color-adjust: exact;
+  }
+
+  [data-tone="no_signal"], [data-tone="unknown"] { --tone: #2b2b2b }
+
+  /* A grid's rows can run into each other when it's parted between sheets. */
+  .page, .panels { display: block }
+  .page { padding: 0 1px }
+  .panel, .verdict { margin-top: 12px }
+  .panel:not(.stops), .panel tr { break-inside: avoid }
+  .panel > header { break-after: avoid }
+
+  .masthead nav, .buttons, .panel > header button, [popover] { display: none }
+  .page :focus-visible { outline: none }
+}

@@ -82,3 +82,13 @@ path[data-tone] { fill: var(--tone) }
 @media (width < 700px) {
   .ruler span:nth-child(even) { display: none }
 }
+
+@media print {
+  div.ruler { overflow: visible; mask-image: none }
+  .activities { height: 22px }
+  .signal { height: 58px }
+  .trace { stroke-width: 1.4 }
+  .zero { stroke: var(--border) }
+  .leg, .reason { display: flex; align-items: center; justify-content: center }
+  .leg span, .reason span { padding: 0 2px; border-radius: 2px; background: white; line-height: 14px }
+}

@@ -43,3 +43,9 @@ path { fill: var(--tone) }
   accent-color: var(--foreground);
 }
 b:last-of-type { margin-block: 4px -4px }
+
+/* Paper is narrow, so Due gets a line of its own, under the columns. */
+@media print {
+  .columns-of-shift { margin-bottom: 14px }
+  .overtime { top: 59px; background: none; color: var(--foreground) }
+}

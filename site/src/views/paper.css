@@ -44,3 +44,12 @@
   .cursor { width: 30px; margin-left: -15px }
   .cursor span { margin-inline: 8px }
 }
+
+/* On paper the cursors cross no label, and their times are under the lanes, on their outer sides. */
+@media print {
+  .veil, .playhead { display: none }
+  .cursor { inset-block: 72px -18px; width: 2px; margin-left: -1px; background: var(--foreground) }
+  .paper .cursor span { inset-block: auto 0; margin: 0; padding: 0 3px; background: none; color: inherit; line-height: 14px }
+  .paper .cursor.first span { inset-inline: auto 100% }
+  .paper .cursor.last span { inset-inline: 100% auto }
+}

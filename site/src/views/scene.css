@@ -25,3 +25,6 @@ text {
 .from-right { text-anchor: end; translate: 300px }
 
 @media (width < 500px) { text { font-size: 260px } }
+
+/* At this size it usually fits under the strip, on the first sheet. */
+@media print { .scene { max-width: 150mm; margin-inline: auto } }

@@ -25,3 +25,9 @@ select { position: relative; z-index: 1; width: auto; height: 30px; min-height: 
   .stops :global(tr > :nth-child(4)) { grid-area: 1 / 3 / 3 }
   select { height: 40px }
 }
+
+@media print {
+  .stops { display: block }
+  .stops :global(td) { background: none; box-shadow: none }
+  select { height: auto; padding: 0; border: 0; background: none; box-shadow: none; appearance: none }
+}

@@ -78,3 +78,10 @@ label { grid-area: 1 / -2; margin: -10px 0; padding: 10px 0; font-size: 0.9rem; 
   dl { grid-column: auto }
   dl div { grid-template-columns: auto 1fr }
 }
+
+@media print {
+  .verdict { display: block }
+  .verdict > * + * { margin-top: 10px }
+  .ignored, dl div { border: 1px solid var(--border); background: none }
+  label { margin: 0; padding: 0 }
+}
