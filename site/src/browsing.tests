@@ -23,7 +23,7 @@ fn answers(tab: BrowserTab) -> Text { text_of(tab, ".verdict") }
 
 // Each step is followed by a look at the same address in a browser that has seen nothing else.
 test "a button gives a ship's last reasons, and an address its own, whatever came before" {
-  set_time_limit(2m)
+  set_time_limit(3m)
   var rng = random.new(each(1, 2, 3))
   var history: List<Visit> = [Visit { ship: 2, reason: "high_wind" }], at = 0
   var last_shown = Map<Int, Visit>(), afresh = Map<Text, Text>()

@@ -36,3 +36,8 @@ test "ship 24's trip to its break is crane travel, though it leads to a move fro
   expect reshuffles_and_travel(tab) == "+8m 42s | +53s"
   expect four_figures(tab) == "+33m 19s | +5m 43s | +0s | +45m 35s"
 }
+
+// The test of the cards on any ship found this one, which was mostly short of trucks.
+test "ship 400's trip to its break is crane travel too" {
+  expect reshuffles_and_travel(open_tab("/?ship=400")) == "+19m 22s | −8m 03s"
+}

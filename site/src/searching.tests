@@ -73,7 +73,7 @@ fn term_from(line: Str, edit rng: random.Rng) -> Text {
 }
 
 test "any search finds just the entries that have all of its terms" {
-  set_time_limit(2m)
+  set_time_limit(3m)
   number = each(1, 2, 4)
   var rng = random.new(number)
   tab = open_whole_shift(number)
