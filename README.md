@@ -159,7 +159,7 @@ give any stop any reason.
 - Outside the picture, text is dark on white. The strip, the picture and the totals each stay on one sheet.
 - A printout has the strip and the move that are showing, every stop with its reason, and the page of the
   list that's showing, with any search that was typed. It leaves out the buttons, the playhead and the
-  dimming outside the cursors. The cursors' times are under the strip, and "No signal" is black.
+  dimming outside the cursors. The cursors' times are under the strip, and lost seconds are drawn black.
 
 ## What's proved
 
@@ -319,7 +319,7 @@ statement show those answers is only tested. Below, a second was "heard" if its 
 
 The page uses Stet's look, data_table, gestures, range_slider, dialog, shortcuts, tooltips and icons.
 The list's rows are searched before data_table gets them, since it can't look for two words together.
-The page leaves out extra/zoomable, which scales a picture both ways, where the strip zooms only in time and
-has to keep its lanes and labels at their size. It leaves out extra/panes too, since the picture has a
-fixed shape, and the panels have to stack on a phone. A reason is picked with a plain select, since its
-six options need neither the markup of widgets/menus nor the search of widgets/combobox.
+The page leaves out extra/zoomable, which scales a picture both ways, where the strip zooms only in time
+and has to keep its lanes and labels at their size. It leaves out extra/panes too, since the picture has
+a fixed shape, and the panels have to stack on a phone. A reason is picked with a plain select, since
+its six options need neither the markup of widgets/menus nor the search of widgets/combobox.
