@@ -72,3 +72,18 @@ test "the notice is next to the headline, and on the first screen of a small pho
     expect not tab.overflows_horizontally(css("html"))
   }
 }
+
+test "a ship's number may begin with a zero, which the address drops when a reason is given" {
+  tab = open_tab("/?ship=03&reasons=021009-high_wind")
+  expect text_of(tab, ".masthead p").ends_with(" ship 3.") and not tab.is_visible(role(:alert))
+  expect four_figures(tab) == "+16m 08s | +11m 13s | +14m 57s | +31m 30s"
+  give(tab, "00:29:08", "Meal break")
+  expect tab.address() == "/?ship=3&reasons=002908-meal_break.021009-high_wind"
+}
+
+test "the last ship has a previous one, and no next" {
+  tab = open_tab("/?ship=999999")
+  expect text_of(tab, ".verdict h2") == "Souss Saffron left 1h 14m 41s late"
+  expect four_figures(tab) == "+23m 31s | +6m 19s | +0s | +44m 51s"
+  expect tab.texts(css(".masthead a")) == ["Previous ship"]
+}

@@ -41,3 +41,18 @@ test "ship 24's trip to its break is crane travel, though it leads to a move fro
 test "ship 400's trip to its break is crane travel too" {
   expect reshuffles_and_travel(open_tab("/?ship=400")) == "+19m 22s | −8m 03s"
 }
+
+test "ship 65's trip to its break is still not known, since it leads to an incomplete move" {
+  tab = open_tab("/?ship=65")
+  expect text_of(tab, "[data-tone=unknown] strong") == "+5m 14s"
+  expect four_figures(tab) == "+11m 14s | +59m 25s | +0s | +5m 16s"
+  tab.click("23:43:39")
+  for key in ["i", "o"] { tab.press(key) }
+  expect text_of(tab, ".closeup h2, .totals header p") == "Swing 74 | 23:42:45 to 00:04:34"
+  expect text_of(tab, ".footnote").contains("The moves an hour leave out 1m 47s ")
+  expect text_of(tab, ".rates dd") == "0.0 | 0.0"
+
+  give(tab, "23:43:39", "Meal break")
+  expect text_of(tab, ".rates dd") == "0.0 | –"
+  expect four_figures(tab) == "+11m 16s | +59m 25s | +0s | +5m 14s"
+}

@@ -117,3 +117,10 @@ test "a search leaves the filter of kinds as it was, and both can be cleared whe
   tab.click("Clear filters")
   expect tab.value(role(:field, "Search")) == "" and downloaded(tab).size == 361
 }
+
+test "a row and a lane together find what went either way between them" {
+  tab = open_whole_shift(3)
+  search_for(tab, "row 3 lane 2")
+  expect text_of(tab, ".ledger .row-link")
+    == "Swing 6 | Move 7 | Swing 8 | Move 11 | Swing 12 | Swing 100 | Swing 112"
+}

@@ -143,3 +143,21 @@ test "the help says how the times are rounded" {
   expect tab.has_text(css(".help"), "The cards still add up to the delay, and so do the figures.")
   expect tab.has_text(css(".help"), "in both seconds and minutes, ticked or not")
 }
+
+test "a reason can move a minute to the ship, though its seconds don't change" {
+  tab = open_ticked("/?ship=4")
+  expect delay_and_figures(tab) == "53m late | +36m | +13m | +0m | +4m"
+  give(tab, "22:10:46", "High wind")
+  expect delay_and_figures(tab) == "53m late | +35m | +14m | +0m | +4m"
+  tab.click("Download statement")
+  expect tab.downloads()[0].text().lines()[7..9] == ["Ship,810,14", "Weather,13,0"]
+}
+
+test "the same time can be a minute less on a card than in a figure" {
+  tab = open_tab("/?ship=30")
+  expect text_of(tab, "[data-tone=reshuffles] strong") == "+3m 27s"
+  expect tab.texts(css(".answers dd"))[1] == "+3m 27s"
+  tab.click("Whole minutes")
+  expect text_of(tab, "[data-tone=reshuffles] strong") == "+3m"
+  expect delay_and_figures(tab) == "1h 05m late | +14m | +4m | +0m | +47m"
+}

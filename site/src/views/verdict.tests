@@ -94,3 +94,23 @@ test "the four figures are on the first screen and clear of each other, even on 
     }
   }
 }
+
+test "a truck wait that's given Ship's gear goes to the ship, and leaves the net time" {
+  tab = open_tab("/")
+  tab.click("Total the whole shift")
+  expect text_of(tab, ".rates dd") == "27.2 | 28.1"
+  give(tab, "02:55:32", "Ship's gear")
+  expect four_figures(tab) == "+56m 23s | +14m 46s | +0s | +3m 56s"
+  expect text_of(tab, ".rates dd") == "27.2 | 28.3"
+  tab.click("Download statement")
+  expect tab.downloads()[0].text().lines().has("02:55:32,189,Ship's gear,Ship")
+}
+
+test "a long gap parts ship 27's wait for the wind in two, and each part needs its own reason" {
+  tab = open_tab("/?ship=27")
+  give(tab, "03:14:58", "High wind")
+  expect tab.value("Reason for 03:27:11") == "none_given"
+  expect four_figures(tab) == "+25m 58s | +14m 58s | +11m 10s | +36m 09s"
+  give(tab, "03:27:11", "High wind")
+  expect four_figures(tab) == "+25m 58s | +14m 58s | +14m 08s | +33m 11s"
+}
