@@ -1,7 +1,8 @@
-import test_tabs { css, open_blank_tab, open_tab, role, wait }
+import test_tabs { css, open_tab, role, wait }
 import ./invent/truth { is_booked, true_causes, was_heard_whole }
 import ./invent/voyage { ShipNumber }
-import ./reading { attribute_of, text_of }
+import ./testing/reading { attribute_of, text_of }
+import ./testing/steps { open_on_touch_screen }
 import ./words
 
 with test_tabs
@@ -96,10 +97,7 @@ test "the page fits a phone" {
 }
 
 test "the page fits the smallest touch screen, where Due doesn't cover the hour before it" {
-  tab = open_blank_tab()
-  tab.add_touch_screen()
-  tab.resize(320, 568)
-  tab.visit("/?ship=3&reasons={"x".repeat(200)}")
+  tab = open_on_touch_screen("/?ship=3&reasons={"x".repeat(200)}")
   expect not tab.overflows_horizontally(css("html"))
   due = tab.bounding_box(css(".overtime"))
   expect not tab.bounding_boxes(css(".hours > span")).any(hour => hour.overlaps(due))

@@ -1,7 +1,8 @@
 // Going from ship to ship in any order, against a plain model of the history.
 import random
-import test_tabs { BrowserTab, css, open_tab }
-import ./reading { give, text_of }
+import test_tabs { BrowserTab, open_tab }
+import ./testing/reading { text_of }
+import ./testing/steps { give }
 
 with test_tabs
 

@@ -1,6 +1,7 @@
 // Addresses whose ship can't be read.
 import test_tabs { css, open_tab, role }
-import ./reading { four_figures, give, text_of }
+import ./testing/reading { four_figures, text_of }
+import ./testing/steps { give }
 
 with test_tabs
 

@@ -1,6 +1,7 @@
 // Who answers for the crane's trip to a stop behind the lanes, and back.
 import test_tabs { BrowserTab, open_tab }
-import ./reading { four_figures, give, text_of }
+import ./testing/reading { four_figures, text_of }
+import ./testing/steps { download_statement, give, open_whole_shift }
 
 with test_tabs
 
@@ -10,17 +11,15 @@ fn reshuffles_and_travel(tab: BrowserTab) -> Text {
 
 // Swing 72 has 112 seconds of travel, and leads to a reshuffle.
 test "ship 2's trip to its break is the terminal's, whatever the stop's reason" {
-  tab = open_tab("/?ship=2")
+  tab = open_whole_shift(2)
   expect four_figures(tab) == "+7m 11s | +57m 06s | +0s | +7m 10s"
   expect reshuffles_and_travel(tab) == "+57m 06s | −1m 31s"
   expect text_of(tab, ".verdict h2 em") == "1h 11m 27s late"
-  tab.click("Total the whole shift")
   expect text_of(tab, ".rates dd") == "22.7 | 29.8"
 
   give(tab, "23:43:25", "Meal break")
   expect four_figures(tab) == "+9m 18s | +57m 06s | +0s | +5m 03s"
-  tab.click("Download statement")
-  expect tab.downloads()[0].text().lines()[6..10]
+  expect download_statement(tab)[6..10]
     == ["Terminal,558,9", "Ship,3426,57", "Weather,0,0", "Not settled,303,5"]
 }
 

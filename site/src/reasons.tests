@@ -1,6 +1,7 @@
 // Giving reasons on the page, and keeping them in its address.
 import test_tabs { BrowserTab, css, open_tab, wait }
-import ./reading { attribute_of, four_figures, give, give_wind_and_break, text_of }
+import ./testing/reading { attribute_of, four_figures, text_of }
+import ./testing/steps { give, give_wind_and_break, open_whole_shift }
 
 with test_tabs
 
@@ -83,9 +84,8 @@ test "reasons for no stop are all counted, and the first three are named" {
 }
 
 test "a truck wait that's a crane fault changes cards, and can be changed back" {
-  tab = open_tab("/")
+  tab = open_whole_shift(1)
   cards = text_of(tab, ".cause")
-  tab.click("Total the whole shift")
   give(tab, "02:55:32", "Crane fault")
   expect tab.texts(css(".cause"))[..3]
     == ["Truck waits +56m 10s", "Reshuffles +16m 32s", "Stoppages +6m 08s"]

@@ -1,27 +1,14 @@
 // Searching the list of moves on the page.
 import random
-import test_tabs { BrowserTab, css, open_tab, role, wait }
-import ./reading { text_of }
+import test_tabs { BrowserTab, css, role }
+import ./testing/reading { text_of }
+import ./testing/steps { download_list, open_whole_shift, search_for }
 
 with test_tabs
 
-fn open_whole_shift(number: Int) -> BrowserTab {
-  tab = open_tab("/?ship={number}")
-  tab.click("Total the whole shift")
-  tab
-}
-
-fn search_for(tab: BrowserTab, typed: Str) {
-  tab.type(role(:field, "Search"), typed)
-  wait(1s)
-}
-
 // The lines of the download, without its headings.
 fn downloaded(tab: BrowserTab) -> List<Text> {
-  if tab.is_disabled("Download CSV") { return [] }
-  tab.click("Download CSV")
-  file = tab.downloads().last() else panic("nothing was downloaded")
-  file.text().lines()[1..].map(line => Text(line))
+  if tab.is_disabled("Download CSV") { [] } else { download_list(tab)[1..].list() }
 }
 
 test "a row or a lane finds only the entries that name it, in the list and in its download" {

@@ -1,6 +1,7 @@
 // Showing the delay, the cards and the four figures in whole minutes.
-import test_tabs { BrowserTab, css, open_blank_tab, open_tab, wait }
-import ./reading { attribute_of, four_figures, give, give_wind_and_break, text_of }
+import test_tabs { BrowserTab, css, open_tab, wait }
+import ./testing/reading { attribute_of, four_figures, text_of, unquoted }
+import ./testing/steps { download_statement, give, give_wind_and_break, open_on_touch_screen }
 
 with test_tabs
 
@@ -12,10 +13,9 @@ fn open_ticked(address: Str) -> BrowserTab {
 
 fn delay_and_figures(tab: BrowserTab) -> Text { text_of(tab, ".verdict em, .answers dd") }
 
-// The statement's delay and four figures. The writer may put a cell in quotes.
+// The statement's delay and four figures.
 fn minutes_in_statement(tab: BrowserTab) -> List<Text> {
-  tab.click("Download statement")
-  lines = tab.downloads()[0].text().replace(`"`, "").lines()
+  lines = unquoted(download_statement(tab))
   [3, 6, 7, 8, 9].map(row => Text(lines[row].cut_last(',').1 else panic("a row has one cell")))
 }
 
@@ -117,9 +117,7 @@ test "the keys still work after a click on the box" {
 }
 
 test "the box is beside the figures and easy to tap, and ticking it moves nothing, at any width" {
-  tab = open_blank_tab()
-  tab.add_touch_screen()
-  tab.visit("/?ship=2")
+  tab = open_on_touch_screen("/?ship=2")
   parts = css(".cause, .answers dl div, .answers label, .strip")
   for width in [320, 360, 390, 540, 800, 1080, 1150, 1280] {
     tab.resize(width, 740)
@@ -149,8 +147,7 @@ test "a reason can move a minute to the ship, though its seconds don't change" {
   expect delay_and_figures(tab) == "53m late | +36m | +13m | +0m | +4m"
   give(tab, "22:10:46", "High wind")
   expect delay_and_figures(tab) == "53m late | +35m | +14m | +0m | +4m"
-  tab.click("Download statement")
-  expect tab.downloads()[0].text().lines()[7..9] == ["Ship,810,14", "Weather,13,0"]
+  expect download_statement(tab)[7..9] == ["Ship,810,14", "Weather,13,0"]
 }
 
 test "the same time can be a minute less on a card than in a figure" {

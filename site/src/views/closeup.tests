@@ -1,6 +1,7 @@
 import test_tabs { BoundingBox, BrowserTab, css, open_tab, wait }
 import ../invent/voyage
-import ../reading { attribute_of, corners_of, give, point_across, text_of }
+import ../testing/reading { attribute_of, corners_of, text_of }
+import ../testing/steps { give, point_across }
 
 with test_tabs
 

@@ -1,5 +1,6 @@
 import test_tabs { css, open_tab, wait }
-import ../reading { attribute_of, extent_in, give, is_near, text_of }
+import ../testing/reading { attribute_of, extent_in, is_near, text_of }
+import ../testing/steps { give }
 
 with test_tabs
 

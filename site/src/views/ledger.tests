@@ -1,6 +1,7 @@
 import test_tabs { BrowserTab, css, open_tab, role, wait }
-import ../invent/voyage
-import ../reading { attribute_of, seconds_in, text_of }
+import ../invent/voyage { ShipNumber }
+import ../testing/reading { attribute_of, seconds_in, text_of }
+import ../testing/steps { download_list, open_whole_shift, search_for }
 
 with test_tabs
 
@@ -14,24 +15,21 @@ test "the list has what lies wholly between the cursors, in order" {
 }
 
 test "waits are sorted by their length, and not by how they're written" {
-  tab = open_tab("/")
-  tab.click("Total the whole shift")
+  tab = open_whole_shift(1)
   tab.click(role(:button, "Truck wait"))
   tab.click(role(:button, "Truck wait"))
   waits = tab.texts(css(".ledger .waiting")).map(seconds_in)
   expect waits.size == 25 and waits == waits.sorted().reversed() and waits[0] >= 178
 }
 
-fn open_incomplete_moves() -> BrowserTab {
-  tab = open_tab("/")
-  tab.click("Total the whole shift")
-  tab.type(role(:field, "Search"), "incomplete move")
-  wait(1s)
+fn open_incomplete_moves(number: ShipNumber) -> BrowserTab {
+  tab = open_whole_shift(number)
+  search_for(tab, "incomplete move")
   tab
 }
 
 test "each lift that lost some of its signals is listed as incomplete, with what it's missing" {
-  tab = open_incomplete_moves()
+  tab = open_incomplete_moves(1)
   call = voyage.invent(1)
   spoiled = call.lifts.count(lift => call.log[lift.span.from - 1..lift.span.to + 1].has(none))
 
@@ -47,7 +45,7 @@ test "each lift that lost some of its signals is listed as incomplete, with what
 }
 
 test "the picture of an incomplete move shows only what was heard" {
-  tab = open_incomplete_moves()
+  tab = open_incomplete_moves(1)
   tab.click("Move 36")
   expect attribute_of(tab, ".guessed", "d") != "" and tab.count(css(".start, .finish")) == 2
   tab.click("Move 61")
@@ -69,12 +67,9 @@ test "a row opens its move, and brings the picture into view" {
 }
 
 test "the download has every row that matches, and not just one page of them" {
-  tab = open_tab("/")
-  tab.click("Total the whole shift")
-  tab.click("Download CSV")
-  file = tab.downloads()[0]
-  rows = file.text().lines()[1..].map(line => line.split(',').list().map(cell => Text(cell)))
-  expect file.name == "ship-1-moves.csv"
+  tab = open_whole_shift(1)
+  rows = download_list(tab)[1..].map(line => line.split(',').list().map(cell => Text(cell)))
+  expect tab.downloads()[0].name == "ship-1-moves.csv"
   expect text_of(tab, ".ledger header p") == "{rows.size} of the shift's {rows.size}"
   expect rows.sum(row => row[6].to_int() else panic("a wait isn't a number")) == 4627
 }
@@ -96,9 +91,7 @@ test "the break is listed under Standing, and each column has its heading" {
 }
 
 test "the download has the list's headings, and only the rows that a search leaves" {
-  tab = open_incomplete_moves()
-  tab.click("Download CSV")
-  lines = tab.downloads()[0].text().lines()
+  lines = download_list(open_incomplete_moves(1))
   expect lines[0].ends_with("Name,Kind,Route,Began,Seconds,Travel,Truck wait,Standing,No signal")
   expect lines[1..].map(line => Text(line.cut(',').0))
     == ["Move 36", "Move 60", "Move 61", "Move 88", "Move 120", "Move 147"]
@@ -108,10 +101,7 @@ test "the download has the list's headings, and only the rows that a search leav
 
 // The hook waits with one box all through a gap of 59 seconds.
 test "a lift that a long gap parts in two isn't passed off as two moves" {
-  tab = open_tab("/?ship=4")
-  tab.click("Total the whole shift")
-  tab.type(role(:field, "Search"), "incomplete move")
-  wait(1s)
+  tab = open_incomplete_moves(4)
   expect tab.texts(css(".ledger tbody tr > :nth-child(3)"))[..2] == [
     "Missing its release (may be the same as Move 55)",
     "Missing its grip (may be the same as Move 54)",

@@ -1,5 +1,6 @@
 import test_tabs { css, open_tab }
-import ../reading { attribute_of, point_across, text_of }
+import ../testing/reading { attribute_of, text_of }
+import ../testing/steps { point_across }
 
 with test_tabs
 

@@ -1,5 +1,6 @@
 import test_tabs { BrowserTab, css, open_tab, wait }
-import ../reading { attribute_of, number_in, point_across, seconds_in, text_of }
+import ../testing/reading { attribute_of, number_in, seconds_in, text_of }
+import ../testing/steps { point_across }
 
 with test_tabs
 

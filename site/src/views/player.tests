@@ -1,6 +1,6 @@
 import test_tabs { BrowserTab, css, open_blank_tab, open_tab, wait }
 import ../invent/voyage
-import ../reading { attribute_of, number_in, text_of }
+import ../testing/reading { attribute_of, number_in, text_of }
 
 with test_tabs
 

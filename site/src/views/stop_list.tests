@@ -1,7 +1,10 @@
-import test_tabs { css, open_blank_tab, open_tab, wait }
+import test_tabs { css, open_tab, wait }
 import ../invent/truth { true_stops }
 import ../invent/voyage
-import ../reading { give, give_wind, give_wind_and_break, point_across, text_of }
+import ../testing/reading { text_of, unquoted }
+import ../testing/steps {
+  download_statement, give, give_wind, give_wind_and_break, open_on_touch_screen, point_across,
+}
 
 with test_tabs
 
@@ -45,10 +48,8 @@ test "the statement has the ship, its delay, the four figures and every stop in 
   tab = open_tab("/?ship=3")
   give_wind_and_break(tab)
   if each(false, true) { tab.click("Whole minutes") }
-  tab.click("Download statement")
-  file = tab.downloads()[0]
-  lines = file.text().lines()
-  expect file.name == "ship-3-statement.csv"
+  lines = download_statement(tab)
+  expect tab.downloads()[0].name == "ship-3-statement.csv"
   expect lines[..12] == [
     "Ship name,Sebou Heron",
     "Ship number,3",
@@ -75,21 +76,17 @@ test "the statement has the ship, its delay, the four figures and every stop in 
   expect rows.has("03:30:02,186,Late truck,Terminal")
 }
 
-// The writer may put a cell in quotes, which a reader takes off.
 test "a negative figure is a plain number in the statement" {
   tab = open_tab("/?ship=3")
   give_wind(tab)
   give(tab, "00:29:08", "Ship's gear")
-  tab.click("Download statement")
-  lines = tab.downloads()[0].text().replace(`"`, "").lines()
+  lines = unquoted(download_statement(tab))
   expect lines.has("Terminal,-232,-4") and lines.has("00:29:08,1258,Ship's gear,Ship")
 }
 
 test "a stop's four cells are in view together and clear of each other, even on a small phone" {
   // The text is larger on a touch screen.
-  tab = open_blank_tab()
-  tab.add_touch_screen()
-  tab.visit("/?ship=3")
+  tab = open_on_touch_screen("/?ship=3")
   row = ".stops tbody tr:first-child"
   for width in [320, 390, 539, 540, 1280] {
     tab.resize(width, 740)

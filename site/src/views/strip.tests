@@ -1,6 +1,7 @@
 import test_tabs { BrowserTab, css, open_tab, wait }
 import ../invent/voyage
-import ../reading { attribute_of, corners_of, number_in, point_across, text_of }
+import ../testing/reading { attribute_of, corners_of, number_in, text_of }
+import ../testing/steps { point_across }
 
 with test_tabs
 
@@ -76,4 +77,14 @@ test "two fingers zoom, and a touch that's interrupted lets go" {
   pinched = in_view(tab)
   point_across(tab, ".paper", 0.1)
   expect in_view(tab) == pinched
+}
+
+test "with the whole shift in view, the cursors are brought to its very ends" {
+  number = each(1, 2, 3)
+  tab = open_tab("/?ship={number}")
+  tab.click("Whole shift")
+  wait(1s)
+  tab.click("Bring cursors here")
+  expect tab.value("First cursor") == "0"
+  expect tab.value("Last cursor") == "{voyage.invent(number).log.size}"
 }

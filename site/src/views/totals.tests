@@ -3,10 +3,8 @@ import ../invent/crane { Lift }
 import ../invent/truth { true_activities, true_causes, true_kind, was_heard_whole }
 import ../invent/voyage { ShipNumber }
 import ../rules/activities { Activity }
-import ../reading {
-  address_with, extent_in, give, give_wind_and_break, is_near,
-  open_with_whole_shift_between_cursors, seconds_in, text_of,
-}
+import ../testing/reading { extent_in, is_near, seconds_in, text_of }
+import ../testing/steps { give, give_wind_and_break, open_whole_shift, open_with_reasons }
 
 with test_tabs
 
@@ -30,7 +28,7 @@ fn expected_row(label: Str, lifts: [Lift]) -> Text {
 
 test "the whole shift's counts and averages are those of the lifts that were heard whole" {
   number = each(1, 2, 3)
-  tab = open_with_whole_shift_between_cursors("/?ship={number}")
+  tab = open_whole_shift(number)
   call = voyage.invent(number)
   heard = call.lifts.filter(lift => was_heard_whole(call, lift))
   loads = heard.filter(lift => (lift.job.from, lift.job.to) is (:lane(_), :slot(_, _)))
@@ -109,7 +107,7 @@ fn expect_true_totals(number: ShipNumber, start: Int, length: Int, seed: u32 = 0
     + truth.seconds_stopped(call, reasons, [:ships_gear, :high_wind, :meal_break])
   net = expected_rate(boxes, known - excused.count(second => from <= second < to))
 
-  tab = open_tab(address_with(number, reasons))
+  tab = open_with_reasons(number, reasons)
   put_cursors(tab, from, to)
   expect tab.texts(css(".rates dd")) == [expected_rate(boxes, known), net]
   expect tab.texts(css(".figures dd")) == [words.duration(to - from), "{heard.size}", pace]
@@ -154,7 +152,7 @@ test "a move counts if the cursors are on its ends, and not if one is a second i
 
 test "with every activity between the cursors, each has its own name and each kind its own row" {
   expect_true_totals(1, 0, 23327)
-  tab = open_with_whole_shift_between_cursors("/")
+  tab = open_whole_shift(1)
   expect text_of(tab, ".averages thead th") == "Kind | No. | Average | Avg. wait"
   expect tab.texts(css(".averages tbody tr"))[4..]
     == ["Incomplete move 6 – –", "Empty swing 185 1m 07s 20s", "Incomplete swing 5 – –"]
@@ -170,7 +168,7 @@ test "the footnote counts a single move that's cut" {
 
 // The crane made 190 lifts, and one fell wholly inside a gap.
 test "the totals say that moves may be missing from their count" {
-  tab = open_with_whole_shift_between_cursors("/")
+  tab = open_whole_shift(1)
   expect voyage.invent(1).lifts.size == 190
   expect tab.texts(css(".figures dd"))[1] == "183"
   expect text_of(tab, ".averages tbody tr:nth-child(5)") == "Incomplete move 6 – –"
@@ -190,7 +188,9 @@ test "choosing a cause puts the cursors round its worst half hour" {
 }
 
 test "the next ship starts with cursors of its own, though its shift is shorter" {
-  tab = open_with_whole_shift_between_cursors("/")
+  tab = open_whole_shift(1)
+  tab.click("Whole shift")
+  wait(1s)
   tab.click("Next ship")
   expect tab.texts(css(".figures dd"))[0] == "30m 00s"
 }
@@ -202,7 +202,7 @@ test "an activity's bar is its share of the time between the cursors" {
 }
 
 test "the whole shift's moves an hour leave out the time that's not known, and say so" {
-  tab = open_with_whole_shift_between_cursors("/")
+  tab = open_whole_shift(1)
   expect text_of(tab, ".figures dd") == "6h 28m 47s | 183 | 29.1"
   expect tab.has_text(css(".footnote"), "The moves an hour leave out 11m 48s ")
 }
@@ -250,8 +250,7 @@ test "no activity's bar touches any text, from a phone's width to a desk's" {
 }
 
 test "wind and a break raise ship 3's net boxes an hour, but not its gross or its moves" {
-  tab = open_tab("/?ship=3")
-  tab.click("Total the whole shift")
+  tab = open_whole_shift(3)
   expect text_of(tab, ".rates dt") == "Gross boxes an hour | Net boxes an hour"
   expect text_of(tab, ".rates dd") == "27.2 | 28.0"
   unchanged = ".verdict hgroup, .figures, .shares, .averages, .footnote, .ledger tbody"
@@ -267,8 +266,7 @@ test "wind and a break raise ship 3's net boxes an hour, but not its gross or it
 }
 
 test "ship 2's net boxes an hour leave out its reshuffles, and then its gear and its break" {
-  tab = open_tab("/?ship=2")
-  tab.click("Total the whole shift")
+  tab = open_whole_shift(2)
   expect text_of(tab, ".rates dd") == "22.7 | 29.8"
   give(tab, "23:30:37", "Ship's gear")
   give(tab, "23:43:25", "Meal break")

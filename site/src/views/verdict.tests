@@ -1,7 +1,10 @@
 import test_tabs { css, open_tab }
 import ../invent/truth { reasons_from, true_answers, true_stops }
 import ../invent/voyage { ShipNumber }
-import ../reading { address_with, four_figures, give, give_wind, give_wind_and_break, text_of }
+import ../testing/reading { four_figures, text_of }
+import ../testing/steps {
+  download_statement, give, give_wind, give_wind_and_break, open_whole_shift, open_with_reasons,
+}
 
 with test_tabs
 
@@ -69,7 +72,7 @@ test "on any ship, with any reasons, the cards and the four figures are the plai
   set_time_limit(3m)
   call = voyage.invent(number)
   reasons = reasons_from(seed, true_stops(call).size)
-  tab = open_tab(address_with(number, reasons))
+  tab = open_with_reasons(number, reasons)
   figures = true_answers(call, reasons)
   expect tab.texts(css(".answers dd")) == figures.map(words.signed_duration)
 
@@ -96,14 +99,12 @@ test "the four figures are on the first screen and clear of each other, even on 
 }
 
 test "a truck wait that's given Ship's gear goes to the ship, and leaves the net time" {
-  tab = open_tab("/")
-  tab.click("Total the whole shift")
+  tab = open_whole_shift(1)
   expect text_of(tab, ".rates dd") == "27.2 | 28.1"
   give(tab, "02:55:32", "Ship's gear")
   expect four_figures(tab) == "+56m 23s | +14m 46s | +0s | +3m 56s"
   expect text_of(tab, ".rates dd") == "27.2 | 28.3"
-  tab.click("Download statement")
-  expect tab.downloads()[0].text().lines().has("02:55:32,189,Ship's gear,Ship")
+  expect download_statement(tab).has("02:55:32,189,Ship's gear,Ship")
 }
 
 test "a long gap parts ship 27's wait for the wind in two, and each part needs its own reason" {

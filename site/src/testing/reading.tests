@@ -1,9 +1,5 @@
-// Helpers with which page tests read the page back.
-import test_tabs { BrowserTab, css, open_tab, wait }
-import ./invent/truth { true_stops }
-import ./invent/voyage { ShipNumber }
-import ./rules/causes { Reason }
-import ./words
+// Helpers with which page tests read the page back. None of them changes it.
+import test_tabs { BrowserTab, css }
 
 pub fn text_of(tab: BrowserTab, selector: Str) -> Text { tab.texts(css(selector)).join(" | ") }
 
@@ -23,12 +19,6 @@ pub fn corners_of(path: Str) -> List<(F64, F64)> {
   corners
 }
 
-// Moves the pointer to a fraction of the way across an element.
-pub fn point_across(tab: BrowserTab, selector: Str, fraction: F64) {
-  box = tab.bounding_box(css(selector))
-  tab.point_at(css(selector), fraction * box.width, box.height / 2.0)
-}
-
 // Reads a duration such as "1h 02m 03s".
 pub fn seconds_in(text: Str) -> Int {
   var seconds = 0
@@ -37,14 +27,6 @@ pub fn seconds_in(text: Str) -> Int {
   }
 
   seconds
-}
-
-pub fn open_with_whole_shift_between_cursors(address: Str) -> BrowserTab {
-  tab = open_tab(address)
-  tab.click("Whole shift")
-  wait(1s)
-  tab.click("Bring cursors here")
-  tab
 }
 
 // How far across one element another begins and ends, each as a fraction of the outer one's width.
@@ -56,26 +38,7 @@ pub fn extent_in(tab: BrowserTab, outer: Str, inner: Str) -> (F64, F64) {
 // These are within about a pixel of each other.
 pub fn is_near(fraction: F64, expected: F64) -> Bool { (fraction - expected).abs() < 0.001 }
 
-pub fn give(tab: BrowserTab, began: Str, reason: Str) { tab.type("Reason for {began}", reason) }
-
-// These are ship 3's three gusts.
-pub fn give_wind(tab: BrowserTab) {
-  for began in ["02:10:09", "02:28:28", "02:47:09"] { give(tab, began, "High wind") }
-}
-
-pub fn give_wind_and_break(tab: BrowserTab) {
-  give_wind(tab)
-  give(tab, "00:29:08", "Meal break")
-}
-
-// `reasons` has an entry for each of the ship's stops.
-pub fn address_with(number: ShipNumber, reasons: [Reason]) -> Text {
-  var address = "/?ship={number}&reasons="
-  for index, seconds in true_stops(voyage.invent(number)) {
-    address.add("{words.clock(seconds[0]).replace(":", "")}-{reasons[index].name}.")
-  }
-
-  address
-}
-
 pub fn four_figures(tab: BrowserTab) -> Text { text_of(tab, ".answers dd") }
+
+// The CSV writer may put a cell in quotes, which a reader takes off.
+pub fn unquoted(lines: [Text]) -> List<Text> { lines.map(line => line.replace(`"`, "")) }
