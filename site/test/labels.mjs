@@ -3,7 +3,7 @@
 // SVG's pixels, so this takes a picture of each label's place as it is, and another with its
 // neighbors hidden.
 import assert from "node:assert/strict";
-import { twoFrames, withChromium } from "./support/chromium.mjs";
+import { press, reduceMotion, withChromium } from "./support/chromium.mjs";
 
 const labels = `[...document.querySelectorAll(".pause text, .no-signal")]`;
 const neighbors = `document.querySelectorAll(".trail, .hook, .pause text, .no-signal")`;
@@ -33,27 +33,17 @@ async function checkLabels(page, where) {
   return found;
 }
 
-async function click(page, selector) {
-  await page.ask(`document.querySelector("${selector}").click()`);
-  await page.ask(twoFrames);
-}
-
-// With reduced motion, the hook rests at the middle of each leg that's opened.
 async function openShip(open, ship, width) {
   const page = await open(`/?ship=${ship}`, width);
-  const features = [{ name: "prefers-reduced-motion", value: "reduce" }];
-  await page.tell("Emulation.setEmulatedMedia", { features });
+  await reduceMotion(page);
   return page;
 }
 
 // Move 10 has a jam and then a wait for a truck, at nearly the same height.
 async function checkTwoLabels(open, width) {
   const page = await openShip(open, 360, width);
-  const press = text => page.ask(
-    `[...document.querySelectorAll("button")].find(it => it.textContent === "${text}").click(), ${twoFrames}`
-  );
-  await press("Total the whole shift");
-  await press("Move 10");
+  await press(page, "Total the whole shift");
+  await press(page, "Move 10");
   assert.equal((await checkLabels(page, `On ship 360, ${width} pixels wide`)).length, 2);
 }
 
@@ -61,11 +51,11 @@ async function checkTwoLabels(open, width) {
 async function checkShip(open, ship, width) {
   const page = await openShip(open, ship, width);
   const found = [];
-  for (const cause of ["trucks", "stoppages", "reshuffles", "unknown"]) {
-    await click(page, `.cause[data-tone=${cause}]`);
+  for (const card of ["Truck waits", "Stoppages", "Reshuffles", "Not known"]) {
+    await press(page, card);
     for (let step = 0; step < 4; step++) {
       found.push(...(await checkLabels(page, `On ship ${ship}, ${width} pixels wide`)));
-      await click(page, "[aria-label=Later]");
+      await press(page, "Later");
     }
   }
 

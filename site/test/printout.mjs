@@ -2,7 +2,7 @@
 // Prints the built page, and reads the sheets back. A page test has the print styles, but isn't
 // parted into sheets, and always has background graphics.
 import assert from "node:assert/strict";
-import { twoFrames, withChromium } from "./support/chromium.mjs";
+import { press, reduceMotion, twoFrames, withChromium } from "./support/chromium.mjs";
 import { contains, overlap, print, sizeOf } from "./support/pdf.mjs";
 
 const isDark = ({ color }) => color !== null && 0.3 * color[0] + 0.6 * color[1] + 0.1 * color[2] < 0.35;
@@ -77,16 +77,17 @@ function checkSheets(sheets) {
   }
 }
 
-// Each step is a button's name, or a script.
+// The list waits a moment after the typing before it searches.
+async function searchFor(page, typed) {
+  await page.ask(`document.querySelector("[type=search]").focus(), document.execCommand("insertText", false, "${typed}")`);
+  await page.ask(`new Promise(done => setTimeout(done, 700)).then(() => ${twoFrames})`);
+}
+
+// Each step is a button's name, or has what's `typed` into the search.
 async function checkView(open, address, steps) {
   const page = await open(address);
-  const features = [{ name: "prefers-reduced-motion", value: "reduce" }];
-  await page.tell("Emulation.setEmulatedMedia", { features });
-  for (const step of steps) {
-    await page.ask(step.script ?? `[...document.querySelectorAll("button")]
-      .find(it => (it.ariaLabel ?? it.textContent).startsWith("${step}")).click()`);
-    await page.ask(`new Promise(done => setTimeout(done, ${step.script ? 700 : 0})).then(() => ${twoFrames})`);
-  }
+  await reduceMotion(page);
+  for (const step of steps) await (step.typed ? searchFor(page, step.typed) : press(page, step));
 
   // The hook has to be in the same place in both printouts.
   await page.ask(`document.querySelector("[aria-label=Pause]")?.click(), ${twoFrames}`);
@@ -101,16 +102,12 @@ async function checkView(open, address, steps) {
   }
 }
 
-const search = typed => ({
-  script: `document.querySelector("[type=search]").focus(), document.execCommand("insertText", false, "${typed}")`,
-});
-
 // These have the list's widest rows, a notice, an open filter, and the cursors at the strip's ends.
 const views = [
   ["/?ship=3", []],
   ["/?ship=1", ["Move 127", "Bring cursors here"]],
   ["/?ship=2&reasons=234325-ships_gear.b", ["Stoppages", "Filter by Kind"]],
-  ["/?ship=3.", ["Whole shift", "Total the whole shift", search("missing")]],
+  ["/?ship=3.", ["Whole shift", "Total the whole shift", { typed: "missing" }]],
   ["/?ship=4", ["Not known", "Zoom in", "Zoom in", "Zoom in"]],
   ["/?ship=215", ["Total the whole shift", "Standing", "Standing", "Zoom out"]],
   ["/?ship=999999", ["Truck waits", "Zoom in"]],

@@ -57,6 +57,9 @@ function connect(chromium) {
   };
 }
 
+export const twoFrames = "new Promise(done => requestAnimationFrame(() => requestAnimationFrame(done)))";
+
+// `tell` sends the page a debugging command, and `ask` gives the value of a script that's run in it.
 async function openPage(send, url, width) {
   const { targetId } = await send("Target.createTarget", { url: "about:blank" });
   const { sessionId } = await send("Target.attachToTarget", { targetId, flatten: true });
@@ -75,7 +78,22 @@ async function openPage(send, url, width) {
   return { tell, ask };
 }
 
-export const twoFrames = "new Promise(done => requestAnimationFrame(() => requestAnimationFrame(done)))";
+// The strip then jumps where it would glide, and the hook rests at the middle of each leg that's opened.
+export async function reduceMotion(page) {
+  const features = [{ name: "prefers-reduced-motion", value: "reduce" }];
+  await page.tell("Emulation.setEmulatedMedia", { features });
+}
+
+// Presses the button with this name, and waits for the page to be drawn. A card's name ends with its
+// time, so if no button has just this name, it takes the first whose name begins with it.
+export async function press(page, name) {
+  await page.ask(`(wanted => {
+    const buttons = [...document.querySelectorAll("button")];
+    const nameOf = button => button.ariaLabel ?? button.textContent;
+    (buttons.find(it => nameOf(it) === wanted) ?? buttons.find(it => nameOf(it).startsWith(wanted))).click();
+  })(${JSON.stringify(name)})`);
+  await page.ask(twoFrames);
+}
 
 // Calls `check` with a function that opens an address in a new tab. With no Chromium, it skips the script.
 export async function withChromium(check) {
