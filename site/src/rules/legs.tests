@@ -1,3 +1,6 @@
+import ../invent/truth { true_kind, was_heard_whole }
+import ../invent/voyage
+import ./shift { Shift }
 import ./sketch { log_of }
 
 fn legs_of(sketch: Str) -> Text {
@@ -53,4 +56,21 @@ test "a long gap parts two swings too, and is in no leg" {
 
 test "two brief gaps in one move aren't added together" {
   expect moves_of("qQ{".".repeat(12)}S{".".repeat(12)}Ss") == "incomplete_move 1-28"
+}
+
+test "the complete moves found in the signals are just the lifts that were heard whole" {
+  voyage = voyage.invent(each(1, 2, 3, 4, 5, 6, 999_999))
+  found = Shift(voyage.log).legs.filter(leg => leg.kind.is_move and leg.kind.is_complete)
+  heard = voyage.lifts.filter(lift => was_heard_whole(voyage, lift))
+  expect found.map(leg => (leg.span, leg.kind)) == heard.map(lift => (lift.span, true_kind(lift)))
+  expect 120 < heard.size < voyage.lifts.size
+}
+
+test "no move, even an incomplete one, joins two boxes" {
+  voyage = voyage.invent(each(1..=6))
+  for leg in Shift(voyage.log).legs {
+    if leg.kind.is_move {
+      expect voyage.lifts.count(lift => lift.span.overlaps(leg.span)) == 1
+    }
+  }
 }

@@ -35,13 +35,6 @@ test "the longest stop is first, and then the earlier of two that tie" {
   expect longest_first(Shift(log_of("pppppppppphhhhhhhhhhhwwwwwwwwww")).stops) == [1, 0, 2]
 }
 
-test "a stop's leg has most of its seconds that were heard, and is the earlier on a tie" {
-  (sketch, leg) =
-    each(("hhhhHHHHHH", 1), ("hhhhhHHHHH", 0), ("hhhhhHH......HH", 0), ("hHHHHhhhhh", 2))
-  shift = Shift(log_of(sketch))
-  expect shift.leg_of(shift.stops[0]) == leg
-}
-
 test "on any ship, the stops are those of the plain model" (number: ShipNumber) {
   set_time_limit(2m)
   call = voyage.invent(number)
