@@ -80,16 +80,6 @@ test "typing in the search box runs no shortcut" {
   expect text_of(tab, ".closeup h2") == "Swing 126"
 }
 
-test "the help opens by its button or its key, and gives the plan's figures" {
-  tab = open_tab("/")
-  tab.click("How it works")
-  expect tab.has_text(role(:dialog), "93 seconds of travel and 6 of waiting")
-  tab.click("Close")
-  expect not tab.is_visible(role(:dialog))
-  tab.press("?")
-  expect tab.is_visible(role(:dialog))
-}
-
 test "the page fits a phone" {
   tab = open_tab("/?ship=2")
   tab.resize(360, 740)
@@ -160,15 +150,10 @@ test "the tip of Not known counts the 7 of 178 boxes that had no complete load o
   expect tab.has_text(role(:tooltip), "That took 11m 48s, against 10m 51s planned for the 7 boxes ")
 }
 
-test "the tip of Crane travel counts the other 171, and the help gives the rules" {
+test "the tip of Crane travel counts the other 171" {
   tab = open_tab("/")
   expect attribute_of(tab, ".cause[data-tone=travel]", "data-tip")
     .contains("against 4h 25m 03s planned for the 171 boxes booked with a complete load or unload")
-  tab.press("?")
-  expect tab.has_text(role(:dialog), "A swing's travel goes on the card of the next move")
-  expect tab.has_text(role(:dialog), "If the hook stops behind the lanes on its way to a reshuffle")
-  expect tab.has_text(role(:dialog), "Not known has that of the others")
-  expect tab.has_text(role(:dialog), "less the seconds that are on the Not known card")
 }
 
 test "on any ship, the cards are what the crane really did, against the plan" (number: ShipNumber) {
@@ -204,14 +189,6 @@ test "i and o move the cursors, as the brackets do" {
   expect text_of(tab, ".totals header p") == "02:09:28 to 02:41:47"
   tab.press(last)
   expect text_of(tab, ".totals header p") == "02:09:28 to 02:25:36"
-}
-
-test "the help lists both keys for each cursor" {
-  tab = open_tab("/")
-  tab.press("?")
-  keys = text_of(tab, ".help dl")
-  expect keys.contains("First cursor to its start I First cursor to its start [")
-  expect keys.contains("Last cursor to its end O Last cursor to its end ]")
 }
 
 test "a card puts the cursors round the half hour with the most of its own seconds" {

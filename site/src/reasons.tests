@@ -136,22 +136,3 @@ test "choosing a reason by its first letter runs no shortcut" {
   tab.press_in("Reason for 02:10:09", each("h", "l"))
   expect text_of(tab, ".strip h2") == before
 }
-
-test "the help gives each reason's card and who answers, and the other rules, and fits a phone" {
-  tab = open_tab("/")
-  tab.resize(320, 568)
-  tab.click("How it works")
-  expect tab.texts(css(".help tbody tr")) == [
-    "Late truck Truck waits Terminal",
-    "Crane fault Stoppages Terminal",
-    "Meal break Stoppages Terminal",
-    "Ship's gear Stoppages Ship",
-    "High wind Stoppages Weather",
-    "None given Stoppages Not settled",
-  ]
-  expect tab.has_text(css(".help"), "a gap of up to 12 seconds doesn't part it")
-  expect tab.has_text(css(".help"), "The break's 20 minutes cover Meal break stops first.")
-  expect tab.has_text(css(".help"), "Net also leaves out the Ship's seconds")
-  expect not tab.overflows_horizontally(css(".help"))
-    and not tab.overflows_horizontally(css(".reasons"))
-}

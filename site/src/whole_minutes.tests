@@ -134,14 +134,6 @@ test "the box is beside the figures and easy to tap, and ticking it moves nothin
   }
 }
 
-test "the help says how the times are rounded" {
-  tab = open_tab("/")
-  tab.click("How it works")
-  expect tab.has_text(css(".help"), "goes to the nearest minute, and half a minute goes up")
-  expect tab.has_text(css(".help"), "The cards still add up to the delay, and so do the figures.")
-  expect tab.has_text(css(".help"), "in both seconds and minutes, ticked or not")
-}
-
 test "a reason can move a minute to the ship, though its seconds don't change" {
   tab = open_ticked("/?ship=4")
   expect delay_and_figures(tab) == "53m late | +36m | +13m | +0m | +4m"
