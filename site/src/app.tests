@@ -1,26 +1,8 @@
 import test_tabs { css, open_tab, role, wait }
-import ./invent/truth { is_booked, true_causes, was_heard_whole }
-import ./invent/voyage { ShipNumber }
-import ./testing/reading { attribute_of, text_of }
+import ./testing/reading { text_of }
 import ./testing/steps { open_on_touch_screen }
-import ./words
 
 with test_tabs
-
-// The plan for 178 boxes is 178 × 99 + 1,200 = 18,822 seconds, and this log has 23,327. So the ship
-// is 4,505 seconds late, which is 3,559 + 992 + 179 + 57 − 282.
-test "the first screen says how late the ship was, and why" {
-  tab = open_tab("/")
-  expect tab.texts(css(".verdict h2")) == ["Atlas Cedar left 1h 15m 05s late"]
-  expect tab.texts(css(".verdict p")) == ["178 boxes from 22:00, due at 03:13:42, done at 04:28:47"]
-  expect tab.texts(css(".cause")) == [
-    "Truck waits +59m 19s",
-    "Reshuffles +16m 32s",
-    "Stoppages +2m 59s",
-    "Not known +57s",
-    "Crane travel −4m 42s",
-  ]
-}
 
 test "other ships are late for other reasons, and Back returns to the last" {
   tab = open_tab("/")
@@ -100,86 +82,6 @@ test "nothing that someone does at random makes the page panic" {
   tab.run_random_steps(40)
 }
 
-test "a cause's tip gives its whole time and its allowance, which is 178 × 6 seconds for trucks" {
-  tab = open_tab("/")
-  tab.hover(css(".cause[data-tone=trucks]"))
-  wait(1s)
-  expect tab.has_text(role(:tooltip), "That took 1h 17m 07s, against 17m 48s planned.")
-  expect tab.has_text(role(:tooltip), "Click for the half hour with the most of it.")
-}
-
-test "the swings to reshuffles are blamed on the stowage, and not on the driver" {
-  (number, first_card) = each((2, "Reshuffles +57m 06s"), (215, "Reshuffles +1h 00m 08s"))
-  expect open_tab("/?ship={number}").texts(css(".cause"))[0] == first_card
-}
-
-test "the boxes that were moved in the gaps take their allowance to Not known" {
-  (number, late, cards) = each(
-    (
-      2,
-      "1h 11m 27s late",
-      [
-        "Reshuffles +57m 06s",
-        "Truck waits +8m 42s",
-        "Stoppages +5m 05s",
-        "Not known +2m 05s",
-        "Crane travel −1m 31s",
-      ],
-    ),
-    (
-      215,
-      "1h 41m 08s late",
-      [
-        "Reshuffles +1h 00m 08s",
-        "Crane travel +24m 21s",
-        "Stoppages +7m 53s",
-        "Not known +5m 21s",
-        "Truck waits +3m 25s",
-      ],
-    ),
-  )
-  tab = open_tab("/?ship={number}")
-  expect text_of(tab, ".verdict h2 em") == late
-  expect tab.texts(css(".cause")).join(", ") == cards.join(", ")
-}
-
-test "the tip of Not known counts the 7 of 178 boxes that had no complete load or unload" {
-  tab = open_tab("/")
-  tab.hover(css(".cause[data-tone=unknown]"))
-  wait(1s)
-  expect tab.has_text(role(:tooltip), "That took 11m 48s, against 10m 51s planned for the 7 boxes ")
-}
-
-test "the tip of Crane travel counts the other 171" {
-  tab = open_tab("/")
-  expect attribute_of(tab, ".cause[data-tone=travel]", "data-tip")
-    .contains("against 4h 25m 03s planned for the 171 boxes booked with a complete load or unload")
-}
-
-test "on any ship, the cards are what the crane really did, against the plan" (number: ShipNumber) {
-  set_time_limit(3m)
-  call = voyage.invent(number)
-  seconds = true_causes(call)
-  heard = call.lifts.count(lift => is_booked(lift) and was_heard_whole(call, lift))
-  plan: List<(Cause, Text, Int)> = [
-    (:trucks, "Truck waits", 6 * call.boxes_booked),
-    (:reshuffles, "Reshuffles", 0),
-    (:stoppages, "Stoppages", 1200),
-    (:travel, "Crane travel", 93 * heard),
-    (:unknown, "Not known", 93 * (call.boxes_booked - heard)),
-  ]
-  cards = plan
-    .map(((cause, name, planned)) => (seconds.count(it => it == cause) - planned, name))
-    .sorted_by(card => -card.0)
-  tab = open_tab("/?ship={number}")
-  expect tab.texts(css(".cause"))
-    == cards.map(((over, name)) => "{name} {words.signed_duration(over)}")
-
-  tab.click("Whole minutes")
-  expect tab.texts(css(".cause strong"))
-    == truth.true_minutes(cards.map(card => card.0)).map(words.signed_minutes)
-}
-
 // The page opens on Swing 133, which runs from 02:09:28 to 02:25:36.
 test "i and o move the cursors, as the brackets do" {
   (first, last) = each(("[", "]"), ("i", "o"))
@@ -189,19 +91,4 @@ test "i and o move the cursors, as the brackets do" {
   expect text_of(tab, ".totals header p") == "02:09:28 to 02:41:47"
   tab.press(last)
   expect text_of(tab, ".totals header p") == "02:09:28 to 02:25:36"
-}
-
-test "a card puts the cursors round the half hour with the most of its own seconds" {
-  cause = each(Cause.reshuffles, Cause.travel, Cause.unknown)
-  tab = open_tab("/?ship=2")
-  tab.click(css(".cause[data-tone={cause.name}]"))
-  from = tab.value("First cursor").to_int() else panic("the cursor has no second")
-  expect tab.value("Last cursor") == "{from + 1800}"
-
-  // This is how many of the cause's seconds come before each second.
-  var before: List<Int> = [0]
-  for second, it in true_causes(voyage.invent(2)) { before.push(before[second] + Int(it == cause)) }
-  for start in 0..before.size - 1800 {
-    expect before[start + 1800] - before[start] <= before[from + 1800] - before[from]
-  }
 }

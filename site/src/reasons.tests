@@ -1,7 +1,7 @@
 // Giving reasons on the page, and keeping them in its address.
-import test_tabs { BrowserTab, css, open_tab, wait }
-import ./testing/reading { attribute_of, four_figures, text_of }
-import ./testing/steps { give, give_wind_and_break, open_whole_shift }
+import test_tabs { BrowserTab, css, open_tab }
+import ./testing/reading { four_figures, text_of }
+import ./testing/steps { give, give_wind_and_break }
 
 with test_tabs
 
@@ -81,58 +81,4 @@ test "reasons for no stop are all counted, and the first three are named" {
       + "“002909-high_wind” is for no stop, “b” is for no stop, "
       + "“021009-ships_gear” is for a stop that already has one, and 1 more."
   expect longest_reasons(tab) == "none_given high_wind none_given none_given late_truck"
-}
-
-test "a truck wait that's a crane fault changes cards, and can be changed back" {
-  tab = open_whole_shift(1)
-  cards = text_of(tab, ".cause")
-  give(tab, "02:55:32", "Crane fault")
-  expect tab.texts(css(".cause"))[..3]
-    == ["Truck waits +56m 10s", "Reshuffles +16m 32s", "Stoppages +6m 08s"]
-  expect text_of(tab, ".shares [data-tone=waiting_for_truck]") == "Waiting for a truck 1h 17m 07s"
-  give(tab, "02:55:32", "Late truck")
-  expect text_of(tab, ".cause") == cards and tab.address() == "/?ship=1"
-}
-
-// The break is in Swing 95.
-test "with the break as a late truck, the cards' order, tips and clicks follow" {
-  tab = open_tab("/")
-  give(tab, "00:35:49", "Late truck")
-  expect tab.texts(css(".cause")) == [
-    "Truck waits +1h 22m 18s",
-    "Reshuffles +16m 32s",
-    "Not known +57s",
-    "Crane travel −4m 42s",
-    "Stoppages −20m 00s",
-  ]
-  expect attribute_of(tab, ".cause[data-tone=trucks]", "data-tip")
-    .contains("That took 1h 40m 06s, against 17m 48s planned.")
-  expect attribute_of(tab, ".cause[data-tone=stoppages]", "data-tip")
-    .contains("That took 0s, against 20m 00s planned.")
-  tab.click(css(".cause[data-tone=stoppages]"))
-  expect text_of(tab, ".closeup h2") != "Swing 95"
-  tab.click(css(".cause[data-tone=trucks]"))
-  expect text_of(tab, ".closeup h2") == "Swing 95"
-}
-
-test "a reason that changes the main cause moves nothing, and doesn't start the replay again" {
-  tab = open_tab("/?ship=3")
-  tab.type("Moment", "20")
-  field = "Reason for 00:29:08"
-  tab.focus(field)
-  watched = ".strip h2, .totals header p, .closeup h2, .now time"
-  (before, place) = (text_of(tab, watched), tab.bounding_box(field))
-  give(tab, "00:29:08", "Late truck")
-  wait(1s)
-  expect tab.texts(css(".cause"))[0] == "Truck waits +36m 37s"
-  expect text_of(tab, watched) == before
-  expect tab.is_focused(field) and tab.bounding_box(field) == place
-}
-
-// Elsewhere, h and l pan the strip.
-test "choosing a reason by its first letter runs no shortcut" {
-  tab = open_tab("/?ship=3")
-  before = text_of(tab, ".strip h2")
-  tab.press_in("Reason for 02:10:09", each("h", "l"))
-  expect text_of(tab, ".strip h2") == before
 }

@@ -2,7 +2,7 @@ import test_tabs { css, open_tab, wait }
 import ../invent/truth { true_stops }
 import ../invent/voyage
 import ../testing/reading { text_of }
-import ../testing/steps { open_on_touch_screen, point_across }
+import ../testing/steps { give, open_on_touch_screen, point_across }
 
 with test_tabs
 
@@ -68,4 +68,26 @@ test "the pointer opens a stop anywhere in its row, except on its reason" {
     expect (text_of(tab, ".closeup h2") != "Swing 133") == opens
     tab.press("escape")
   }
+}
+
+test "a reason that changes the main cause moves nothing, and doesn't start the replay again" {
+  tab = open_tab("/?ship=3")
+  tab.type("Moment", "20")
+  field = "Reason for 00:29:08"
+  tab.focus(field)
+  watched = ".strip h2, .totals header p, .closeup h2, .now time"
+  (before, place) = (text_of(tab, watched), tab.bounding_box(field))
+  give(tab, "00:29:08", "Late truck")
+  wait(1s)
+  expect tab.texts(css(".cause"))[0] == "Truck waits +36m 37s"
+  expect text_of(tab, watched) == before
+  expect tab.is_focused(field) and tab.bounding_box(field) == place
+}
+
+// Elsewhere, h and l pan the strip.
+test "choosing a reason by its first letter runs no shortcut" {
+  tab = open_tab("/?ship=3")
+  before = text_of(tab, ".strip h2")
+  tab.press_in("Reason for 02:10:09", each("h", "l"))
+  expect text_of(tab, ".strip h2") == before
 }

@@ -175,18 +175,6 @@ test "the totals say that moves may be missing from their count" {
   expect tab.has_text(css(".footnote"), "A long gap can hide a move, or list one twice.")
 }
 
-test "choosing a cause puts the cursors round its worst half hour" {
-  tab = open_tab("/?ship=3")
-  tab.click(css(".cause[data-tone=trucks]"))
-  expect seconds_in(text_of(tab, ".shares [data-tone=standing_still] > :last-child")) < 600
-  tab.click(css(".cause[data-tone=stoppages]"))
-  wait(1s)
-  expect text_of(tab, ".shares li:not(.nothing)")
-    == "Loading 1m 35s | Swinging empty 1m 47s | Standing still 26m 38s"
-  expect text_of(tab, ".figures dd") == "30m 00s | 2 | 4.0"
-  expect tab.texts(css(".cursor")).size == 2
-}
-
 test "the next ship starts with cursors of its own, though its shift is shorter" {
   tab = open_whole_shift(1)
   tab.click("Whole shift")

@@ -1,7 +1,7 @@
 // Showing the delay, the cards and the four figures in whole minutes.
 import test_tabs { BrowserTab, css, open_tab, wait }
-import ./testing/reading { attribute_of, four_figures, text_of, unquoted }
-import ./testing/steps { download_statement, give, give_wind_and_break, open_on_touch_screen }
+import ../testing/reading { attribute_of, four_figures, text_of, unquoted }
+import ../testing/steps { download_statement, give, give_wind_and_break, open_on_touch_screen }
 
 with test_tabs
 
