@@ -1,26 +1,9 @@
+// The page as a whole: its keys, its fit on a phone, and that nothing makes it panic.
 import test_tabs { css, open_tab, role, wait }
 import ./testing/reading { text_of }
 import ./testing/steps { open_on_touch_screen }
 
 with test_tabs
-
-test "other ships are late for other reasons, and Back returns to the last" {
-  tab = open_tab("/")
-  expect not tab.is_visible("Previous ship")
-  tab.click("Next ship")
-  expect tab.has_text(css(".verdict li:first-child"), "Reshuffles")
-  tab.click("Next ship")
-  expect tab.has_text(css(".verdict li:first-child"), "Stoppages")
-  tab.click("Previous ship")
-  expect tab.address() == "/?ship=2"
-  tab.back()
-  expect tab.has_text(css(".verdict h2"), "Sebou Heron")
-}
-
-test "an address that names no ship shows the first" {
-  tab = open_tab("/?ship={each("0", "-3", "abc", "", "1000000")}")
-  expect tab.has_text(css(".verdict h2"), "Atlas Cedar")
-}
 
 test "keys step through the legs, and put the cursors round exactly one move" {
   tab = open_tab("/")
@@ -30,6 +13,17 @@ test "keys step through the legs, and put the cursors round exactly one move" {
   expect text_of(tab, ".figures dd") == "52s | 1 | 69.2"
   tab.press("p")
   expect tab.is_visible("Play")
+}
+
+// The page opens on Swing 133, which runs from 02:09:28 to 02:25:36.
+test "i and o move the cursors, as the brackets do" {
+  (first, last) = each(("[", "]"), ("i", "o"))
+  tab = open_tab("/?ship=3")
+  expect text_of(tab, ".totals header p") == "02:11:47 to 02:41:47"
+  tab.press(first)
+  expect text_of(tab, ".totals header p") == "02:09:28 to 02:41:47"
+  tab.press(last)
+  expect text_of(tab, ".totals header p") == "02:09:28 to 02:25:36"
 }
 
 // The page opens on Swing 126. These end on Swing 127, and on Swing 125.
@@ -80,15 +74,4 @@ test "nothing that someone does at random makes the page panic" {
   tab = open_tab("/")
   tab.set_frame_rate(4)
   tab.run_random_steps(40)
-}
-
-// The page opens on Swing 133, which runs from 02:09:28 to 02:25:36.
-test "i and o move the cursors, as the brackets do" {
-  (first, last) = each(("[", "]"), ("i", "o"))
-  tab = open_tab("/?ship=3")
-  expect text_of(tab, ".totals header p") == "02:11:47 to 02:41:47"
-  tab.press(first)
-  expect text_of(tab, ".totals header p") == "02:09:28 to 02:41:47"
-  tab.press(last)
-  expect text_of(tab, ".totals header p") == "02:09:28 to 02:25:36"
 }
