@@ -1,6 +1,5 @@
 // Describes one leg in words.
 import ./invent/bay
-import ./rules/activities { lanes_from, lanes_to }
 import ./rules/legs { Leg }
 import ./rules/signals { Reading, reading_at }
 
@@ -48,11 +47,10 @@ fn missing_parts(log: [Reading?], leg: Leg) -> List<Text> {
 
 // A box is only gripped in a row or a lane, but the hook can stop anywhere.
 pub fn stopping_place(reading: Reading) -> Text {
-  if reading.trolley < lanes_from { return "Behind the lanes" }
-  if reading.trolley > lanes_to and reading.side() == :quay {
-    "Quay's edge"
-  } else {
-    place(reading)
+  match reading.zone() {
+    :behind_lanes => "Behind the lanes"
+    :quays_edge => "Quay's edge"
+    :over_lanes | :over_ship => place(reading)
   }
 }
 

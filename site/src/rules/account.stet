@@ -56,6 +56,8 @@ pub proof fn is_fair_to_ship_and_weather(account: Account, second: Size) {
 
 // The ship never answers for empty travel to or from a stop behind the lanes, whatever its reason.
 // `stood` is any of that stop's seconds, and no box was heard on the hook from there to `second`.
+// The lanes' far edge is written out as -2200 on purpose, apart from `Reading.zone`, so that a slip
+// there is caught.
 pub proof fn spares_ship_trips_to_park(account: Account, stop: Stop, stood: Size, second: Size) {
   spec shift = account.shift
 

@@ -6,10 +6,6 @@ import ./signals { Reading, reading_at }
 // lock.
 pub const shortest_standstill = 10
 
-// The truck lanes lie between these trolley positions.
-pub const lanes_from = -2200
-pub const lanes_to = -600
-
 pub type Activity =
   | loading
   | unloading
@@ -96,11 +92,11 @@ fn activity_at(log: [Reading?], second: Size, kind: Kind) -> Activity {
 
   reading = reading_at(log, second) else return :no_signal
   if not is_in_standstill(log, second) { return travel_in(kind) }
-  if lanes_from <= reading.trolley <= lanes_to { :waiting_for_truck } else { :standing_still }
+  if reading.zone() == :over_lanes { :waiting_for_truck } else { :standing_still }
 }
 
-// The lanes lie from 6 to 22 meters behind the quay's edge. That's given apart from the constants
-// above, so that a slip there is caught.
+// The lanes lie from 6 to 22 meters behind the quay's edge. That's given apart from
+// `Reading.zone`, so that a slip there is caught.
 spec fn is_over_lanes(log: [Reading?], second: Int) -> Bool {
   log.get(second) is some(some(reading)) and 600 <= -reading.trolley <= 2200
 }

@@ -1,7 +1,5 @@
 // Gives each second of a shift one charge, from the signals alone.
-import ./activities {
-  Activity, is_stoppage, lanes_from, mark_lost_seconds, mark_standstills, mark_travel,
-}
+import ./activities { Activity, is_stoppage, mark_lost_seconds, mark_standstills, mark_travel }
 import ./causes { Charge }
 import ./legs { Kind, Leg, are_in_order, cover_what_was_heard }
 import ./signals { Reading, lock_is, reading_at }
@@ -28,11 +26,12 @@ fn charge_of(activity: Activity, of_travel: Charge) -> Charge {
 fn is_parked(log: [Reading?], activities: [Activity], second: Size) -> Bool {
   activities[second].is_standstill()
     and reading_at(log, second) is some(hook)
-    and hook.trolley < lanes_from
+    and hook.zone() == :behind_lanes
 }
 
 // The hook stops behind the lanes at some time between the move before this second and the move
-// after it. A gap may part that time into several swings.
+// after it. A gap may part that time into several swings. The lanes' far edge is written out as
+// -2200 on purpose, apart from `Reading.zone`, so that a slip there is caught.
 pub spec fn is_on_trip_to_park(log: [Reading?], second: Int) -> Bool {
   any stood in 0..log.size {
     is_stoppage(log, stood)

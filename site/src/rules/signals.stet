@@ -11,6 +11,19 @@ pub fn Reading.side(self) -> Side {
   if @trolley > 0 { :ship } else { :quay }
 }
 
+// The truck lanes lie between these trolley positions, which are both part of them.
+const lanes_from = -2200
+const lanes_to = -600
+
+// Where the hook is, from the land to the water.
+pub type Zone = behind_lanes | over_lanes | quays_edge | over_ship
+
+pub fn Reading.zone(self) -> Zone {
+  if @side() == :ship { return :over_ship }
+  if @trolley < lanes_from { return :behind_lanes }
+  if @trolley <= lanes_to { :over_lanes } else { :quays_edge }
+}
+
 // Nothing is heard before the log begins or after it ends.
 pub fn reading_at(log: [Reading?], second: Int) -> Reading? {
   claim result == (log.get(second) else none)
