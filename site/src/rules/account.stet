@@ -1,6 +1,7 @@
 // A shift, together with the reason for each of its stops.
 import ./activities { is_stoppage, is_truck_wait }
 import ./causes { Charge, Reason }
+import ./charges { first_reason }
 import ./shift { Shift }
 import ./signals { lock_is }
 import ./stops { Stop }
@@ -87,11 +88,5 @@ pub fn first_reasons(shift: Shift) -> List<Reason> {
       == if is_truck_wait(shift.log, stop.span.from) { :late_truck } else { :none_given }
   }
 
-  shift.stops.map(stop => {
-    if shift.activities[stop.span.from] == :waiting_for_truck {
-      Reason.late_truck
-    } else {
-      :none_given
-    }
-  })
+  shift.stops.map(stop => first_reason(shift.activities[stop.span.from]))
 }

@@ -1,12 +1,52 @@
 // Gives each second of a shift one charge, from the signals alone.
 import ./activities { Activity, is_stoppage, mark_lost_seconds, mark_standstills, mark_travel }
-import ./causes { Charge }
+import ./causes { Charge, Reason }
 import ./legs { Kind, Leg, are_in_order, cover_what_was_heard }
 import ./signals { Reading, lock_is, reading_at }
 
-// What the travel in a move, and on the way to it, is put down to. A swing has no charge of its
-// own.
-table charge_of_travel(kind: Kind) -> Charge? {
+// The result has an entry for each second of the log. A second that's in no leg was lost.
+pub fn of_each_second(log: [Reading?], legs: [Leg], activities: [Activity]) -> List<Charge> {
+  proved require are_in_order(log, legs) and cover_what_was_heard(log, legs)
+  proved require mark_lost_seconds(log, activities) and mark_standstills(log, activities)
+  proved require mark_travel(log, legs, activities)
+
+  claim follow_activities(log, legs, activities, result)
+
+  var charges = List.filled(log.size, Charge.unknown)
+  for index, leg in legs {
+    // The seconds before `done` have their charges.
+    spec done = if index < legs.size { legs[index].span.from } else { log.size }
+
+    invariant charges.size == log.size and every second, charge in charges {
+      if second < done {
+        is_charge_at(charge, log, legs, second, activities[second])
+      } else {
+        charge == :unknown
+      }
+    }
+
+    travel = charge_of_move(leg.kind) else charge_of_swing(log, legs, activities, index)
+    for second in leg.span.from..leg.span.to {
+      charges[second] = match activities[second] {
+        :waiting_for_truck | :standing_still => :stop(first_reason(activities[second]))
+        :no_signal => :unknown
+        else => travel
+      }
+    }
+  }
+
+  charges
+}
+
+// The reason that a standstill has until the planner gives its stop another.
+pub fn first_reason(standstill: Activity) -> Reason {
+  proved require standstill.is_standstill()
+
+  if standstill == :waiting_for_truck { :late_truck } else { :none_given }
+}
+
+// What the travel in a move is put down to.
+table charge_of_move(kind: Kind) -> Charge? {
   :load or :unload                  => :crane_travel
   :reshuffle                        => :reshuffle
   :quay_shift                       => :quay_shift
@@ -14,33 +54,29 @@ table charge_of_travel(kind: Kind) -> Charge? {
   :empty_swing or :incomplete_swing => none
 }
 
-fn charge_of(activity: Activity, of_travel: Charge) -> Charge {
-  match activity {
-    :waiting_for_truck => :stop(:late_truck)
-    :standing_still => :stop(:none_given)
-    :no_signal => :unknown
-    else => of_travel
+// The travel in the swing at `index` is charged as the next move's is. But the crane doesn't park
+// for the sake of a reshuffle or a move from truck to truck, so that trip is crane travel.
+fn charge_of_swing(log: [Reading?], legs: [Leg], activities: [Activity], index: Size) -> Charge {
+  proved require are_in_order(log, legs) and cover_what_was_heard(log, legs)
+  proved require mark_lost_seconds(log, activities) and mark_standstills(log, activities)
+  proved require index < legs.size and not legs[index].kind.is_move
+
+  claim every second in legs[index].span.from..legs[index].span.to {
+    is_charge_of_swing(result, log, legs, second)
   }
+
+  next = charge_of_next_move(legs, index)
+  if next is not (:reshuffle | :quay_shift) { return next }
+  if parks_between_moves(log, activities, legs[index].span.from) { :crane_travel } else { next }
 }
 
-fn is_parked(log: [Reading?], activities: [Activity], second: Size) -> Bool {
-  activities[second].is_standstill()
-    and reading_at(log, second) is some(hook)
-    and hook.zone() == :behind_lanes
-}
-
-// The hook stops behind the lanes at some time between the move before this second and the move
-// after it. A gap may part that time into several swings. The lanes' far edge is written out as
-// -2200 on purpose, apart from `Reading.zone`, so that a slip there is caught.
-pub spec fn is_on_trip_to_park(log: [Reading?], second: Int) -> Bool {
-  any stood in 0..log.size {
-    is_stoppage(log, stood)
-      and log[stood] is some(hook)
-      and hook.trolley < -2200
-      and every between in min(stood, second)..=max(stood, second) {
-        not lock_is(log, between, true)
-      }
+// A gap can put several swings in a row. With no move to come, they're crane travel.
+fn charge_of_next_move(legs: [Leg], index: Size) -> Charge {
+  for later in index..legs.size {
+    if charge_of_move(legs[later].kind) is some(charge) { return charge }
   }
+
+  :crane_travel
 }
 
 fn parks_between_moves(log: [Reading?], activities: [Activity], second: Size) -> Bool {
@@ -57,6 +93,28 @@ fn parks_between_moves(log: [Reading?], activities: [Activity], second: Size) ->
   }
 
   false
+}
+
+fn is_parked(log: [Reading?], activities: [Activity], second: Size) -> Bool {
+  activities[second].is_standstill()
+    and reading_at(log, second) is some(hook)
+    and hook.zone() == :behind_lanes
+}
+
+// The rest of this file says what the charges have to be, apart from the code above.
+
+// The hook stops behind the lanes at some time between the move before this second and the move
+// after it. A gap may part that time into several swings. The lanes' far edge is written out as
+// -2200 on purpose, apart from `Reading.zone`, so that a slip there is caught.
+pub spec fn is_on_trip_to_park(log: [Reading?], second: Int) -> Bool {
+  any stood in 0..log.size {
+    is_stoppage(log, stood)
+      and log[stood] is some(hook)
+      and hook.trolley < -2200
+      and every between in min(stood, second)..=max(stood, second) {
+        not lock_is(log, between, true)
+      }
+  }
 }
 
 // No other move comes between this second and that one.
@@ -126,41 +184,4 @@ pub spec fn follow_activities(
   charges.size == activities.size and every second, charge in charges {
     is_charge_at(charge, log, legs, second, activities[second])
   }
-}
-
-// The result has an entry for each second of the log.
-pub fn of_each_second(log: [Reading?], legs: [Leg], activities: [Activity]) -> List<Charge> {
-  proved require are_in_order(log, legs) and cover_what_was_heard(log, legs)
-  proved require mark_lost_seconds(log, activities) and mark_standstills(log, activities)
-  proved require mark_travel(log, legs, activities)
-
-  claim follow_activities(log, legs, activities, result)
-
-  // This goes backward, so that a swing comes after the move that it leads to.
-  var charges = List.filled(log.size, Charge.unknown), of_travel = Charge.crane_travel
-  for index, leg in reverse legs {
-    // The seconds from `done_from` on have their charges, and the first move among them has
-    // `of_travel`.
-    spec done_from = if index < legs.size { legs[index].span.from } else { log.size }
-
-    invariant is_charge_of_next_move(of_travel, legs, done_from)
-    invariant charges.size == log.size and every second, charge in charges {
-      if second < done_from {
-        charge == :unknown
-      } else {
-        is_charge_at(charge, log, legs, second, activities[second])
-      }
-    }
-
-    of_travel = charge_of_travel(leg.kind) else of_travel
-    is_spared = of_travel is :reshuffle | :quay_shift
-      and not leg.kind.is_move
-      and parks_between_moves(log, activities, leg.span.from)
-    of_leg = if is_spared { Charge.crane_travel } else { of_travel }
-    for second in leg.span.from..leg.span.to {
-      charges[second] = charge_of(activities[second], of_leg)
-    }
-  }
-
-  charges
 }
