@@ -6,7 +6,8 @@ import ./shift { Shift }
 import ./signals { lock_is }
 import ./stops { Stop }
 
-// `reasons` has an entry for each stop, and `charges` for each second.
+// `reasons` has an entry for each stop, and `charges` for each second. Those are the shift's
+// `first_charges`, with each stop put down to the reason that it has here.
 pub type Account {
   pub readonly shift: Shift,
   pub readonly reasons: List<Reason>,
@@ -21,14 +22,14 @@ pub type Account {
   }
   // No reason reaches any other second, even one that was lost in the middle of its stop.
   claim every second, activity in @shift.activities {
-    activity.is_standstill() or @charges[second] == @shift.charges[second]
+    activity.is_standstill() or @charges[second] == @shift.first_charges[second]
   }
 
 pub fn Account.new(take shift: Shift, take reasons: List<Reason>) -> Account {
   require reasons.size == shift.stops.size
   claim identical(result.shift, shift) and result.reasons == reasons
 
-  var charges = shift.charges
+  var charges = shift.first_charges
   for index, stop in shift.stops {
     for second in stop.span.from..stop.span.to {
       if shift.activities[second].is_standstill() { charges[second] = :stop(reasons[index]) }
@@ -77,7 +78,8 @@ pub proof fn spares_ship_trips_to_park(account: Account, stop: Stop, stood: Size
 // known" card or off it, so the time that they leave out is still that card's.
 pub proof fn keeps_what_is_not_known(account: Account, second: Size) {
   require second < account.shift.log.size
-  claim (account.charges[second].cause() == :unknown) == (account.shift.charges[second] == :unknown)
+  claim (account.charges[second].cause() == :unknown)
+    == (account.shift.first_charges[second] == :unknown)
 }
 
 // The reason that each stop has until the planner gives it another.

@@ -7,12 +7,15 @@ import ./signals { Reading, lock_is }
 import ./span { Span }
 import ./stops { Stop }
 
+// All of it comes from the signals alone. So `first_charges` has each stop under the reason that it
+// starts with, and ignores the planner's. For a card, a figure or the net rate, use
+// `Account.charges`. The two differ only at standstills, and so agree on what's not known.
 pub type Shift {
   pub readonly log: List<Reading?>,
   pub readonly legs: List<Leg>,
   pub readonly activities: List<Activity>,
   pub readonly stops: List<Stop>,
-  pub readonly charges: List<Charge>,
+  pub readonly first_charges: List<Charge>,
 }
   // The page reads a Shift, so the rules for legs hold of every Shift, however it's made.
   claim legs.are_in_order(@log, @legs)
@@ -33,7 +36,7 @@ pub type Shift {
   claim stops.are_timed(@activities, @stops)
   claim stops.are_whole_stays(@log, @stops)
   // And those for charges.
-  claim charges.follow_activities(@log, @legs, @activities, @charges)
+  claim charges.follow_activities(@log, @legs, @activities, @first_charges)
 
 pub fn Shift.new(take log: List<Reading?>) -> Shift {
   claim result.log == log
@@ -42,7 +45,7 @@ pub fn Shift.new(take log: List<Reading?>) -> Shift {
   doing = activities.of_each_second(log, found)
   Shift {
     stops: stops.find(log, doing),
-    charges: charges.of_each_second(log, found, doing),
+    first_charges: charges.of_each_second(log, found, doing),
     activities: doing,
     legs: found,
     log,
@@ -64,7 +67,7 @@ pub proof fn travel_agrees_with_lock(shift: Shift, second: Size) {
 // to or through any move but a complete load or unload, unless it's on a trip to park before a
 // reshuffle or a move from truck to truck.
 pub proof fn travel_is_fair_to_driver(shift: Shift, second: Size) {
-  require second < shift.log.size and shift.charges[second].cause() == :travel
+  require second < shift.log.size and shift.first_charges[second].cause() == :travel
   claim shift.log[second] is not none
   claim not is_truck_wait(shift.log, second) and not is_stoppage(shift.log, second)
   claim every move in shift.legs {
@@ -90,7 +93,7 @@ pub proof fn only_incomplete_moves_are_unknown(shift: Shift, index: Size, second
 
   require move.kind.is_move and move.span.has(second)
 
-  claim (shift.charges[second].cause() == :unknown)
+  claim (shift.first_charges[second].cause() == :unknown)
     == (not move.kind.is_complete and not shift.activities[second].is_standstill())
 }
 

@@ -148,7 +148,8 @@ pub fn complete_moves(shift: Shift, cursors: Span) -> Int {
 }
 
 pub spec fn seconds_known(shift: Shift, cursors: Span) -> Int {
-  range_list(cursors.from, cursors.to).count(second => shift.charges.get(second) != Charge.unknown)
+  range_list(cursors.from, cursors.to)
+    .count(second => shift.first_charges.get(second) != Charge.unknown)
 }
 
 // The seconds between the cursors that are on the "Not known" card.
@@ -156,7 +157,7 @@ pub fn seconds_left_out(shift: Shift, cursors: Span) -> Int {
   require cursors.to <= shift.log.size
   claim result + seconds_known(shift, cursors) == cursors.seconds()
 
-  shift.charges[cursors.from..cursors.to].count(charge => charge.cause() == :unknown)
+  shift.first_charges[cursors.from..cursors.to].count(charge => charge.cause() == :unknown)
 }
 
 // How many complete moves the crane made in an hour, at the pace that it kept between the cursors.
