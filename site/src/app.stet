@@ -4,7 +4,7 @@ import ./commands { Action }
 import ./cursors { cursors_at, cursors_on, span_between }
 import ./replaying { replay }
 import ./rules/causes { Cause }
-import ./rules/delay
+import ./rules/worst
 import ./ship
 import ./viewing { study }
 import ./views/closeup { Closeup }
@@ -23,14 +23,14 @@ view Desk() {
   live main_cause = ship.overruns[0].cause
   live desk = study(ship.explained, @main_cause)
   live playback = replay(ship.worked, @desk.leg.span, @desk.times_opened)
-  var cursors = cursors_at(delay.worst_half_hour(ship.explained, @main_cause))
+  var cursors = cursors_at(worst.half_hour(ship.explained, @main_cause))
   var listener = shortcuts.Listener()
   var shows_help = false
 
   fn study_cause(cause: Cause) {
-    worst = delay.worst_half_hour(ship.explained, cause)
-    @cursors = cursors_at(worst)
-    @desk.show_worst(cause, worst)
+    stretch = worst.half_hour(ship.explained, cause)
+    @cursors = cursors_at(stretch)
+    @desk.show_worst(cause, stretch)
   }
 
   fn run(command: Action) {

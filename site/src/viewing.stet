@@ -2,10 +2,10 @@
 import ./motion
 import ./rules/account { Account }
 import ./rules/causes { Cause }
-import ./rules/delay
 import ./rules/span { Span }
 import ./rules/stops { Stop }
 import ./rules/viewport { Viewport }
+import ./rules/worst
 
 // Zooming in to this many seconds or fewer chooses the leg that's being zoomed in on.
 const close_enough = 300.0
@@ -13,10 +13,10 @@ const glide_milliseconds = 280.0
 
 // A study opens on the worst that came of `main_cause`.
 pub helper study(account: Account, main_cause: Cause) {
-  live opening = delay.worst_half_hour(account, main_cause)
+  live opening = worst.half_hour(account, main_cause)
 
   pub var viewport = framing(Viewport(@opening, account.shift.log.size), @opening)
-  pub var chosen: Size = delay.worst_leg(account, main_cause, @opening)
+  pub var chosen: Size = worst.leg_in(account, main_cause, @opening)
   pub live leg = account.shift.legs[@chosen]
 
   // This counts each time that a leg is opened, even the one that was already chosen.
@@ -41,7 +41,7 @@ pub helper study(account: Account, main_cause: Cause) {
   pub fn show(span: Span) { glide(framing(@viewport, span)) }
 
   pub fn show_worst(cause: Cause, stretch: Span) {
-    open(delay.worst_leg(account, cause, stretch))
+    open(worst.leg_in(account, cause, stretch))
     show(stretch)
   }
 

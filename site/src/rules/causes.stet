@@ -52,3 +52,8 @@ pub fn Charge.party(self) -> Party {
     :unknown => :not_settled
   }
 }
+
+// How many of these seconds are on a cause's card.
+pub spec fn seconds_on(cause: Cause, seconds: [Charge]) -> Int {
+  seconds.count(it => it.cause() == cause)
+}

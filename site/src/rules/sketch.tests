@@ -6,6 +6,8 @@
 //     h  the empty hook, still over the ship      H  the same with a box
 //     p  the empty hook, parked behind the lanes
 //     .  no signal
+import ./account { Account, first_reasons }
+import ./shift { Shift }
 import ./signals { Reading }
 
 pub fn log_of(sketch: Str) -> List<Reading?> {
@@ -23,4 +25,15 @@ fn reading_of(letter: u8, second: Int) -> Reading? {
     '.' => none
     else => panic("a sketch has no such letter")
   }
+}
+
+// Spells out a long sketch. Each part is a letter, and how many seconds it lasts.
+pub fn spelled_out(parts: [(Str, Int)]) -> Text {
+  parts.map(((letter, seconds)) => letter.repeat(seconds)).join("")
+}
+
+// Each stop has the reason that it starts with.
+pub fn account_of(sketch: Str) -> Account {
+  shift = Shift(log_of(sketch))
+  Account(shift, first_reasons(shift))
 }

@@ -9,7 +9,7 @@ import ../testing/steps { give, give_wind_and_break, open_whole_shift, open_with
 with test_tabs
 
 // 395 + 295 + 1,110 seconds make the half hour, and the eight loads take 395 / 8 seconds each.
-test "the page opens on the half hour that lost the most to the main cause" {
+test "the page opens on the half hour with the most of the main cause" {
   tab = open_tab("/")
   expect text_of(tab, ".totals header p") == "02:00:28 to 02:30:28"
   expect text_of(tab, ".figures dd") == "30m 00s | 8 | 16.0"

@@ -6,7 +6,9 @@ import ../invent/truth {
 }
 import ../invent/voyage { ShipNumber }
 import ../testing/reading { attribute_of, four_figures, seconds_in, text_of }
-import ../testing/steps { download_statement, give, give_wind, give_wind_and_break, open_whole_shift, open_with_reasons }
+import ../testing/steps {
+  download_statement, give, give_wind, give_wind_and_break, open_whole_shift, open_with_reasons,
+}
 
 with test_tabs
 
