@@ -16,6 +16,7 @@ pub live worked = Shift(@call.log)
 pub live given = address.read_reasons(@worked, @asked.reasons)
 pub live explained = Account(@worked, @given.reasons)
 pub live due = delay.due(@call.boxes_booked)
+pub live seconds_late = delay.seconds_late(@worked, @call.boxes_booked)
 pub live boxes = delay.count_boxes(@worked, @call.boxes_booked)
 pub live overruns = delay.overruns(@explained, @call.boxes_booked)
 pub live who_answers = answers.for_delay(@explained, @call.boxes_booked)

@@ -8,7 +8,7 @@ import ./rules/minutes
 import ./words
 
 pub fn as_csv(number: ShipNumber, call: Voyage, account: Account) -> Text {
-  late = call.log.size - delay.due(call.boxes_booked)
+  late = delay.seconds_late(account.shift, call.boxes_booked)
   figures = answers.for_delay(account, call.boxes_booked)
   rounded = minutes.share_out(figures.map(answer => answer.over_plan))
 

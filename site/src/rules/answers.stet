@@ -1,7 +1,7 @@
 // Shares the delay out among the four who can answer for it.
 import ./account { Account }
 import ./causes { Party }
-import ./delay { break_each_shift, count_boxes, due, travel_each_box }
+import ./delay { break_each_shift, count_boxes, due, seconds_late, travel_each_box }
 
 // `over_plan` is in seconds, and is negative if the party took less time than it was allowed.
 pub data Answer { party: Party, over_plan: Int }
@@ -27,7 +27,7 @@ pub fn for_delay(account: Account, boxes_booked: Size) -> List<Answer> {
   }
 
   // Together they explain the whole delay, to the second.
-  claim result.sum(answer => answer.over_plan) == account.shift.log.size - due(boxes_booked)
+  claim result.sum(answer => answer.over_plan) == seconds_late(account.shift, boxes_booked)
 
   unsettled = allowed_unsettled(account, boxes_booked)
   var found: List<Answer> = [

@@ -32,6 +32,13 @@ pub fn due(boxes_booked: Size) -> Int {
   (travel_each_box + wait_each_box) * boxes_booked + break_each_shift
 }
 
+// The delay. The ship leaves when the log ends, so this is negative if it left early.
+pub fn seconds_late(shift: Shift, boxes_booked: Size) -> Int {
+  claim due(boxes_booked) + result == shift.log.size
+
+  shift.log.size - due(boxes_booked)
+}
+
 // The boxes that were booked, by whether there's a complete load or unload to show for them.
 pub data Boxes { heard: Size, others: Size }
 
@@ -84,8 +91,7 @@ pub fn overruns(account: Account, boxes_booked: Size) -> List<Overrun> {
   claim every i in 1..result.size { result[i - 1].seconds() >= result[i].seconds() }
 
   // Together they explain the whole delay, to the second.
-  claim result.sum(overrun => overrun.actual - overrun.planned)
-    == shift.log.size - due(boxes_booked)
+  claim result.sum(overrun => overrun.actual - overrun.planned) == seconds_late(shift, boxes_booked)
 
   boxes = count_boxes(account.shift, boxes_booked)
   var found = Cause.all.map(cause => Overrun { cause, planned: allowance(cause, boxes), actual: 0 })

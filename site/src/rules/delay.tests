@@ -4,6 +4,11 @@ test "the plan allows 99 seconds a box, and a break of twenty minutes" {
   expect due(0) == 1200 and due(10) == 2190
 }
 
+test "the delay is how far the log runs past when the ship was due" {
+  shift = account_of(".".repeat(1300)).shift
+  expect [0, 1, 2].map(boxes_booked => seconds_late(shift, boxes_booked)) == [100, 1, -98]
+}
+
 test "causes are ranked by their time over the plan, and not by their size" {
   given = account_of(spelled_out([
     (".", 3), ("Q", 4), ("q", 1), ("S", 50), ("s", 1), ("Q", 20), ("q", 96), ("w", 100),

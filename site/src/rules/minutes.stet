@@ -51,7 +51,7 @@ pub proof fn add_up_to_delay(account: Account, boxes_booked: Size, parts: List<I
   require parts == delay.overruns(account, boxes_booked).map(overrun => overrun.seconds())
     or parts == answers.for_delay(account, boxes_booked).map(answer => answer.over_plan)
 
-  spec late = account.shift.log.size - delay.due(boxes_booked)
+  spec late = delay.seconds_late(account.shift, boxes_booked)
   claim -30 < 60 * share_out(parts).sum() - late <= 30
 
   prove parts.sum() == late

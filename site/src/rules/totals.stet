@@ -1,6 +1,5 @@
 // Adds up the time and the moves between two cursors.
 import ./activities { Activity, is_truck_wait }
-import ./causes { Charge }
 import ./legs { Kind, Leg }
 import ./shift { Shift }
 import ./span { Span }
@@ -145,44 +144,4 @@ pub fn complete_moves(shift: Shift, cursors: Span) -> Int {
   )
 
   shift.legs.count(leg => cursors.contains(leg.span) and leg.kind.is_move and leg.kind.is_complete)
-}
-
-pub spec fn seconds_known(shift: Shift, cursors: Span) -> Int {
-  range_list(cursors.from, cursors.to)
-    .count(second => shift.first_charges.get(second) != Charge.unknown)
-}
-
-// The seconds between the cursors that are on the "Not known" card.
-pub fn seconds_left_out(shift: Shift, cursors: Span) -> Int {
-  require cursors.to <= shift.log.size
-  claim result + seconds_known(shift, cursors) == cursors.seconds()
-
-  shift.first_charges[cursors.from..cursors.to].count(charge => charge.cause() == :unknown)
-}
-
-// How many complete moves the crane made in an hour, at the pace that it kept between the cursors.
-pub fn moves_an_hour(shift: Shift, cursors: Span) -> F64? {
-  require cursors.to <= shift.log.size
-  claim (result is none) == (seconds_known(shift, cursors) == 0)
-
-  // Keeping that pace for the time that's known makes just the complete moves between the cursors.
-  spec moves = F64(complete_moves(shift, cursors))
-  claim if result is some(pace) {
-    (pace * F64(seconds_known(shift, cursors)) / 3600.0 - moves).abs() <= moves * 1e-12
-  }
-
-  an_hour(complete_moves(shift, cursors), cursors.seconds() - seconds_left_out(shift, cursors))
-}
-
-// Keeping this rate for `seconds` makes just `count`, and there's no rate if there's no time.
-pub spec fn is_rate(rate: F64?, count: Int, seconds: Int) -> Bool {
-  pace = rate else return seconds == 0
-  seconds > 0 and (pace * F64(seconds) / 3600.0 - F64(count)).abs() <= F64(count) * 1e-12
-}
-
-pub fn an_hour(count: Int, seconds: Int) -> F64? {
-  proved require count >= 0 and seconds >= 0
-  claim is_rate(result, count, seconds)
-
-  if seconds == 0 { none } else { F64(count) * 3600.0 / F64(seconds) }
 }

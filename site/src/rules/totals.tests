@@ -43,19 +43,8 @@ test "a leg that both cursors fall in is cut once" {
   expect spans_of(legs_cut_by(sample(), Span { from: 8, to: 12 })) == "6-20"
 }
 
-test "the pace counts only complete moves, and not the incomplete one's time or the swing to it" {
-  expect seconds_left_out(sample(), Span { from: 0, to: 30 }) == 2 + 6
-  expect moves_an_hour(sample(), Span { from: 0, to: 30 }) == 2.0 * 3600.0 / 22.0
-  expect moves_an_hour(sample(), Span { from: 20, to: 28 }) is none
-}
-
-test "a wait for a truck counts against the pace, even in an incomplete move" {
-  shift = Shift(log_of(".SWWWWWWWWWWQ"))
-  expect seconds_left_out(shift, shift.whole()) == 3 and moves_an_hour(shift, shift.whole()) == 0.0
-}
-
 test "cursors at the same second have nothing between them" {
   nothing = Span { from: 10, to: 10 }
   expect legs_between(sample(), nothing).is_empty() and legs_cut_by(sample(), nothing).is_empty()
-  expect average(sample(), nothing, :load) is none and moves_an_hour(sample(), nothing) is none
+  expect average(sample(), nothing, :load) is none
 }

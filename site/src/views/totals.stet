@@ -15,8 +15,8 @@ pub view Totals(cursors: Span) {
       <p>"{words.clock(cursors.from)} to {words.clock(cursors.to)}"</p>
     </header>
     if cursors.seconds() > 0 {
-      pace = words.rate(totals.moves_an_hour(ship.worked, cursors))
-      boxes = rates.between(ship.explained, cursors)
+      pace = words.rate(rates.moves_an_hour(ship.worked, cursors))
+      boxes = rates.boxes_an_hour(ship.explained, cursors)
       <div class="headlines">
         <dl class="figures">
           <div><dt>"Time"</dt><dd>{words.duration(cursors.seconds())}</dd></div>
@@ -89,7 +89,7 @@ view Averages(cursors: Span) {
 
 view Footnote(cursors: Span) {
   live cut = totals.legs_cut_by(ship.worked, cursors).map(leg => leg.kind)
-  live left_out = totals.seconds_left_out(ship.worked, cursors)
+  live left_out = rates.seconds_left_out(ship.worked, cursors)
   live has_gap = ship.worked.activities[cursors.from..cursors.to].has(:no_signal)
 
   <p class="footnote">

@@ -19,8 +19,7 @@ fn as_shown(parts: [Int], is_rounded: Bool) -> List<Text> {
 }
 
 pub view Verdict(on.choose: Cause) {
-  live finished = ship.worked.log.size
-  live late = @finished - ship.due
+  live late = ship.seconds_late
   live times = as_shown(ship.overruns.map(overrun => overrun.seconds()), @in_minutes)
 
   <section class="verdict" aria-label="The delay">
@@ -34,7 +33,7 @@ pub view Verdict(on.choose: Cause) {
       </h2>
       <p>
         "{ship.call.boxes_booked} boxes from {words.clock_minute(0)}, "
-        "due at {words.clock(ship.due)}, done at {words.clock(@finished)}"
+        "due at {words.clock(ship.due)}, done at {words.clock(ship.worked.log.size)}"
       </p>
     </hgroup>
     <div class="causes">
