@@ -16,7 +16,7 @@ pub table Flaw   | wording: Str {
 
 pub data Ignored { entry: Text, flaw: Flaw }
 
-pub data Given { reasons: List<Reason>, ignored: List<Ignored> }
+pub data Reasons { reasons: List<Reason>, ignored: List<Ignored> }
 
 // What an address asks for. `unread_ship` is what it has for a ship, if that's no ship's number.
 pub data Request { number: ShipNumber, reasons: Text, unread_ship: Text? = none }
@@ -55,7 +55,7 @@ pub fn write_reasons(shift: Shift, reasons: [Reason]) -> Text {
   entries.join(".")
 }
 
-pub fn read_reasons(shift: Shift, text: Str) -> Given {
+pub fn read_reasons(shift: Shift, text: Str) -> Reasons {
   // However the address was edited, each stop has a reason.
   claim result.reasons.size == shift.stops.size
 
@@ -75,7 +75,7 @@ pub fn read_reasons(shift: Shift, text: Str) -> Given {
     }
   }
 
-  Given { reasons, ignored }
+  Reasons { reasons, ignored }
 }
 
 // This quotes only a little, since an address can hold anything.

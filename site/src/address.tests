@@ -19,12 +19,12 @@ test "a flawed entry is ignored, and the others still count" {
     ("220010-high_wind", Flaw.repeated),
   )
   expect read_reasons(sample(), "220010-crane_fault.{entry}.220000-meal_break.")
-    == Given { reasons: [:meal_break, :crane_fault], ignored: [Ignored { entry, flaw }] }
+    == Reasons { reasons: [:meal_break, :crane_fault], ignored: [Ignored { entry, flaw }] }
 }
 
 test "on any ship, any reasons read back as they were written" (number: ShipNumber, seed: u32) {
   set_time_limit(2m)
   shift = Shift(voyage.invent(number).log)
   reasons = reasons_from(seed, shift.stops.size)
-  expect read_reasons(shift, write_reasons(shift, reasons)) == Given { reasons, ignored: [] }
+  expect read_reasons(shift, write_reasons(shift, reasons)) == Reasons { reasons, ignored: [] }
 }

@@ -21,14 +21,14 @@ view Page() { <Desk key={ship.number}/> }
 
 view Desk() {
   live main_cause = ship.overruns[0].cause
-  live desk = study(ship.explained, @main_cause)
-  live playback = replay(ship.worked, @desk.leg.span, @desk.times_opened)
-  var cursors = cursors_at(worst.half_hour(ship.explained, @main_cause))
+  live desk = study(ship.account, @main_cause)
+  live playback = replay(ship.shift, @desk.leg.span, @desk.times_opened)
+  var cursors = cursors_at(worst.half_hour(ship.account, @main_cause))
   var listener = shortcuts.Listener()
   var shows_help = false
 
   fn study_cause(cause: Cause) {
-    stretch = worst.half_hour(ship.explained, cause)
+    stretch = worst.half_hour(ship.account, cause)
     @cursors = cursors_at(stretch)
     @desk.show_worst(cause, stretch)
   }
@@ -41,7 +41,7 @@ view Desk() {
       :play => @playback.toggle()
       :zoom_in => @desk.zoom(2.0)
       :zoom_out => @desk.zoom(0.5)
-      :whole_shift => @desk.show(ship.worked.whole())
+      :whole_shift => @desk.show(ship.shift.whole())
       :pan_left => @desk.drag(0.0, 0.2, 1.0)
       :pan_right => @desk.drag(0.2, 0.0, 1.0)
       :first_cursor => @cursors = cursors_on(chosen.from, max(@cursors.high, chosen.to))
@@ -65,7 +65,7 @@ view Desk() {
     <Ledger
       desk={@desk}
       cursors={span_between(@cursors)}
-      on.widen={@cursors = cursors_at(ship.worked.whole())}
+      on.widen={@cursors = cursors_at(ship.shift.whole())}
     />
     if @shows_help { <Help on.close={@shows_help = false}/> }
     <tooltips.Tooltips/>

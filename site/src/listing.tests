@@ -11,9 +11,9 @@ test "a row splits its leg into travel, waiting, standing and lost seconds" {
 
 test "on any ship, the rows that are parts of one real lift name each other" (number: ShipNumber) {
   set_time_limit(2m)
-  call = voyage.invent(number)
-  moves = entries(Shift(call.log)).filter(row => row.name.starts_with("Move"))
-  for lift in call.lifts {
+  voyage = voyage.invent(number)
+  moves = entries(Shift(voyage.log)).filter(row => row.name.starts_with("Move"))
+  for lift in voyage.lifts {
     parts =
       moves.filter(row => lift.span.overlaps(Span { from: row.began, to: row.began + row.seconds }))
     for i in 1..parts.size {

@@ -7,13 +7,13 @@ import ./rules/delay
 import ./rules/minutes
 import ./words
 
-pub fn as_csv(number: ShipNumber, call: Voyage, account: Account) -> Text {
-  late = delay.seconds_late(account.shift, call.boxes_booked)
-  figures = answers.for_delay(account, call.boxes_booked)
+pub fn as_csv(number: ShipNumber, voyage: Voyage, account: Account) -> Text {
+  late = delay.seconds_late(account.shift, voyage.boxes_booked)
+  figures = answers.for_delay(account, voyage.boxes_booked)
   rounded = minutes.share_out(figures.map(answer => answer.over_plan))
 
   var out = csv.Writer.for_people(',')
-  out.write_row(["Ship name", call.name])
+  out.write_row(["Ship name", voyage.name])
   out.write_row(["Ship number", "{number}"])
   out.write_row(["Delay in seconds", "{late}"])
   out.write_row(["Delay in minutes", "{minutes.nearest(late)}"])

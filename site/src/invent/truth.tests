@@ -17,20 +17,20 @@ pub fn true_kind(lift: Lift) -> Kind {
   }
 }
 
-pub fn was_heard_whole(call: Voyage, lift: Lift) -> Bool {
-  call.log[lift.span.from - 1..lift.span.to + 1].all(entry => entry is not none)
+pub fn was_heard_whole(voyage: Voyage, lift: Lift) -> Bool {
+  voyage.log[lift.span.from - 1..lift.span.to + 1].all(entry => entry is not none)
 }
 
 // Each second starts as an empty swing, and is painted over by whatever else was going on.
-pub fn true_activities(call: Voyage) -> List<Activity> {
-  var seconds = List.filled(call.log.size, Activity.swinging_empty)
-  for lift in call.lifts {
-    activity = if was_heard_whole(call, lift) { carrying(lift) } else { :carrying_unclassified }
+pub fn true_activities(voyage: Voyage) -> List<Activity> {
+  var seconds = List.filled(voyage.log.size, Activity.swinging_empty)
+  for lift in voyage.lifts {
+    activity = if was_heard_whole(voyage, lift) { carrying(lift) } else { :carrying_unclassified }
     for second in lift.span.from..lift.span.to { seconds[second] = activity }
   }
 
   lanes = List.filled_by(bay.lane_count, bay.lane_x)
-  for stay in stays(call) {
+  for stay in stays(voyage) {
     if stay.heard[stay.heard.size - 1] - stay.heard[0] < 9 { continue }
     activity = if lanes.has(stay.trolley) { Activity.waiting_for_truck } else { :standing_still }
     for i in 1..stay.heard.size {
@@ -39,7 +39,7 @@ pub fn true_activities(call: Voyage) -> List<Activity> {
     }
   }
 
-  for now, entry in call.log {
+  for now, entry in voyage.log {
     if entry is none { seconds[now] = :no_signal }
   }
 
@@ -48,12 +48,12 @@ pub fn true_activities(call: Voyage) -> List<Activity> {
 
 // Each lift takes the travel since the one before, unless it fell wholly inside a gap. A reshuffle
 // doesn't take it if the hook stopped behind the lanes on the way.
-pub fn true_causes(call: Voyage) -> List<Cause> {
-  doing = true_activities(call)
-  var seconds = List.filled(call.log.size, Cause.travel), last_release = 0
-  for lift in call.lifts {
-    if call.log[lift.span.from..lift.span.to].all(entry => entry is none) { continue }
-    cause = if not was_heard_whole(call, lift) {
+pub fn true_causes(voyage: Voyage) -> List<Cause> {
+  doing = true_activities(voyage)
+  var seconds = List.filled(voyage.log.size, Cause.travel), last_release = 0
+  for lift in voyage.lifts {
+    if voyage.log[lift.span.from..lift.span.to].all(entry => entry is none) { continue }
+    cause = if not was_heard_whole(voyage, lift) {
       Cause.unknown
     } else if is_booked(lift) {
       :travel
@@ -63,7 +63,7 @@ pub fn true_causes(call: Voyage) -> List<Cause> {
 
     var first = last_release
     for second in last_release..lift.span.from {
-      is_behind_lanes = call.log[second] is some(hook) and hook.trolley < -2200
+      is_behind_lanes = voyage.log[second] is some(hook) and hook.trolley < -2200
       if cause == :reshuffles and is_behind_lanes and doing[second] == :standing_still {
         first = lift.span.from
       }
@@ -83,9 +83,9 @@ pub fn true_causes(call: Voyage) -> List<Cause> {
 }
 
 // Each stop's seconds, in time order.
-pub fn true_stops(call: Voyage) -> List<List<Int>> {
-  doing = true_activities(call)
-  stays(call)
+pub fn true_stops(voyage: Voyage) -> List<List<Int>> {
+  doing = true_activities(voyage)
+  stays(voyage)
     .map(stay => stay.heard.filter(second => doing[second] is :waiting_for_truck | :standing_still))
     .filter(seconds => not seconds.is_empty())
 }
@@ -98,9 +98,9 @@ pub fn reasons_from(seed: u32, count: Size) -> List<Reason> {
 }
 
 // The seconds of the stops that were given one of the `wanted` reasons.
-pub fn seconds_stopped(call: Voyage, reasons: [Reason], wanted: [Reason]) -> List<Int> {
+pub fn seconds_stopped(voyage: Voyage, reasons: [Reason], wanted: [Reason]) -> List<Int> {
   var found = List<Int>()
-  for index, seconds in true_stops(call) {
+  for index, seconds in true_stops(voyage) {
     if wanted.has(reasons[index]) { found.extend(seconds) }
   }
 
@@ -108,11 +108,11 @@ pub fn seconds_stopped(call: Voyage, reasons: [Reason], wanted: [Reason]) -> Lis
 }
 
 // The seconds of travel in reshuffles aboard, and in those swings to them that are on their card.
-pub fn seconds_restowing(call: Voyage) -> List<Int> {
-  causes = true_causes(call)
+pub fn seconds_restowing(voyage: Voyage) -> List<Int> {
+  causes = true_causes(voyage)
   var found = List<Int>(), last_release = 0
-  for lift in call.lifts {
-    if call.log[lift.span.from..lift.span.to].all(entry => entry is none) { continue }
+  for lift in voyage.lifts {
+    if voyage.log[lift.span.from..lift.span.to].all(entry => entry is none) { continue }
     for second in last_release..lift.span.to {
       if causes[second] == :reshuffles and true_kind(lift) == :reshuffle { found.push(second) }
     }
@@ -124,22 +124,22 @@ pub fn seconds_restowing(call: Voyage) -> List<Int> {
 }
 
 // The time over the plan for Terminal, Ship, Weather and Not settled.
-pub fn true_answers(call: Voyage, reasons: [Reason]) -> List<Int> {
-  causes = true_causes(call)
-  heard = call.lifts.count(lift => is_booked(lift) and was_heard_whole(call, lift))
-  restowing = seconds_restowing(call).size
-  meals = seconds_stopped(call, reasons, [:meal_break]).size
-  unexplained = seconds_stopped(call, reasons, [:none_given]).size
+pub fn true_answers(voyage: Voyage, reasons: [Reason]) -> List<Int> {
+  causes = true_causes(voyage)
+  heard = voyage.lifts.count(lift => is_booked(lift) and was_heard_whole(voyage, lift))
+  restowing = seconds_restowing(voyage).size
+  meals = seconds_stopped(voyage, reasons, [:meal_break]).size
+  unexplained = seconds_stopped(voyage, reasons, [:none_given]).size
   covered = (1200 - meals).clamp(0, unexplained)
-  terminal = seconds_stopped(call, reasons, [:late_truck, :crane_fault, :meal_break]).size
+  terminal = seconds_stopped(voyage, reasons, [:late_truck, :crane_fault, :meal_break]).size
     + causes.count(cause => cause is :travel | :reshuffles)
     - restowing
   unsettled = unexplained + causes.count(cause => cause == :unknown)
   [
-    terminal - 93 * heard - 6 * call.boxes_booked - (1200 - covered),
-    seconds_stopped(call, reasons, [:ships_gear]).size + restowing,
-    seconds_stopped(call, reasons, [:high_wind]).size,
-    unsettled - 93 * (call.boxes_booked - heard) - covered,
+    terminal - 93 * heard - 6 * voyage.boxes_booked - (1200 - covered),
+    seconds_stopped(voyage, reasons, [:ships_gear]).size + restowing,
+    seconds_stopped(voyage, reasons, [:high_wind]).size,
+    unsettled - 93 * (voyage.boxes_booked - heard) - covered,
   ]
 }
 
@@ -163,9 +163,9 @@ pub fn is_booked(lift: Lift) -> Bool { true_kind(lift) is :load | :unload }
 // The seconds at which the hook was heard in one place, with no more than 12 lost between any two.
 data Stay { trolley: Int, hoist: Int, heard: List<Int> }
 
-fn stays(call: Voyage) -> List<Stay> {
+fn stays(voyage: Voyage) -> List<Stay> {
   var found = List<Stay>(), last_heard = 0
-  for now, entry in call.log {
+  for now, entry in voyage.log {
     place = entry else continue
     has_stayed =
       found.last() is some(last) and (last.trolley, last.hoist) == (place.trolley, place.hoist)

@@ -6,7 +6,7 @@ test "a truck wait starts as Late truck, and any other stop as None given" {
 }
 
 test "a reason takes its own stop's seconds, but not those that were lost in it" {
-  given = Account(Shift(log_of("qwwww..wWWWWQHHHHHHHHHH")), [:high_wind, :ships_gear])
-  expect given.charges.map(charge => Text(charge.party().name[..1])).join("")
+  account = Account(Shift(log_of("qwwww..wWWWWQHHHHHHHHHH")), [:high_wind, :ships_gear])
+  expect account.charges.map(charge => Text(charge.party().name[..1])).join("")
     == "nwwwwnnwwwwwnssssssssss"
 }

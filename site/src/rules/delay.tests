@@ -10,11 +10,11 @@ test "the delay is how far the log runs past when the ship was due" {
 }
 
 test "causes are ranked by their time over the plan, and not by their size" {
-  given = account_of(spelled_out([
+  account = account_of(spelled_out([
     (".", 3), ("Q", 4), ("q", 1), ("S", 50), ("s", 1), ("Q", 20), ("q", 96), ("w", 100),
     ("p", 1210), ("Q", 500), ("s", 1), ("S", 300), ("q", 1),
   ]))
-  expect overruns(given, 10).map(overrun => "{overrun.cause.name} {overrun.seconds()}")
+  expect overruns(account, 10).map(overrun => "{overrun.cause.name} {overrun.seconds()}")
     == ["travel 712", "reshuffles 72", "trucks 40", "stoppages 10", "unknown -737"]
 }
 
@@ -34,17 +34,17 @@ test "crane travel is allowed for the complete loads and unloads, up to the numb
 }
 
 test "a swing's travel goes with the next move across a gap, and its wait and its gap don't" {
-  given = account_of(spelled_out([
+  account = account_of(spelled_out([
     ("q", 20), (".", 30), ("q", 10), ("w", 15), ("s", 5), ("S", 40), ("s", 8),
   ]))
-  expect overruns(given, 0).map(overrun => "{overrun.cause.name} {overrun.actual}")
+  expect overruns(account, 0).map(overrun => "{overrun.cause.name} {overrun.actual}")
     == ["reshuffles 75", "unknown 30", "trucks 15", "travel 8", "stoppages 0"]
 }
 
 test "a reason takes its stop to another card, and the allowances stay" {
   shift = account_of(spelled_out([("w", 100), ("Q", 2000), ("s", 1), ("p", 30)])).shift
-  given = Account(shift, [:crane_fault, :late_truck])
-  cards = overruns(given, 1)
+  account = Account(shift, [:crane_fault, :late_truck])
+  cards = overruns(account, 1)
   expect cards.has(Overrun { cause: :trucks, planned: 6, actual: 30 })
   expect cards.has(Overrun { cause: :stoppages, planned: 1200, actual: 100 })
 }

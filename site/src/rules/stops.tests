@@ -37,7 +37,7 @@ test "the longest stop is first, and then the earlier of two that tie" {
 
 test "on any ship, the stops are those of the plain model" (number: ShipNumber) {
   set_time_limit(2m)
-  call = voyage.invent(number)
-  expect Shift(call.log).stops.map(stop => (Int(stop.span.from), stop.seconds))
-    == true_stops(call).map(seconds => (seconds[0], Int(seconds.size)))
+  voyage = voyage.invent(number)
+  expect Shift(voyage.log).stops.map(stop => (Int(stop.span.from), stop.seconds))
+    == true_stops(voyage).map(seconds => (seconds[0], Int(seconds.size)))
 }

@@ -5,12 +5,12 @@ fn repeated(parts: [(Charge, Int)]) -> List<Charge> {
 }
 
 test "a card's click finds a swing that's on that card, and not one that's on another" {
-  given = account_of(spelled_out([
+  account = account_of(spelled_out([
     ("q", 9), ("Q", 4), ("s", 2000), ("S", 20), ("s", 5), ("S", 12), ("q", 1),
   ]))
-  expect leg_in(given, :reshuffles, given.shift.whole()) == 2
-  expect leg_in(given, :travel, given.shift.whole()) == 5
-  expect half_hour(given, :reshuffles) == Span { from: 123, to: 1923 }
+  expect leg_in(account, :reshuffles, account.shift.whole()) == 2
+  expect leg_in(account, :travel, account.shift.whole()) == 5
+  expect half_hour(account, :reshuffles) == Span { from: 123, to: 1923 }
 }
 
 test "a short run of a cause's seconds is in the middle of its worst stretch" {
@@ -29,16 +29,16 @@ test "no stretch has more of a cause than the worst" (seconds: List<Charge>, cau
 }
 
 test "the worst leg is judged by its seconds inside the stretch" {
-  given = account_of("wwwwwwwwwwwwwwQSsSWWWWWWWWWWq")
-  expect leg_in(given, :trucks, given.shift.whole()) == 0
-  expect leg_in(given, :trucks, Span { from: 5, to: 29 }) == 3
-  expect leg_in(given, :stoppages, Span { from: 12, to: 18 }) == 1
+  account = account_of("wwwwwwwwwwwwwwQSsSWWWWWWWWWWq")
+  expect leg_in(account, :trucks, account.shift.whole()) == 0
+  expect leg_in(account, :trucks, Span { from: 5, to: 29 }) == 3
+  expect leg_in(account, :stoppages, Span { from: 12, to: 18 }) == 1
 }
 
 test "a reason takes its stop to another card, and the cards' clicks follow" {
   shift = account_of(spelled_out([("w", 100), ("Q", 2000), ("s", 1), ("p", 30)])).shift
-  given = Account(shift, [:crane_fault, :late_truck])
-  expect half_hour(given, :stoppages).from == 0 and half_hour(given, :trucks).to == 2131
-  expect leg_in(given, :stoppages, shift.whole()) == 0
-  expect leg_in(given, :trucks, shift.whole()) == 2
+  account = Account(shift, [:crane_fault, :late_truck])
+  expect half_hour(account, :stoppages).from == 0 and half_hour(account, :trucks).to == 2131
+  expect leg_in(account, :stoppages, shift.whole()) == 0
+  expect leg_in(account, :trucks, shift.whole()) == 2
 }

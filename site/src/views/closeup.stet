@@ -10,11 +10,11 @@ import ./scene { Scene }
 
 pub view Closeup(desk: study, playback: replay) {
   live leg = desk.leg
-  live route = captions.route(ship.worked.log, ship.worked.legs, desk.chosen)
+  live route = captions.route(ship.shift.log, ship.shift.legs, desk.chosen)
 
   <section class="panel closeup" id="closeup" aria-label="The chosen move">
     <header>
-      <h2>{captions.name(ship.worked.legs, desk.chosen)}</h2>
+      <h2>{captions.name(ship.shift.legs, desk.chosen)}</h2>
       <p>
         <span class="kind" data-tone={@leg.kind.name}>
           <i class="swatch"></i>{words.kind_label(@leg.kind)}
@@ -33,7 +33,7 @@ pub view Closeup(desk: study, playback: replay) {
         <button
           class="ghost small icon"
           aria-label="Later"
-          disabled={desk.chosen == ship.worked.legs.size - 1}
+          disabled={desk.chosen == ship.shift.legs.size - 1}
           on.click={desk.step(1)}
         >
           <Icon name={icons.chevron_right}/>

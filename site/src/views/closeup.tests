@@ -67,11 +67,11 @@ test "zooming in far enough draws whatever is in the middle" {
 test "the arc is the hook's own path, from the truck to the slot that the box really went to" {
   tab = open_tab("/")
   tab.click("Later")
-  call = voyage.invent(1)
-  lift = call.lifts.first_where(it => it.span.from == 15563) else panic("no lift began then")
+  voyage = voyage.invent(1)
+  lift = voyage.lifts.first_where(it => it.span.from == 15563) else panic("no lift began then")
   (from, to) = (lift.job.from.top(), lift.job.to.top())
   drawn = corners_of(attribute_of(tab, ".trail .heard", "d"))
-  heard = call.log[15563..15616].filter_map(it => it)
+  heard = voyage.log[15563..15616].filter_map(it => it)
   expect drawn == heard.map(it => (F64(it.trolley), F64(-it.hoist)))
   expect [attribute_of(tab, ".start", "cx"), attribute_of(tab, ".start", "cy")]
     == ["{from.x}", "{-from.y}"]

@@ -5,12 +5,12 @@ import ../shapes/traces
 import ../ship
 import ../words
 
-live hoist_line = traces.line(ship.worked.log, reading => reading.hoist)
-live trolley_line = traces.line(ship.worked.log, reading => reading.trolley)
-live lock_blocks = traces.blocks(ship.worked.log, entry => entry is some(it) and it.is_locked)
+live hoist_line = traces.line(ship.shift.log, reading => reading.hoist)
+live trolley_line = traces.line(ship.shift.log, reading => reading.trolley)
+live lock_blocks = traces.blocks(ship.shift.log, entry => entry is some(it) and it.is_locked)
 
 live activity_blocks =
-  Activity.all.map(activity => { traces.blocks(ship.worked.activities, it => it == activity) })
+  Activity.all.map(activity => { traces.blocks(ship.shift.activities, it => it == activity) })
 
 pub view LaneNames() {
   <div class="names" aria-hidden="true">
@@ -35,14 +35,14 @@ pub view Lanes(viewport: Viewport, chosen: Size) {
   <div class="signal hoist">
     <Shading viewport={viewport}/>
     <Plot viewport={viewport} top={-2450} height={3100}>
-      <path class="zero" d="M0 0H{ship.worked.log.size}"/>
+      <path class="zero" d="M0 0H{ship.shift.log.size}"/>
       <path class="trace" d={@hoist_line}/>
     </Plot>
   </div>
   <div class="signal trolley">
     <Shading viewport={viewport}/>
     <Plot viewport={viewport} top={-4100} height={7600}>
-      <path class="zero" d="M0 0H{ship.worked.log.size}"/>
+      <path class="zero" d="M0 0H{ship.shift.log.size}"/>
       <path class="trace" d={@trolley_line}/>
     </Plot>
   </div>
@@ -87,19 +87,19 @@ view Ruler(viewport: Viewport) {
 }
 
 view Reasons(viewport: Viewport) {
-  for index, stop in ship.worked.stops key index {
+  for index, stop in ship.shift.stops key index {
     left = max(viewport.position_of(stop.span.from), 0.0)
     right = min(viewport.position_of(stop.span.to), 1.0)
     if right - left <= 0.02 { continue }
     <div class="reason" style.left="{100.0 * left}%" style.width="{100.0 * (right - left)}%">
-      <span>{words.reason_label(ship.explained.reasons[index])}</span>
+      <span>{words.reason_label(ship.account.reasons[index])}</span>
     </div>
   }
 }
 
 view Legs(viewport: Viewport, chosen: Size) {
   <div class="legs">
-    for index, leg in ship.worked.legs key index {
+    for index, leg in ship.shift.legs key index {
       left = max(viewport.position_of(leg.span.from), 0.0)
       right = min(viewport.position_of(leg.span.to), 1.0)
       if left >= right { continue }

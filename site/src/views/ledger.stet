@@ -10,7 +10,7 @@ import ../ship
 import ../viewing { study }
 import ../words
 
-live entries = listing.entries(ship.worked)
+live entries = listing.entries(ship.shift)
 
 fn time_column(field: Str, label: Str) -> data_table.Column {
   data_table.column(field, label, numeric: true, searchable: false)
@@ -25,7 +25,7 @@ fn kind_options(rows: [Entry], query: data_table.Query) -> List<data_table.Filte
 
 pub view Ledger(desk: study, cursors: Span, on.widen) {
   var query = data_table.Query {}
-  live rows = totals.positions_between(ship.worked, cursors).map(index => @entries[index])
+  live rows = totals.positions_between(ship.shift, cursors).map(index => @entries[index])
 
   // The table's own search takes each word by itself, so it's only given the rows that ours finds.
   // It has to see their clock times too, or it would drop those that were found by a time.
@@ -70,7 +70,7 @@ pub view Ledger(desk: study, cursors: Span, on.widen) {
     >
       view cell(entry, field) { <Cell desk={desk} entry={entry} field={field}/> }
       view buttons() {
-        <button class="ghost" disabled={cursors == ship.worked.whole()} on.click={on.widen()}>
+        <button class="ghost" disabled={cursors == ship.shift.whole()} on.click={on.widen()}>
           "Total the whole shift"
         </button>
         <button disabled={@table.total == 0} on.click={download()}>
@@ -82,7 +82,7 @@ pub view Ledger(desk: study, cursors: Span, on.widen) {
 }
 
 view Cell(desk: study, entry: Entry, field: Str) {
-  live leg = ship.worked.legs[entry.index]
+  live leg = ship.shift.legs[entry.index]
 
   fn open() {
     desk.zoom_into(entry.index)

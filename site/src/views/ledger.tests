@@ -30,11 +30,12 @@ fn open_incomplete_moves(number: ShipNumber) -> BrowserTab {
 
 test "each lift that lost some of its signals is listed as incomplete, with what it's missing" {
   tab = open_incomplete_moves(1)
-  call = voyage.invent(1)
-  spoiled = call.lifts.count(lift => call.log[lift.span.from - 1..lift.span.to + 1].has(none))
+  voyage = voyage.invent(1)
+  spoiled = voyage.lifts.count(lift => voyage.log[lift.span.from - 1..lift.span.to + 1].has(none))
 
   // One lift fell wholly inside a gap, so nothing in the signals shows that it happened.
-  unheard = call.lifts.count(lift => call.log[lift.span.from..lift.span.to].all(it => it is none))
+  unheard =
+    voyage.lifts.count(lift => voyage.log[lift.span.from..lift.span.to].all(it => it is none))
   rows = tab.texts(css(".ledger tbody tr"))
   expect unheard == 1 and rows.size == spoiled - unheard
   expect rows[..3] == [

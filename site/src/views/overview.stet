@@ -7,8 +7,8 @@ import ../ship
 import ../viewing { study }
 import ../words
 
-live length = ship.worked.log.size
-live column_paths = columns.stacked(ship.worked.activities, 300)
+live length = ship.shift.log.size
+live column_paths = columns.stacked(ship.shift.activities, 300)
 
 fn percent(seconds: F64) -> F64 { 100.0 * seconds / F64(@length) }
 

@@ -51,7 +51,7 @@ pub view Paper(desk: study, edit cursors: Cursors, playhead: Int) {
 
     // The strip has moved by the second half of a double click, which would land on another leg.
     if @pointers.lift(event) and not @taps.is_double(event) {
-      desk.zoom_into(ship.worked.leg_nearest(desk.viewport.second_at(event.x / event.width)))
+      desk.zoom_into(ship.shift.leg_nearest(desk.viewport.second_at(event.x / event.width)))
     }
   }
 

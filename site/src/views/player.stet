@@ -25,7 +25,7 @@ pub view Player(playback: replay, span: Span) {
     <p class="now">
       <time>{words.clock(playback.second)}</time>
       if playback.second < span.to {
-        activity = ship.worked.activities[playback.second]
+        activity = ship.shift.activities[playback.second]
         <span data-tone={activity.name}>
           <i class="swatch"></i>{words.activity_label(activity)}
         </span>

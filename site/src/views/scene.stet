@@ -9,7 +9,7 @@ import ./scenery
 
 // `fraction` is how much of `second` has gone by.
 pub view Scene(leg: Leg, second: Int, fraction: F64) {
-  live stowed = ship.call.bay_at(second)
+  live stowed = ship.voyage.bay_at(second)
 
   <svg class="scene" viewBox={scenery.frame} role="img" aria-label="The hook's arc over the ship">
     // This gives a label a solid backing of its own size, so that nothing shows through its words.
@@ -21,16 +21,16 @@ pub view Scene(leg: Leg, second: Int, fraction: F64) {
     <scenery.Gantry/>
     <scenery.Quay/>
     <scenery.Hull stowed={@stowed}/>
-    for truck in ship.call.trucks if truck.stay.has(second) key truck.stay.from {
+    for truck in ship.voyage.trucks if truck.stay.has(second) key truck.stay.from {
       <scenery.Lorry truck={truck} is_laden={truck.laden.has(second)}/>
     }
     <Trail leg={leg}/>
-    if reading_at(ship.worked.log, second) is some(hook) {
-      next = reading_at(ship.worked.log, second + 1) else hook
+    if reading_at(ship.shift.log, second) is some(hook) {
+      next = reading_at(ship.shift.log, second + 1) else hook
       <scenery.Hook
         x={part_way(hook.trolley, next.trolley, fraction)}
         y={-part_way(hook.hoist, next.hoist, fraction)}
-        paint={ship.call.paint_on_hook(second)}
+        paint={ship.voyage.paint_on_hook(second)}
       />
     } else {
       <text class="no-signal" x="500" y="-2150" filter="url(#backing)">"No signal"</text>
@@ -42,7 +42,7 @@ pub view Scene(leg: Leg, second: Int, fraction: F64) {
 fn part_way(from: Int, to: Int, fraction: F64) -> F64 { F64(from) + F64(to - from) * fraction }
 
 view Trail(leg: Leg) {
-  live path = arc.through(ship.worked.log, leg.span)
+  live path = arc.through(ship.shift.log, leg.span)
 
   <g class="trail" data-tone={leg.kind.name}>
     <path class="halo" d={@path.heard}/>
@@ -54,13 +54,13 @@ view Trail(leg: Leg) {
 
 // An end of the leg is only marked if the lock was seen to change there.
 view Marks(leg: Leg) {
-  live standstills = arc.standstills(ship.worked, leg.span)
+  live standstills = arc.standstills(ship.shift, leg.span)
 
-  if reading_at(ship.worked.log, leg.span.from - 1) is not none
-      and reading_at(ship.worked.log, leg.span.from) is some(start) {
+  if reading_at(ship.shift.log, leg.span.from - 1) is not none
+      and reading_at(ship.shift.log, leg.span.from) is some(start) {
     <circle class="start" cx={start.trolley} cy={-start.hoist} r="55"/>
   }
-  if reading_at(ship.worked.log, leg.span.to) is some(end) {
+  if reading_at(ship.shift.log, leg.span.to) is some(end) {
     <circle class="finish" cx={end.trolley} cy={-end.hoist} r="55"/>
   }
   for i, standstill in @standstills key i {
@@ -74,7 +74,7 @@ view Marks(leg: Leg) {
 view Pause(standstill: Standstill, is_crowded: Bool) {
   live place = standstill.place
   live time = words.duration(standstill.seconds)
-  live reason = ship.explained.reasons[standstill.stop]
+  live reason = ship.account.reasons[standstill.stop]
 
   <g
     class="pause"
@@ -88,7 +88,7 @@ view Pause(standstill: Standstill, is_crowded: Bool) {
       y={if is_crowded { 480 } else { -310 }}
       filter="url(#backing)"
     >
-      if @reason != first_reasons(ship.worked)[standstill.stop] {
+      if @reason != first_reasons(ship.shift)[standstill.stop] {
         "{words.reason_label(@reason)}, {@time}"
       } else if standstill.activity == :waiting_for_truck {
         "Waited {@time} for a truck"

@@ -17,7 +17,7 @@ data StopRow { index: Size, began: Text, time: Text, place: Text }
 StopRow is fields.Fields
 
 fn row_for(index: Size) -> StopRow {
-  stop = ship.worked.stops[index]
+  stop = ship.shift.stops[index]
   StopRow {
     index,
     began: words.clock(stop.span.from),
@@ -33,12 +33,12 @@ pub view StopList(desk: study) {
     data_table.column("place", "Place", sortable: false),
     data_table.column("reason", "Reason", sortable: false, has_data: false),
   ]
-  live rows = stops.longest_first(ship.worked.stops).map(index => row_for(index))
+  live rows = stops.longest_first(ship.shift.stops).map(index => row_for(index))
   live one_page = data_table.Query { page_size: max(@rows.size, 1) }
   live table = data_table.table(@rows, row => row.began, @columns, @one_page)
 
   fn download() {
-    text = statement.as_csv(ship.number, ship.call, ship.explained)
+    text = statement.as_csv(ship.number, ship.voyage, ship.account)
     Files.download(File([text], "ship-{ship.number}-statement.csv"))
   }
 
@@ -64,7 +64,7 @@ pub view StopList(desk: study) {
 
 view Cell(desk: study, row: StopRow, field: Str) {
   fn open() {
-    desk.show_stop(ship.worked.stops[row.index])
+    desk.show_stop(ship.shift.stops[row.index])
     Window.scroll_into_view("strip")
   }
 
@@ -74,7 +74,7 @@ view Cell(desk: study, row: StopRow, field: Str) {
     "place" => "{row.place}"
     else => <select
       aria-label="Reason for {row.began}"
-      value={ship.explained.reasons[row.index]}
+      value={ship.account.reasons[row.index]}
       on.change={ship.give_reason(row.index, value)}
     >
       for reason in Reason.all {

@@ -36,7 +36,7 @@ view Tools(desk: study, edit cursors: Cursors) {
     <button
       class="ghost small"
       disabled={not desk.viewport.can_zoom_out()}
-      on.click={desk.show(ship.worked.whole())}
+      on.click={desk.show(ship.shift.whole())}
     >
       "Whole shift"
     </button>

@@ -15,13 +15,13 @@ pub view Totals(cursors: Span) {
       <p>"{words.clock(cursors.from)} to {words.clock(cursors.to)}"</p>
     </header>
     if cursors.seconds() > 0 {
-      pace = words.rate(rates.moves_an_hour(ship.worked, cursors))
-      boxes = rates.boxes_an_hour(ship.explained, cursors)
+      pace = words.rate(rates.moves_an_hour(ship.shift, cursors))
+      boxes = rates.boxes_an_hour(ship.account, cursors)
       <div class="headlines">
         <dl class="figures">
           <div><dt>"Time"</dt><dd>{words.duration(cursors.seconds())}</dd></div>
           <div>
-            <dt>"Complete moves"</dt><dd>"{totals.complete_moves(ship.worked, cursors)}"</dd>
+            <dt>"Complete moves"</dt><dd>"{totals.complete_moves(ship.shift, cursors)}"</dd>
           </div>
           <div><dt>"Complete moves an hour"</dt><dd>{pace}</dd></div>
         </dl>
@@ -44,7 +44,7 @@ pub view Totals(cursors: Span) {
 }
 
 view TimeSpent(cursors: Span) {
-  live shares = totals.time_between(ship.worked, cursors)
+  live shares = totals.time_between(ship.shift, cursors)
 
   <ul class="shares" aria-label="Time by activity">
     for share in @shares key share.activity {
@@ -65,10 +65,10 @@ data Tally { kind: Text, count: Int, average: Text, waiting: Text }
 Tally is fields.Fields
 
 fn tally(kind: Kind, cursors: Span) -> Tally {
-  mean = totals.average(ship.worked, cursors, kind)
+  mean = totals.average(ship.shift, cursors, kind)
   Tally {
     kind: words.kind_label(kind),
-    count: totals.count_between(ship.worked, cursors, kind),
+    count: totals.count_between(ship.shift, cursors, kind),
     average: mean.map(it => words.duration(it.duration)) else "–",
     waiting: mean.map(it => words.duration(it.waiting)) else "–",
   }
@@ -88,9 +88,9 @@ view Averages(cursors: Span) {
 }
 
 view Footnote(cursors: Span) {
-  live cut = totals.legs_cut_by(ship.worked, cursors).map(leg => leg.kind)
-  live left_out = rates.seconds_left_out(ship.worked, cursors)
-  live has_gap = ship.worked.activities[cursors.from..cursors.to].has(:no_signal)
+  live cut = totals.legs_cut_by(ship.shift, cursors).map(leg => leg.kind)
+  live left_out = rates.seconds_left_out(ship.shift, cursors)
+  live has_gap = ship.shift.activities[cursors.from..cursors.to].has(:no_signal)
 
   <p class="footnote">
     "Averages leave out what's incomplete."

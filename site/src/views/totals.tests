@@ -29,8 +29,8 @@ fn expected_row(label: Str, lifts: [Lift]) -> Text {
 test "the whole shift's counts and averages are those of the lifts that were heard whole" {
   number = each(1, 2, 3)
   tab = open_whole_shift(number)
-  call = voyage.invent(number)
-  heard = call.lifts.filter(lift => was_heard_whole(call, lift))
+  voyage = voyage.invent(number)
+  heard = voyage.lifts.filter(lift => was_heard_whole(voyage, lift))
   loads = heard.filter(lift => (lift.job.from, lift.job.to) is (:lane(_), :slot(_, _)))
   unloads = heard.filter(lift => (lift.job.from, lift.job.to) is (:slot(_, _), :lane(_)))
   reshuffles = heard.filter(lift => (lift.job.from, lift.job.to) is (:slot(_, _), :slot(_, _)))
@@ -43,8 +43,8 @@ test "the whole shift's counts and averages are those of the lifts that were hea
   expect tab.texts(css(".figures dd"))[1] == "{heard.size}"
 
   times = tab.texts(css(".shares li > :last-child")).map(seconds_in)
-  expect times.sum() == call.log.size
-  expect times.last() == call.log.count(entry => entry is none)
+  expect times.sum() == voyage.log.size
+  expect times.last() == voyage.log.count(entry => entry is none)
   expect not tab.has_text(css(".footnote"), "cut")
 }
 
@@ -90,21 +90,21 @@ fn expected_rate(count: Int, seconds: Int) -> Text {
 
 // `seed` picks the stops' reasons, and only the net rate is expected to depend on them.
 fn expect_true_totals(number: ShipNumber, start: Int, length: Int, seed: u32 = 0) {
-  call = voyage.invent(number)
-  reasons = truth.reasons_from(seed, truth.true_stops(call).size)
-  seconds = true_activities(call)
+  voyage = voyage.invent(number)
+  reasons = truth.reasons_from(seed, truth.true_stops(voyage).size)
+  seconds = true_activities(voyage)
   from = start % seconds.size
   to = min(from + 1 + length, seconds.size)
-  heard = call.lifts.filter(
-    lift => from <= lift.span.from and lift.span.to <= to and was_heard_whole(call, lift)
+  heard = voyage.lifts.filter(
+    lift => from <= lift.span.from and lift.span.to <= to and was_heard_whole(voyage, lift)
   )
 
-  left_out = true_causes(call)[from..to].count(cause => cause == :unknown)
+  left_out = true_causes(voyage)[from..to].count(cause => cause == :unknown)
   known = to - from - left_out
   pace = expected_rate(heard.size, known)
   boxes = heard.count(truth.is_booked)
-  excused = truth.seconds_restowing(call)
-    + truth.seconds_stopped(call, reasons, [:ships_gear, :high_wind, :meal_break])
+  excused = truth.seconds_restowing(voyage)
+    + truth.seconds_stopped(voyage, reasons, [:ships_gear, :high_wind, :meal_break])
   net = expected_rate(boxes, known - excused.count(second => from <= second < to))
 
   tab = open_with_reasons(number, reasons)
@@ -131,7 +131,7 @@ fn expect_true_totals(number: ShipNumber, start: Int, length: Int, seed: u32 = 0
   expect text_of(tab, ".ledger header p").starts_with("{counted} of ")
 
   // Only a lost signal can make those counts wrong, and then the page says that they may be.
-  expect tab.has_text(css(".footnote"), "can hide a move") == call.log[from..to].has(none)
+  expect tab.has_text(css(".footnote"), "can hide a move") == voyage.log[from..to].has(none)
 }
 
 test "wherever the cursors are, the totals are what the crane really did" (

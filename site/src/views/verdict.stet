@@ -23,17 +23,17 @@ pub view Verdict(on.choose: Cause) {
   live times = as_shown(ship.overruns.map(overrun => overrun.seconds()), @in_minutes)
 
   <section class="verdict" aria-label="The delay">
-    if ship.asked.unread_ship is some(said) {
+    if ship.request.unread_ship is some(said) {
       <p class="alert warning ignored" role="alert">{address.ship_notice(said)}</p>
     }
     <hgroup>
       <h2>
-        "{ship.call.name} left "
+        "{ship.voyage.name} left "
         <em data-exact={words.lateness(@late)}>{words.lateness(@late, in_minutes: @in_minutes)}</em>
       </h2>
       <p>
-        "{ship.call.boxes_booked} boxes from {words.clock_minute(0)}, "
-        "due at {words.clock(ship.due)}, done at {words.clock(ship.worked.log.size)}"
+        "{ship.voyage.boxes_booked} boxes from {words.clock_minute(0)}, "
+        "due at {words.clock(ship.due)}, done at {words.clock(ship.shift.log.size)}"
       </p>
     </hgroup>
     <div class="causes">
@@ -52,19 +52,21 @@ pub view Verdict(on.choose: Cause) {
       </ol>
     </div>
     <Answers/>
-    if not ship.given.ignored.is_empty() {
-      <p class="alert warning ignored" role="alert">{address.reasons_notice(ship.given.ignored)}</p>
+    if not ship.reasons_in_address.ignored.is_empty() {
+      <p class="alert warning ignored" role="alert">
+        {address.reasons_notice(ship.reasons_in_address.ignored)}
+      </p>
     }
   </section>
 }
 
 view Answers() {
-  live times = as_shown(ship.who_answers.map(answer => answer.over_plan), @in_minutes)
+  live times = as_shown(ship.figures.map(answer => answer.over_plan), @in_minutes)
 
   <div class="answers">
     <h3>"Who answers for it"</h3>
     <dl>
-      for index, answer in ship.who_answers key answer.party {
+      for index, answer in ship.figures key answer.party {
         <div>
           <dt>{words.party_label(answer.party)}</dt>
           <dd>{@times[index]}</dd>

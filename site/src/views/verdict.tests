@@ -93,15 +93,15 @@ test "with the break as a late truck, the cards' order, tips and clicks follow" 
 
 test "on any ship, the cards are what the crane really did, against the plan" (number: ShipNumber) {
   set_time_limit(3m)
-  call = voyage.invent(number)
-  seconds = true_causes(call)
-  heard = call.lifts.count(lift => is_booked(lift) and was_heard_whole(call, lift))
+  voyage = voyage.invent(number)
+  seconds = true_causes(voyage)
+  heard = voyage.lifts.count(lift => is_booked(lift) and was_heard_whole(voyage, lift))
   plan: List<(Cause, Text, Int)> = [
-    (:trucks, "Truck waits", 6 * call.boxes_booked),
+    (:trucks, "Truck waits", 6 * voyage.boxes_booked),
     (:reshuffles, "Reshuffles", 0),
     (:stoppages, "Stoppages", 1200),
     (:travel, "Crane travel", 93 * heard),
-    (:unknown, "Not known", 93 * (call.boxes_booked - heard)),
+    (:unknown, "Not known", 93 * (voyage.boxes_booked - heard)),
   ]
   cards = plan
     .map(((cause, name, planned)) => (seconds.count(it => it == cause) - planned, name))
@@ -247,16 +247,16 @@ test "on any ship, with any reasons, the cards and the four figures are the plai
   seed: u32,
 ) {
   set_time_limit(3m)
-  call = voyage.invent(number)
-  reasons = reasons_from(seed, true_stops(call).size)
+  voyage = voyage.invent(number)
+  reasons = reasons_from(seed, true_stops(voyage).size)
   tab = open_with_reasons(number, reasons)
-  figures = true_answers(call, reasons)
+  figures = true_answers(voyage, reasons)
   expect tab.texts(css(".answers dd")) == figures.map(words.signed_duration)
 
-  late = truth.seconds_stopped(call, reasons, [:late_truck]).size
-  other = truth.seconds_stopped(call, reasons, causes.Reason.all).size - late
+  late = truth.seconds_stopped(voyage, reasons, [:late_truck]).size
+  other = truth.seconds_stopped(voyage, reasons, causes.Reason.all).size - late
   expect text_of(tab, "[data-tone=trucks] strong")
-    == words.signed_duration(late - 6 * call.boxes_booked)
+    == words.signed_duration(late - 6 * voyage.boxes_booked)
   expect text_of(tab, "[data-tone=stoppages] strong") == words.signed_duration(other - 1200)
 
   tab.click("Whole minutes")
