@@ -10,7 +10,7 @@ test "keys step through the legs, and put the cursors round exactly one move" {
   for key in ["j", "j", "k", "[", "]"] { tab.press(key) }
   expect text_of(tab, ".closeup h2") == "Move 127"
   expect text_of(tab, ".totals header p") == "02:19:23 to 02:20:15"
-  expect text_of(tab, ".figures dd") == "52s | 1 | 69.2"
+  expect text_of(tab, ".move-totals dd") == "52s | 1 | 69.2"
   tab.press("p")
   expect tab.is_visible("Play")
 }

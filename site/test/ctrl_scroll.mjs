@@ -18,7 +18,7 @@ async function inView(page) {
 // Turns the wheel a quarter of the way across the strip. `position` is exactly where, from 0 to 1,
 // and `isKept` is whether the page kept the turn from the browser.
 async function turnWheel(page, deltaY, modifiers) {
-  const box = await page.ask(`document.querySelector(".paper").getBoundingClientRect().toJSON()`);
+  const box = await page.ask(`document.querySelector(".surface").getBoundingClientRect().toJSON()`);
   const [x, y] = [Math.round(box.x + box.width / 4), Math.round(box.y + box.height / 2)];
   await page.ask(`void (window.turn = new Promise(done => addEventListener("wheel", done)))`);
   const turn = { type: "mouseWheel", x, y, deltaX: 0, deltaY, modifiers };

@@ -20,9 +20,9 @@ test "the page opens on the longest wait of the worst half hour" {
 
 test "clicking a move zooms into it, even with a double click, and leaves the cursors" {
   tab = open_tab("/")
-  point_across(tab, ".paper", across_to_move_127)
+  point_across(tab, ".surface", across_to_move_127)
   if each(false, true) {
-    tab.double_click(css(".paper"))
+    tab.double_click(css(".surface"))
   } else {
     tab.pointer_down()
     tab.pointer_up()
@@ -40,7 +40,7 @@ test "a click on the last of a leg, at the strip's edge, opens that leg" {
   tab.press("j")
   wait(1s)
   for _ in 0..3 { tab.press("=") }
-  tab.scroll_by(css(".paper"), -tab.bounding_box(css(".paper")).width * 11.8 / 30.0, 0)
+  tab.scroll_by(css(".surface"), -tab.bounding_box(css(".surface")).width * 11.8 / 30.0, 0)
   point_across(tab, ".leg[data-tone=empty_swing]", 0.5)
   tab.pointer_down()
   tab.pointer_up()
@@ -49,9 +49,9 @@ test "a click on the last of a leg, at the strip's edge, opens that leg" {
 
 test "a drag chooses nothing" {
   tab = open_tab("/")
-  point_across(tab, ".paper", 0.2)
+  point_across(tab, ".surface", 0.2)
   tab.pointer_down()
-  point_across(tab, ".paper", 0.3)
+  point_across(tab, ".surface", 0.3)
   tab.pointer_up()
   expect heading(tab).starts_with("Swing 126")
 }
@@ -84,7 +84,7 @@ test "the first leg has no start to mark, and nothing before it" {
   tab = open_tab("/")
   tab.click("Whole shift")
   wait(1s)
-  point_across(tab, ".paper", 0.0005)
+  point_across(tab, ".surface", 0.0005)
   tab.pointer_down()
   tab.pointer_up()
   expect heading(tab).starts_with("Swing 1 | Incomplete swing · Missing its start · at least")
@@ -98,7 +98,7 @@ test "the keys stop at the first leg and at the last" {
   tab = open_tab("/")
   tab.click("Whole shift")
   wait(1s)
-  point_across(tab, ".paper", fraction)
+  point_across(tab, ".surface", fraction)
   tab.pointer_down()
   tab.pointer_up()
   tab.press(key)
@@ -154,10 +154,10 @@ test "the arc doesn't run through the label of a parked hook, on a desk or a pho
 test "a pinch draws the move that's under the fingers" {
   tab = open_tab("/")
   tab.click("Zoom in")
-  x = tab.bounding_box(css(".paper")).width * (1311.0 - 525.0) / 1050.0
-  tab.finger_down(css(".paper"), x - 20.0, 80)
-  tab.finger_down(css(".paper"), x + 20.0, 80, finger: 2)
-  tab.finger_move(css(".paper"), x - 100.0, 80)
-  tab.finger_move(css(".paper"), x + 100.0, 80, finger: 2)
+  x = tab.bounding_box(css(".surface")).width * (1311.0 - 525.0) / 1050.0
+  tab.finger_down(css(".surface"), x - 20.0, 80)
+  tab.finger_down(css(".surface"), x + 20.0, 80, finger: 2)
+  tab.finger_move(css(".surface"), x - 100.0, 80)
+  tab.finger_move(css(".surface"), x + 100.0, 80, finger: 2)
   expect heading(tab) == move_127
 }

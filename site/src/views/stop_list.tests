@@ -38,8 +38,8 @@ test "clicking a stop shows it on the strip, and opens the move with most of its
   expect text_of(tab, ".closeup .kind") == "Reshuffle" and text_of(tab, ".now time") == "23:30:41"
   expect text_of(tab, ".strip h2") == "23:29:15 to 23:34:57"
   expect text_of(tab, ".totals header p") == cursors
-  paper = tab.bounding_box(css(".paper"))
-  expect 0.0 <= paper.y and paper.y + paper.height <= 800.0
+  surface = tab.bounding_box(css(".surface"))
+  expect 0.0 <= surface.y and surface.y + surface.height <= 800.0
 }
 
 test "a stop's four cells are in view together and clear of each other, even on a small phone" {

@@ -4,9 +4,9 @@ import ../viewing { study }
 import ../ship
 import ../words
 import ../cursors { Cursors, cursors_at, span_between }
-import ./lanes { LaneNames }
 import ./overview { Overview }
-import ./paper { Paper }
+import ./surface { Surface }
+import ./tracks { TrackNames }
 
 pub view Strip(desk: study, edit cursors: Cursors, playhead: Int) {
   live shown = desk.viewport.span()
@@ -18,8 +18,8 @@ pub view Strip(desk: study, edit cursors: Cursors, playhead: Int) {
       <Tools desk={desk} cursors={edit @cursors}/>
     </header>
     <div class="chart">
-      <LaneNames/>
-      <Paper desk={desk} cursors={edit @cursors} playhead={playhead}/>
+      <TrackNames/>
+      <Surface desk={desk} cursors={edit @cursors} playhead={playhead}/>
     </div>
     <Overview desk={desk} cursors={edit @cursors}/>
   </section>

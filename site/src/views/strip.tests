@@ -50,32 +50,32 @@ test "the buttons zoom about the middle, and the ruler and the heading follow" {
 
 test "a drag pans the strip, and stops when it's let go" {
   tab = open_middle_quarter()
-  point_across(tab, ".paper", 0.75)
+  point_across(tab, ".surface", 0.75)
   tab.pointer_down()
-  point_across(tab, ".paper", 0.25)
+  point_across(tab, ".surface", 0.25)
   tab.pointer_up()
-  point_across(tab, ".paper", 0.5)
+  point_across(tab, ".surface", 0.5)
   expect (in_view(tab).0 - (8747.625 + 5831.75 / 2.0)).abs() < 6.0 and in_view(tab).1 == 5831.75
 }
 
 test "the wheel pans sideways, and leaves the strip alone when it's turned up or down" {
   tab = open_middle_quarter()
-  tab.scroll_by(css(".paper"), 0, -100)
+  tab.scroll_by(css(".surface"), 0, -100)
   expect in_view(tab) == (8747.625, 5831.75)
-  tab.scroll_by(css(".paper"), 100, 0)
-  pixel = 5831.75 / tab.bounding_box(css(".paper")).width
+  tab.scroll_by(css(".surface"), 100, 0)
+  pixel = 5831.75 / tab.bounding_box(css(".surface")).width
   expect (in_view(tab).0 - (8747.625 + 100.0 * pixel)).abs() < 0.01
 }
 
 test "two fingers zoom, and a touch that's interrupted lets go" {
   tab = open_middle_quarter()
-  tab.finger_down(css(".paper"), 400, 80)
-  tab.finger_down(css(".paper"), 500, 80, finger: 2)
-  tab.finger_move(css(".paper"), 600, 80, finger: 2)
+  tab.finger_down(css(".surface"), 400, 80)
+  tab.finger_down(css(".surface"), 500, 80, finger: 2)
+  tab.finger_move(css(".surface"), 600, 80, finger: 2)
   expect (in_view(tab).1 - 5831.75 / 2.0).abs() < 1.0
   tab.cancel_touch()
   pinched = in_view(tab)
-  point_across(tab, ".paper", 0.1)
+  point_across(tab, ".surface", 0.1)
   expect in_view(tab) == pinched
 }
 

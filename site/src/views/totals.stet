@@ -18,7 +18,7 @@ pub view Totals(cursors: Span) {
       pace = words.rate(rates.moves_an_hour(ship.shift, cursors))
       boxes = rates.boxes_an_hour(ship.account, cursors)
       <div class="headlines">
-        <dl class="figures">
+        <dl class="move-totals">
           <div><dt>"Time"</dt><dd>{words.duration(cursors.seconds())}</dd></div>
           <div>
             <dt>"Complete moves"</dt><dd>"{totals.complete_moves(ship.shift, cursors)}"</dd>

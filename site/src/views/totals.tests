@@ -12,7 +12,7 @@ with test_tabs
 test "the page opens on the half hour with the most of the main cause" {
   tab = open_tab("/")
   expect text_of(tab, ".totals header p") == "02:00:28 to 02:30:28"
-  expect text_of(tab, ".figures dd") == "30m 00s | 8 | 16.0"
+  expect text_of(tab, ".move-totals dd") == "30m 00s | 8 | 16.0"
   expect text_of(tab, ".shares li:not(.nothing)")
     == "Loading 6m 35s | Swinging empty 4m 55s | Waiting for a truck 18m 30s"
   expect text_of(tab, ".averages tbody tr:first-child") == "Load 8 49s 0s"
@@ -40,7 +40,7 @@ test "the whole shift's counts and averages are those of the lifts that were hea
   expect rows[1].starts_with(expected_row("Unload", unloads))
   expect rows[2].starts_with(expected_row("Reshuffle", reshuffles))
   expect rows[4].ends_with(" – –") and not rows[4].starts_with("Incomplete move 0")
-  expect tab.texts(css(".figures dd"))[1] == "{heard.size}"
+  expect tab.texts(css(".move-totals dd"))[1] == "{heard.size}"
 
   times = tab.texts(css(".shares li > :last-child")).map(seconds_in)
   expect times.sum() == voyage.log.size
@@ -110,7 +110,7 @@ fn expect_true_totals(number: ShipNumber, start: Int, length: Int, seed: u32 = 0
   tab = open_with_reasons(number, reasons)
   put_cursors(tab, from, to)
   expect tab.texts(css(".rates dd")) == [expected_rate(boxes, known), net]
-  expect tab.texts(css(".figures dd")) == [words.duration(to - from), "{heard.size}", pace]
+  expect tab.texts(css(".move-totals dd")) == [words.duration(to - from), "{heard.size}", pace]
   expect if left_out > 0 {
     tab.has_text(css(".footnote"), "The moves an hour leave out {words.duration(left_out)} ")
   } else {
@@ -170,7 +170,7 @@ test "the footnote counts a single move that's cut" {
 test "the totals say that moves may be missing from their count" {
   tab = open_whole_shift(1)
   expect voyage.invent(1).lifts.size == 190
-  expect tab.texts(css(".figures dd"))[1] == "183"
+  expect tab.texts(css(".move-totals dd"))[1] == "183"
   expect text_of(tab, ".averages tbody tr:nth-child(5)") == "Incomplete move 6 – –"
   expect tab.has_text(css(".footnote"), "A long gap can hide a move, or list one twice.")
 }
@@ -180,7 +180,7 @@ test "the next ship starts with cursors of its own, though its shift is shorter"
   tab.click("Whole shift")
   wait(1s)
   tab.click("Next ship")
-  expect tab.texts(css(".figures dd"))[0] == "30m 00s"
+  expect tab.texts(css(".move-totals dd"))[0] == "30m 00s"
 }
 
 test "an activity's bar is its share of the time between the cursors" {
@@ -191,7 +191,7 @@ test "an activity's bar is its share of the time between the cursors" {
 
 test "the whole shift's moves an hour leave out the time that's not known, and say so" {
   tab = open_whole_shift(1)
-  expect text_of(tab, ".figures dd") == "6h 28m 47s | 183 | 29.1"
+  expect text_of(tab, ".move-totals dd") == "6h 28m 47s | 183 | 29.1"
   expect tab.has_text(css(".footnote"), "The moves an hour leave out 11m 48s ")
 }
 
@@ -199,7 +199,7 @@ test "the whole shift's moves an hour leave out the time that's not known, and s
 test "an incomplete move and the swing to it don't lower the moves an hour" {
   tab = open_with_cursors(1, 2797, 3033)
   expect text_of(tab, ".totals header p") == "22:46:37 to 22:50:33"
-  expect text_of(tab, ".figures dd") == "3m 56s | 2 | 44.4"
+  expect text_of(tab, ".move-totals dd") == "3m 56s | 2 | 44.4"
   expect tab.has_text(css(".footnote"), "The moves an hour leave out 1m 14s ")
   expect text_of(tab, ".shares [data-tone=swinging_empty]") == "Swinging empty 1m 41s"
 }
@@ -212,7 +212,7 @@ test "a swing to an incomplete move is left out, even if that move is beyond the
 test "with just an incomplete move between the cursors, there are totals but no pace" {
   tab = open_with_cursors(1, 2909, 2953)
   expect text_of(tab, ".totals header p") == "22:48:29 to 22:49:13"
-  expect text_of(tab, ".figures dd") == "44s | 0 | –"
+  expect text_of(tab, ".move-totals dd") == "44s | 0 | –"
   expect text_of(tab, ".shares li:not(.nothing)") == "Incomplete move 37s | No signal 7s"
 }
 
@@ -241,11 +241,11 @@ test "wind and a break raise ship 3's net boxes an hour, but not its gross or it
   tab = open_whole_shift(3)
   expect text_of(tab, ".rates dt") == "Gross boxes an hour | Net boxes an hour"
   expect text_of(tab, ".rates dd") == "27.2 | 28.0"
-  unchanged = ".verdict hgroup, .figures, .shares, .averages, .footnote, .ledger tbody"
+  unchanged = ".verdict hgroup, .move-totals, .shares, .averages, .footnote, .ledger tbody"
   before = text_of(tab, unchanged)
   give_wind_and_break(tab)
   expect text_of(tab, ".rates dd") == "27.2 | 34.3"
-  expect text_of(tab, unchanged) == before and tab.texts(css(".figures dd"))[2] == "28.5"
+  expect text_of(tab, unchanged) == before and tab.texts(css(".move-totals dd"))[2] == "28.5"
 
   put_cursors(tab, 15107, 16907)
   expect text_of(tab, ".totals header p, .rates dd") == "02:11:47 to 02:41:47 | 4.0 | 35.6"

@@ -161,7 +161,7 @@ test "choosing a cause puts the cursors round its worst half hour" {
   wait(1s)
   expect text_of(tab, ".shares li:not(.nothing)")
     == "Loading 1m 35s | Swinging empty 1m 47s | Standing still 26m 38s"
-  expect text_of(tab, ".figures dd") == "30m 00s | 2 | 4.0"
+  expect text_of(tab, ".move-totals dd") == "30m 00s | 2 | 4.0"
   expect tab.texts(css(".cursor")).size == 2
 }
 

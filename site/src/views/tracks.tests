@@ -11,11 +11,11 @@ test "a move, the ruler, a cursor and the playhead are each drawn at their own s
   for key in ["j", "]"] { tab.press(key) }
   wait(500ms)
   tab.type("Moment", "20")
-  (left, right) = extent_in(tab, ".paper", css(".leg.chosen"))
+  (left, right) = extent_in(tab, ".surface", css(".leg.chosen"))
   expect is_near(left, 66.0 / 184.0) and is_near(right, 118.0 / 184.0)
-  expect is_near(extent_in(tab, ".paper", css(".ruler span", text: "02:20:00")).0, 103.0 / 184.0)
-  expect is_near(extent_in(tab, ".paper", css(".playhead")).0, 86.0 / 184.0)
-  cursor = extent_in(tab, ".paper", css(".cursor.last"))
+  expect is_near(extent_in(tab, ".surface", css(".ruler span", text: "02:20:00")).0, 103.0 / 184.0)
+  expect is_near(extent_in(tab, ".surface", css(".playhead")).0, 86.0 / 184.0)
+  cursor = extent_in(tab, ".surface", css(".cursor.last"))
   expect is_near((cursor.0 + cursor.1) / 2.0, 118.0 / 184.0)
 }
 
@@ -40,18 +40,18 @@ test "each leg has its own kind's color, and lost seconds are shaded behind the 
 // The page opens with 2,100 seconds in view, and the cursors 150 seconds in from each edge.
 test "just what's outside the cursors is dimmed" {
   tab = open_tab("/")
-  paper = tab.bounding_box(css(".paper"))
+  surface = tab.bounding_box(css(".surface"))
   [left, right] = tab.bounding_boxes(css(".veil")) else panic("there should be two veils")
-  expect is_near((left.x - paper.x) / paper.width, 0.0)
-  expect is_near((right.x - paper.x) / paper.width, 1950.0 / 2100.0)
-  expect [left, right].all(veil => is_near(veil.width / paper.width, 150.0 / 2100.0))
+  expect is_near((left.x - surface.x) / surface.width, 0.0)
+  expect is_near((right.x - surface.x) / surface.width, 1950.0 / 2100.0)
+  expect [left, right].all(veil => is_near(veil.width / surface.width, 150.0 / 2100.0))
 }
 
 // The strip has 2,100 seconds from 02:09:17, and the first gust takes 897 from 02:10:09.
 test "the strip names each stop's own reason, over its seconds" {
   tab = open_tab("/?ship=3")
   give(tab, "02:10:09", "High wind")
-  (left, right) = extent_in(tab, ".paper", css(".reason", text: "High wind"))
+  (left, right) = extent_in(tab, ".surface", css(".reason", text: "High wind"))
   expect is_near(left, 52.0 / 2100.0) and is_near(right, 949.0 / 2100.0)
   expect text_of(tab, ".reason span") == "High wind | None given"
 }

@@ -1,18 +1,19 @@
-// The strip's lanes under the pointer, where it pans, zooms and moves the cursors.
+// The surface that the strip's tracks are drawn on, where the pointer pans, zooms and moves the
+// cursors.
 import extra/gestures
 import ../cursors { Cursors, cursors_on }
 import ../rules/viewport { Viewport }
 import ../ship
 import ../viewing { study }
 import ../words
-import ./lanes { Lanes }
+import ./tracks { Tracks }
 
 // While one cursor is dragged, the other stays at `anchor`, so that they can pass each other.
 // The one that's dragged began at `start_position` on the strip, when the pointer was at `start_x`
 // in the window. It keeps that distance from the pointer, so that it doesn't jump when it's taken.
 data Sweep { pointer_id: Int, anchor: Int, before: Cursors, start_position: F64, start_x: F64 }
 
-pub view Paper(desk: study, edit cursors: Cursors, playhead: Int) {
+pub view Surface(desk: study, edit cursors: Cursors, playhead: Int) {
   var pointers = gestures.Pointers.new()
   var taps = gestures.Taps.new()
   var sweep: Sweep? = none
@@ -77,7 +78,7 @@ pub view Paper(desk: study, edit cursors: Cursors, playhead: Int) {
   }
 
   <div
-    class="paper"
+    class="surface"
     role="img"
     aria-label="The crane's signals, cut into moves"
     on.pointerdown={press(event)}
@@ -86,7 +87,7 @@ pub view Paper(desk: study, edit cursors: Cursors, playhead: Int) {
     on.pointercancel={cancel(event)}
     on.wheel={turn_wheel(event)}
   >
-    <Lanes viewport={desk.viewport} chosen={desk.chosen}/>
+    <Tracks viewport={desk.viewport} chosen={desk.chosen}/>
     <Veils viewport={desk.viewport} cursors={@cursors}/>
     if desk.viewport.span().has(playhead) {
       <div class="playhead" style.left="{100.0 * desk.viewport.position_of(playhead)}%"></div>

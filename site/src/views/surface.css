@@ -1,5 +1,5 @@
-.paper { position: relative; cursor: grab; touch-action: pan-y; user-select: none }
-.paper:active { cursor: grabbing }
+.surface { position: relative; cursor: grab; touch-action: pan-y; user-select: none }
+.surface:active { cursor: grabbing }
 
 .veil {
   position: absolute;
@@ -45,11 +45,11 @@
   .cursor span { margin-inline: 8px }
 }
 
-/* On paper the cursors cross no label, and their times are under the lanes, on their outer sides. */
+/* On paper the cursors cross no label, and their times are under the tracks, on their outer sides. */
 @media print {
   .veil, .playhead { display: none }
   .cursor { inset-block: 72px -18px; width: 2px; margin-left: -1px; background: var(--foreground) }
-  .paper .cursor span { inset-block: auto 0; margin: 0; padding: 0 3px; background: none; color: inherit; line-height: 14px }
-  .paper .cursor.first span { inset-inline: auto 100% }
-  .paper .cursor.last span { inset-inline: 100% auto }
+  .surface .cursor span { inset-block: auto 0; margin: 0; padding: 0 3px; background: none; color: inherit; line-height: 14px }
+  .surface .cursor.first span { inset-inline: auto 100% }
+  .surface .cursor.last span { inset-inline: 100% auto }
 }

@@ -1,4 +1,4 @@
-// The rows of the strip: its ruler, the moves and activities, and the three signals.
+// The strip's tracks: its ruler, the moves and activities, and the three signals.
 import ../rules/activities { Activity }
 import ../rules/viewport { Viewport }
 import ../shapes/traces
@@ -12,7 +12,7 @@ live lock_blocks = traces.blocks(ship.shift.log, entry => entry is some(it) and 
 live activity_blocks =
   Activity.all.map(activity => { traces.blocks(ship.shift.activities, it => it == activity) })
 
-pub view LaneNames() {
+pub view TrackNames() {
   <div class="names" aria-hidden="true">
     <b class="ruler"></b>
     <b class="legs">"Move"</b>
@@ -23,7 +23,7 @@ pub view LaneNames() {
   </div>
 }
 
-pub view Lanes(viewport: Viewport, chosen: Size) {
+pub view Tracks(viewport: Viewport, chosen: Size) {
   <Ruler viewport={viewport}/>
   <Legs viewport={viewport} chosen={chosen}/>
   <div class="activities">

@@ -9,17 +9,17 @@ const opening_cursors = "02:00:28 to 02:30:28"
 
 fn cursors_shown(tab: BrowserTab) -> Text { text_of(tab, ".totals header p") }
 
-fn seconds_between(tab: BrowserTab) -> Int { seconds_in(tab.texts(css(".figures dd"))[0]) }
+fn seconds_between(tab: BrowserTab) -> Int { seconds_in(tab.texts(css(".move-totals dd"))[0]) }
 
 test "a cursor is dragged without moving the strip, and can pass the other" {
   tab = open_tab("/")
   tab.hover(css(".cursor.first"))
   tab.pointer_down()
-  point_across(tab, ".paper", 0.5)
+  point_across(tab, ".surface", 0.5)
   expect (seconds_between(tab) - 900).abs() <= 2 and cursors_shown(tab).ends_with("02:30:28")
-  point_across(tab, ".paper", 1.01)
+  point_across(tab, ".surface", 1.01)
   tab.pointer_up()
-  point_across(tab, ".paper", 0.3)
+  point_across(tab, ".surface", 0.3)
   expect cursors_shown(tab) == "02:30:28 to 02:32:58"
   expect text_of(tab, ".cursor") == "02:30:28 | 02:32:58"
   expect text_of(tab, ".strip h2") == "01:57:58 to 02:32:58"
@@ -46,24 +46,26 @@ test "wherever a cursor is held, it moves as far as the pointer does, to the nea
   for key in keys.chars { tab.press("{key}") }
   wait(1s)
 
-  (paper, held) = (tab.bounding_box(css(".paper")), tab.bounding_box(css(cursor + part)))
-  (x, y) = ((held.x + across * held.width).round() - paper.x, held.y + held.height / 2.0 - paper.y)
+  (surface, held) = (tab.bounding_box(css(".surface")), tab.bounding_box(css(cursor + part)))
+  (x, y) =
+    ((held.x + across * held.width).round() - surface.x, held.y + held.height / 2.0 - surface.y)
   seconds_in_view = number_in(attribute_of(tab, "svg.lock", "viewBox").split(' ').list()[2])
   before = number_in(tab.value(slider))
-  tab.point_at(css(".paper"), x, y)
+  tab.point_at(css(".surface"), x, y)
   tab.pointer_down()
   for pixels in [2.0, -20.0, 0.0] {
-    tab.point_at(css(".paper"), x + pixels, y)
-    expect number_in(tab.value(slider)) - before == (pixels * seconds_in_view / paper.width).round()
+    tab.point_at(css(".surface"), x + pixels, y)
+    expect number_in(tab.value(slider)) - before
+      == (pixels * seconds_in_view / surface.width).round()
   }
 }
 
 test "dragging with Shift sets both cursors" {
   tab = open_tab("/")
   tab.key_down("shift")
-  point_across(tab, ".paper", 0.6)
+  point_across(tab, ".surface", 0.6)
   tab.pointer_down()
-  point_across(tab, ".paper", 0.4)
+  point_across(tab, ".surface", 0.4)
   tab.pointer_up()
   expect (seconds_between(tab) - 420).abs() <= 2
 }
@@ -71,7 +73,7 @@ test "dragging with Shift sets both cursors" {
 test "a cursor goes back if the touch that's dragging it is interrupted" {
   tab = open_tab("/")
   tab.finger_down(css(".cursor.last"), 7, 100)
-  tab.finger_move(css(".paper"), 500, 100)
+  tab.finger_move(css(".surface"), 500, 100)
   expect cursors_shown(tab) != opening_cursors
   tab.cancel_touch()
   expect cursors_shown(tab) == opening_cursors

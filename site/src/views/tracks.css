@@ -1,4 +1,4 @@
-/* The names and the lanes share these classes, which keeps them level with each other. */
+/* The names and the tracks share these classes, which keeps them level with each other. */
 .ruler { height: 20px }
 .legs { height: 22px; margin-bottom: 3px }
 .activities { height: 16px; margin-bottom: 5px }
