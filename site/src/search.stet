@@ -24,10 +24,16 @@ pub fn terms_in(typed: Str) -> List<Term> {
 pub fn finds(terms: [Term], entry: Entry) -> Bool {
   texts = [entry.name[..], entry.kind[..], entry.route[..]]
   terms.all(term => match term {
-    :name(name) => texts.any(text => text_search.contains(" {text.replace(")", "")} ", " {name} "))
+    :name(name) => texts.any(text => has_whole_name(text, name))
     :time(time) => entry.clock.starts_with(time)
     :word(word) => texts.any(text => text_search.contains(text, word))
   })
+}
+
+// A space on each side of the name keeps "row 1" from finding "Row 14". So the text gets a space at
+// each end too, and loses the bracket that follows the name in "(may be the same as Move 61)".
+fn has_whole_name(text: Str, name: Str) -> Bool {
+  text_search.contains(" {text.replace(")", "")} ", " {name} ")
 }
 
 // This is in lower case, with no accents, and with the digits of any script as 0 to 9.

@@ -57,9 +57,13 @@ pub view Overview(desk: study, edit cursors: Cursors) {
   </div>
 }
 
+// An hour's label is about this many seconds wide on a desk. The last hour is left out if there's
+// less room than that before the Due mark, or the shift's end. overview.css hides more on a phone.
+const hour_label_seconds = 700
+
 view Hours() {
   <div class="hours">
-    for second in 0..min(ship.due, @length) - 700 by 3600 {
+    for second in 0..min(ship.due, @length) - hour_label_seconds by 3600 {
       <span style.left="{percent(F64(second))}%">{words.clock_minute(second)}</span>
     }
     if ship.due < @length {

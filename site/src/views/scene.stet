@@ -7,6 +7,16 @@ import ../ship
 import ../words
 import ./scenery
 
+// A standstill's label is centered on its ring between these trolley positions. Beyond them it
+// could run off the picture, which goes from -3700 to 4700, so it begins or ends at the ring.
+// They're about room for words, and the first doesn't follow the lanes' edge, though that's -2200
+// too.
+const centered_from = -2200
+const centered_to = 2600
+
+// This is enough for a label and its backing on a phone, where the words are largest.
+const label_height = 320
+
 // `fraction` is how much of `second` has gone by.
 pub view Scene(leg: Leg, second: Int, fraction: F64) {
   live stowed = ship.voyage.bay_at(second)
@@ -64,8 +74,9 @@ view Marks(leg: Leg) {
     <circle class="finish" cx={end.trolley} cy={-end.hoist} r="55"/>
   }
   for i, standstill in @standstills key i {
-    is_crowded =
-      @standstills[..i].any(other => (other.place.hoist - standstill.place.hoist).abs() < 320)
+    is_crowded = @standstills[..i].any(
+      other => (other.place.hoist - standstill.place.hoist).abs() < label_height
+    )
     <Pause standstill={standstill} is_crowded={is_crowded}/>
   }
 }
@@ -83,8 +94,8 @@ view Pause(standstill: Standstill, is_crowded: Bool) {
   >
     <circle r="210"/>
     <text
-      class.from-left={@place.trolley < -2200}
-      class.from-right={@place.trolley > 2600}
+      class.from-left={@place.trolley < centered_from}
+      class.from-right={@place.trolley > centered_to}
       y={if is_crowded { 480 } else { -310 }}
       filter="url(#backing)"
     >
