@@ -3,7 +3,21 @@
 // parted into sheets, and always has background graphics.
 import assert from "node:assert/strict";
 import { press, reduceMotion, twoFrames, withChromium } from "./support/chromium.mjs";
-import { contains, overlap, print, sizeOf } from "./support/pdf.mjs";
+import { contains, overlap, print, sheetWidth, sizeOf } from "./support/pdf.mjs";
+
+// A PDF's marks have no names, so they're known by their shapes. A trace has some 10,000 points, and
+// the strip's other lines have a few dozen at most.
+const fewestPointsInTrace = 1000;
+
+// Swing 133's arc has a point for each second, and no line of the scenery has as many as 40.
+const fewestPointsInArc = 50;
+
+// These are in points. A cursor's line is 1.5 wide, and the picture is 425, and half as high.
+const widestCursor = 3;
+const narrowestPicture = 400;
+
+// The band that's level with a box, from `left` to the sheet's right edge.
+const levelWith = ([, bottom, , top], left = 0) => [left, bottom, sheetWidth, top];
 
 const isDark = ({ color }) => color !== null && 0.3 * color[0] + 0.6 * color[1] + 0.1 * color[2] < 0.35;
 const isWhite = ({ color }) => color !== null && color.every(part => part === 1);
@@ -16,7 +30,7 @@ function findPicture(sheets) {
   const [marks] = holding;
   const frame = marks.find(mark => mark.words?.startsWith("Truck") && mark.words.endsWith("lanes")).clip;
   const { width, height } = sizeOf(frame);
-  assert.ok(width > 400 && Math.abs(width - 2 * height) < 3, "the picture is cut");
+  assert.ok(width > narrowestPicture && Math.abs(width - 2 * height) < 3, "the picture is cut");
   const own = marks.filter(mark => contains(frame, mark.clip));
   const later = marks.slice(marks.indexOf(own.at(-1)) + 1);
   assert.ok(!later.some(mark => overlap(mark.box, frame)), "something covers the picture");
@@ -37,17 +51,17 @@ async function checkShip3(open) {
 
   const picture = findPicture(sheets);
   const strip = first.filter(mark => !picture.has(mark));
-  const traces = strip.filter(mark => mark.kind === "stroke" && mark.points > 1000 && isDark(mark));
+  const traces = strip.filter(mark => mark.kind === "stroke" && mark.points > fewestPointsInTrace && isDark(mark));
   assert.equal(traces.length, 2, "the traces aren't both dark");
   const crossesTraces = ({ box }) => traces.every(trace => overlap(box, trace.clip));
-  const cursors = strip.filter(mark => mark.kind === "fill" && sizeOf(mark.box).width < 3 && crossesTraces(mark));
+  const cursors = strip.filter(mark => mark.kind === "fill" && sizeOf(mark.box).width < widestCursor && crossesTraces(mark));
   assert.equal(cursors.filter(isDark).length, 2, "the cursors' lines aren't both dark");
 
-  // Moves 134 and 135 are loads, which are green.
-  const row = strip.find(mark => mark.words === "Move").box;
-  const blocks = strip.filter(mark => mark.kind === "fill" && overlap(mark.box, [row[2], row[1], 595, row[3]]));
+  // Moves 134 and 135 are loads, which are green. Their blocks are to the right of the track's name.
+  const trackName = strip.find(mark => mark.words === "Move").box;
+  const blocks = strip.filter(mark => mark.kind === "fill" && overlap(mark.box, levelWith(trackName, trackName[2])));
   assert.ok(blocks.filter(({ color }) => color?.[0] < 0.3 && color[1] > 0.7).length >= 2, "the moves have no blocks");
-  assert.ok([...picture].some(mark => mark.kind === "stroke" && mark.points > 50 && !isDark(mark)), "there's no arc");
+  assert.ok([...picture].some(mark => mark.kind === "stroke" && mark.points > fewestPointsInArc && !isDark(mark)), "there's no arc");
 
   // A reason is on the same line as when its stop began.
   const stops = await page.ask(`[...document.querySelectorAll(".stops select")]
@@ -55,7 +69,7 @@ async function checkShip3(open) {
   assert.equal(stops.length, 49);
   for (const [began, reason] of stops) {
     const lines = sheets.flatMap(marks => marks.filter(mark => mark.words === began)
-      .map(({ box }) => wordsOn(marks.filter(mark => isDark(mark) && overlap(mark.box, [0, box[1], 595, box[3]])))));
+      .map(({ box }) => wordsOn(marks.filter(mark => isDark(mark) && overlap(mark.box, levelWith(box))))));
     assert.ok(lines.some(line => line.includes(reason)), `the stop at ${began} isn't printed with ${reason}`);
   }
 }
