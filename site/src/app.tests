@@ -1,9 +1,24 @@
-// The page as a whole: its keys, its fit on a phone, and that nothing makes it panic.
+// The page as a whole: the README's example, the keys, a phone's screen, and random steps.
 import test_tabs { css, open_tab, role, wait }
-import ./testing/reading { text_of }
-import ./testing/steps { open_on_touch_screen }
+import ./testing/reading { four_figures, text_of }
+import ./testing/steps { download_statement, give_wind_and_break, open_on_touch_screen }
 
 with test_tabs
+
+test "the README's walk through ship 3 goes as it says" {
+  tab = open_tab("/?ship=3")
+  expect text_of(tab, ".verdict h2") == "Sebou Heron left 1h 13m 48s late"
+  expect tab.texts(css(".cause"))[0] == "Stoppages +45m 42s"
+  expect four_figures(tab) == "+16m 08s | +11m 13s | +0s | +46m 27s"
+  tab.click("02:10:09")
+  expect text_of(tab, ".pause") == "Stood still for 14m 57s"
+  give_wind_and_break(tab)
+  expect four_figures(tab) == "+17m 06s | +11m 13s | +44m 44s | +45s"
+  tab.click("Whole minutes")
+  expect four_figures(tab) == "+17m | +11m | +45m | +1m"
+  expect download_statement(tab)[6..10]
+    == ["Terminal,1026,17", "Ship,673,11", "Weather,2684,45", "Not settled,45,1"]
+}
 
 test "keys step through the legs, and put the cursors round exactly one move" {
   tab = open_tab("/")
