@@ -36,7 +36,12 @@ pub fn for_delay(account: Account, boxes_booked: Size) -> List<Answer> {
     Answer { party: :weather, over_plan: 0 },
     Answer { party: :not_settled, over_plan: -unsettled },
   ]
-  for charge in account.charges { found[Int(charge.party())].over_plan += 1 }
+  for done, charge in account.charges {
+    invariant found.sum(answer => answer.over_plan) == done - due(boxes_booked)
+
+    found[Int(charge.party())].over_plan += 1
+  }
+
   found
 }
 
